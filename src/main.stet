@@ -1,38 +1,51 @@
-// soldout --listen HOST:PORT [--data DIR]
+// soldout --listen HOST:PORT --menu FILE [--data DIR]
 //
 // A broker that turns a kitchen's shortages into notices for menu screens. README.md has the
 // protocol.
 import cli
 import net
+import settings
 import system
 import tasks
 import server/listener
 import server/saved_state
+import ./menu { Menu }
+import ./menu_file { MenuFile }
 import ./state { database }
 import ./talk
 
 data Options is cli.Cli {
   listen: net.Address,  // where cooks and screens connect
+  menu: cli.File,       // the recipes, in JSON
   data: cli.File?,      // the folder that holds the shortages (data by default)
 }
 
-fn run_listener(address: net.Address) {
+fn read_menu(path: Path) -> Menu {
+  settings.json_file<MenuFile>(path, menu_file.max_bytes).to_menu() catch menu_file.Mistake(e) {
+    fail settings.invalid("--menu", "has a mistake: {e}")
+  }
+}
+
+fn run_listener(address: net.Address, menu: Menu) {
   has_listened = listener.serve(
     address.host,
     address.port,
     talk.options,
     port => Console.line("listening on {address.line_with_port(port)}"),
-    connection => talk.handle_connection(edit connection),
+    connection => talk.handle_connection(edit connection, menu),
     talk.send_goodbye,
   )
   if not has_listened { tasks.quit(1) }
 }
 
+// The exit code is 2 for a bad option or menu, 3 if the data is in use, 4 if it's damaged, and 1
+// for any other failure.
 fn main() {
   system.private_file_modes()  // so that this machine's other users can't read what it saves
   options = cli.read<Options>("soldout")
+  menu = read_menu(options.menu.path())
   data: Path = options.data?.path() else "data"
   with saved_state.Store = database.open_in(data) {
-    database.upkeep().run(() => run_listener(options.listen))
+    database.upkeep().run(() => run_listener(options.listen, menu))
   }
 }

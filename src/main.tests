@@ -1,10 +1,16 @@
 // These tests run the real main on a simulated network, disk and clock.
 import server/scenarios { power_loss, set_disk_fault, start, wait, write_bytes }
+import ./samples { menu_json }
 
 with scenarios
 
 fn with_server(scenario: fn()) {
-  scenarios.run(main, settings: ["--listen", "127.0.0.1:8090"], scenario)
+  scenarios.run(
+    main,
+    settings: ["--listen", "127.0.0.1:8090", "--menu", "menu.json"],
+    files: [("menu.json", menu_json)],
+    scenario,
+  )
 }
 
 // Sends a request on the named connection, which stays open, and returns the lines that arrive.
@@ -60,6 +66,36 @@ test "a line can have 4,096 bytes, and no more" {
     expect send("ann", "OUT basil".pad_end(4_096)) == ["OK"]
     expect send("ann", "OUT rocket".pad_end(4_097)) == ["ERR too-long"]
     expect shortages() == ["basil"]
+  })
+}
+
+// ## The menu
+
+test "a request with a name that isn't on the menu changes nothing" {
+  with_server(() => {
+    expect send("ann", "OUT pesto") == ["OK"]
+    expect send("ann", "OUT rocket bazil") == ["ERR missing bazil"]
+    expect send("ann", "BACK pesto bazil") == ["ERR missing bazil"]
+    expect shortages() == ["pesto"]
+  })
+}
+
+test "a shortage outlasts its place on the menu, until a cook ends it" {
+  with_server(() => {
+    expect send("ann", "OUT lemon") == ["OK"]
+    scenarios.write_file("menu.json", menu_json.replace("lemon", "lime"))
+    start([])
+    expect shortages() == ["lemon"]
+    expect send("bo", "BACK lemon\nBACK lemon") == ["OK", "ERR missing lemon"]
+  })
+}
+
+test "the broker doesn't start with a mistake in its menu" {
+  scenarios.run(main, autostart: false, () => {
+    scenarios.write_file("menu.json", menu_json.replace(`["lemon"]`, `["lime"]`))
+    result = scenarios.run_command("--listen 127.0.0.1:8090 --menu menu.json")
+    expect result.exit_code == 2
+    expect result.stderr.contains("which isn't an ingredient or an earlier sauce")
   })
 }
 

@@ -5,8 +5,9 @@ pub type Request = out(List<Name>) | back(List<Name>) | shortages
 
 // Why a request was refused. A refused request changes nothing.
 pub type Refusal =
-  | unknown  // There's no such command.
-  | bad      // Its arguments are malformed, or there are too many or too few.
+  | unknown        // There's no such command.
+  | bad            // Its arguments are malformed, or there are too many or too few.
+  | missing(Text)  // The menu has nothing by that name.
 
 pub fn parse(line: [u8]) -> Request {
   text = line.utf8() else fail Refusal.unknown
@@ -26,5 +27,6 @@ pub fn Refusal.line(self) -> Text {
   match self {
     :unknown => "ERR unknown\n"
     :bad => "ERR bad\n"
+    :missing(name) => "ERR missing {name}\n"
   }
 }

@@ -3,6 +3,8 @@ import error
 import net
 import server/listener
 import server/rules
+import ./menu { Menu }
+import ./name { Name }
 import ./protocol { Refusal, Request }
 import ./state { database, Shortage }
 
@@ -14,11 +16,11 @@ pub const options: listener.Options = listener.Options {
   files_per_connection: 0,
 }
 
-pub fn handle_connection(edit connection: listener.Connection) {
+pub fn handle_connection(edit connection: listener.Connection, menu: Menu) {
   loop {
     connection.mark_idle()  // A shutdown doesn't wait for a connection that is between requests.
     line = connection.read_line(max_line_size)
-    reply = respond(protocol.parse(line)) catch e {
+    reply = respond(menu, protocol.parse(line)) catch e {
       match e {
         // The client may be speaking another protocol, so its later lines mustn't run as commands.
         Refusal(:unknown) => return connection.send(Refusal.unknown.line())
@@ -34,16 +36,35 @@ pub fn handle_connection(edit connection: listener.Connection) {
   }
 }
 
-fn respond(request: Request) -> Text {
+fn respond(menu: Menu, request: Request) -> Text {
   match request {
-    :out(names) => database.change(rules.no_caller(), (state, tx) => {
-      state.run_out(names, Shortage { since: tx.now })
-    })
-    :back(names) => database.change(rules.no_caller(), (state, _) => state.bring_back(names))
+    :out(names) => publish_shortage(menu, names)
+    :back(names) => publish_return(menu, names)
     :shortages => return list_shortages() + "OK\n"
   }
 
   "OK\n"
+}
+
+fn publish_shortage(menu: Menu, names: [Name]) {
+  for name in names {
+    if not menu.has_item(name) { fail Refusal.missing(name) }
+  }
+
+  database.change(rules.no_caller(), (state, tx) => {
+    state.run_out(names, Shortage { since: tx.now })
+  })
+}
+
+fn publish_return(menu: Menu, names: [Name]) {
+  // A shortage that was saved under an earlier menu can still be ended.
+  for name in names {
+    if not menu.has_item(name) and not database.state().shortages.has(name) {
+      fail Refusal.missing(name)
+    }
+  }
+
+  database.change(rules.no_caller(), (state, _) => state.bring_back(names))
 }
 
 fn list_shortages() -> Text {
