@@ -1,5 +1,6 @@
 // Checks the operator's menu file, and turns its names into links. README.md has the format.
 import json { Json }
+import ./kitchen
 import ./menu { Dish, Item, ItemId, Menu, Part }
 import ./name { Name }
 
@@ -39,6 +40,7 @@ pub type Problem =
   | unknown_label(Name)
   | unknown_item(Name)
   | too_many_parts
+  | broken_label(Name)
 
 pub Mistake is Shown {
   fn text(self) -> LogLine {
@@ -48,6 +50,7 @@ pub Mistake is Shown {
       :unknown_label(label) => "{@at} has the label {label}, which isn't in the menu's labels"
       :unknown_item(item) => "{@at} uses {item}, which isn't an ingredient or an earlier sauce"
       :too_many_parts => "{@at} has more than {max_parts} parts, counting those of its sauces"
+      :broken_label(label) => "{@at} has the label {label}, which its usual recipe breaks"
     }
   }
 }
@@ -79,7 +82,20 @@ pub fn MenuFile.to_menu(self) -> Menu {
     })
   }
 
-  Menu { labels: @labels, items: pantry.items, dishes }
+  menu = Menu { labels: @labels, items: pantry.items, dishes }
+  check_usual_recipes(menu)
+  menu
+}
+
+// Without this, a dish could earn a label just while something is out.
+fn check_usual_recipes(menu: Menu) {
+  for index, offer in kitchen.offers(menu, Set()) {
+    dish = menu.dishes[index]
+    usual = offer else panic("with nothing out, every dish can be made")
+    if dish.labels.first_where(label => not usual.labels.has(label)) is some(label) {
+      fail Mistake { at: dish.name, problem: :broken_label(label) }
+    }
+  }
 }
 
 fn MenuFile.check_labels(self, at: Name, labels: [Name]) {

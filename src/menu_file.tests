@@ -69,3 +69,10 @@ test "a recipe has 250 parts at most, counting those of its substitute sauces" {
     problem: :too_many_parts,
   }
 }
+
+test "a dish can't have a label that its usual recipe breaks" {
+  expect read_with(`["vegan", "vegetarian"]`, `["vegan", "nut-free"]`) fails Mistake {
+    at: "green-pasta",
+    problem: :broken_label("nut-free"),
+  }
+}
