@@ -15,8 +15,19 @@ fn with_server(scenario: fn()) {
 
 // Sends a request on the named connection, which stays open, and returns the lines that arrive.
 fn send(connection: Str, request: Str) -> List<Text> {
-  write_bytes(connection, "{request}\n", 10s).bytes().utf8_lossy().lines().map(line => "{line}")
+  lines_of(write_bytes(connection, "{request}\n", 10s))
 }
+
+// Returns the lines that arrive without a request.
+fn receive(connection: Str) -> List<Text> { lines_of(write_bytes(connection, "", 1s)) }
+
+fn lines_of(reply: scenarios.Reply) -> List<Text> {
+  reply.bytes().utf8_lossy().lines().map(line => "{line}")
+}
+
+fn publish(request: Str) { expect send("cook", request) == ["OK"] }
+
+fn subscribe(connection: Str, topic: Str) { expect send(connection, "SUB {topic}").last() == "OK" }
 
 // The names that SHORTAGES lists.
 fn shortages() -> List<Text> {
@@ -96,6 +107,109 @@ test "the broker doesn't start with a mistake in its menu" {
     result = scenarios.run_command("--listen 127.0.0.1:8090 --menu menu.json")
     expect result.exit_code == 2
     expect result.stderr.contains("which isn't an ingredient or an earlier sauce")
+  })
+}
+
+// ## Screens
+
+test "a new subscriber is told about each of its dishes" {
+  with_server(() => {
+    publish("OUT basil rocket vegetable-stock")
+    expect send("screen", "SUB section:mains") == [
+      "OFF section:mains green-pasta",
+      "ALTERED section:mains risotto labels=gluten-free swapped=vegetable-stock:chicken-stock without=pesto",
+      "OK",
+    ]
+    expect send("screen", "SUB label:nut-free") == [
+      "ALTERED label:nut-free tomato-soup labels=gluten-free,nut-free swapped=vegetable-stock:chicken-stock without=basil",
+      "AVAILABLE label:nut-free sorbet labels=vegan,vegetarian,gluten-free,nut-free",
+      "OK",
+    ]
+  })
+}
+
+test "a substitute takes a dish off one screen, while it stays on another" {
+  with_server(() => {
+    for topic in ["label:vegan", "label:vegetarian"] { subscribe(topic, topic) }
+
+    publish("OUT oat-cream")
+    expect receive("label:vegan") == ["OFF label:vegan green-pasta"]
+    expect receive("label:vegetarian")
+      == ["ALTERED label:vegetarian green-pasta labels=vegetarian swapped=oat-cream:cream without="]
+
+    // The dish isn't on the vegan screen now, so that one hears no more of it until it's back.
+    publish("OUT cream")
+    expect receive("label:vegan") == []
+    expect receive("label:vegetarian") == ["OFF label:vegetarian green-pasta"]
+
+    publish("BACK oat-cream")
+    expect receive("label:vegan") == ["AVAILABLE label:vegan green-pasta labels=vegan,vegetarian"]
+  })
+}
+
+test "a dish returns only when everything that it requires has a choice" {
+  with_server(() => {
+    publish("OUT tomato vegetable-stock chicken-stock")
+    subscribe("screen", "section:starters")
+    publish("BACK tomato")
+    expect receive("screen") == []
+    publish("BACK chicken-stock")
+    expect receive("screen") == [
+      "ALTERED section:starters tomato-soup labels=gluten-free,nut-free swapped=vegetable-stock:chicken-stock without=",
+    ]
+  })
+}
+
+test "a screen hears nothing when its own dishes are unaffected" {
+  with_server(() => {
+    subscribe("screen", "section:starters")
+    for request in ["OUT lemon", "OUT chicken-stock", "OUT pesto", "BACK tomato", "BACK lemon"] {
+      publish(request)
+      expect receive("screen") == []
+    }
+  })
+}
+
+test "a topic is heard once however often it's asked for, and not after UNSUB" {
+  with_server(() => {
+    for topic in ["section:desserts", "label:vegan", "section:desserts"] {
+      subscribe("screen", topic)
+    }
+
+    publish("OUT lemon")
+    expect receive("screen") == ["OFF section:desserts sorbet", "OFF label:vegan sorbet"]
+    expect send("screen", "UNSUB label:vegan") == ["OK"]
+    publish("BACK lemon")
+    expect receive("screen")
+      == ["AVAILABLE section:desserts sorbet labels=vegan,vegetarian,gluten-free,nut-free"]
+  })
+}
+
+test "a topic has to be on the menu" {
+  with_server(() => {
+    expect send("screen", "SUB label:mains") == ["ERR missing label:mains"]
+    expect send("screen", "UNSUB section:vegan") == ["ERR missing section:vegan"]
+    for request in ["SUB", "SUB vegan", "SUB dish:sorbet", "SUB label:", "PING me"] {
+      expect send("screen", request) == ["ERR bad"]
+    }
+  })
+}
+
+test "a request's notices come before its reply" {
+  with_server(() => {
+    subscribe("cook", "section:desserts")
+    expect send("cook", "OUT lemon\nPING") == ["OFF section:desserts sorbet", "OK", "OK"]
+  })
+}
+
+test "a screen may be silent for hours, but a stranger may not" {
+  with_server(() => {
+    subscribe("screen", "section:desserts")
+    expect send("stranger", "PING") == ["OK"]
+    wait(12h)
+    expect write_bytes("stranger", "", 1s).is_closed()
+    publish("OUT lemon")
+    expect receive("screen") == ["OFF section:desserts sorbet"]
   })
 }
 

@@ -1,7 +1,15 @@
-// Parses a line into a request. README.md lists the commands.
+// The lines that clients send and receive. README.md lists them.
+import ./board { Notice, Topic }
+import ./menu { Menu }
 import ./name { Name }
 
-pub type Request = out(List<Name>) | back(List<Name>) | shortages
+pub type Request =
+  | out(List<Name>)
+  | back(List<Name>)
+  | shortages
+  | subscribe(Topic)
+  | unsubscribe(Topic)
+  | ping
 
 // Why a request was refused. A refused request changes nothing.
 pub type Refusal =
@@ -16,12 +24,48 @@ pub fn parse(line: [u8]) -> Request {
     ["OUT", _, ..] => :out(words[1..].map(parse_name))
     ["BACK", _, ..] => :back(words[1..].map(parse_name))
     ["SHORTAGES"] => :shortages
-    ["OUT" | "BACK" | "SHORTAGES", ..] => fail Refusal.bad
+    ["SUB", topic] => :subscribe(parse_topic(topic))
+    ["UNSUB", topic] => :unsubscribe(parse_topic(topic))
+    ["PING"] => :ping
+    ["OUT" | "BACK" | "SHORTAGES" | "SUB" | "UNSUB" | "PING", ..] => fail Refusal.bad
     else => fail Refusal.unknown
   }
 }
 
 fn parse_name(word: Str) -> Name { Name.of(word) else fail Refusal.bad }
+
+fn parse_topic(word: Str) -> Topic {
+  match word.cut(':') {
+    ("section", some(name)) => :section(parse_name(name))
+    ("label", some(name)) => :label(parse_name(name))
+    else => fail Refusal.bad
+  }
+}
+
+pub fn topic_word(topic: Topic) -> Text {
+  match topic {
+    :section(name) => "section:{name}"
+    :label(name) => "label:{name}"
+  }
+}
+
+pub fn notice_line(menu: Menu, topic: Topic, notice: Notice) -> Text {
+  subject = "{topic_word(topic)} {menu.dishes[notice.dish].name}"
+  offer = notice.offer else return "OFF {subject}\n"
+  labels = offer.labels.join(",")
+  if offer.changes.is_empty() { return "AVAILABLE {subject} labels={labels}\n" }
+
+  var swapped = List<Text>(), without = List<Text>()
+  for change in offer.changes {
+    usual = menu.items[change.usual].name
+    match change.substitute {
+      some(id) => swapped.push("{usual}:{menu.items[id].name}")
+      none => without.push(usual)
+    }
+  }
+
+  "ALTERED {subject} labels={labels} swapped={swapped.join(",")} without={without.join(",")}\n"
+}
 
 pub fn Refusal.line(self) -> Text {
   match self {

@@ -1,0 +1,53 @@
+// One connection's subscriptions. A screen has no queue of notices. It remembers the board that it
+// was last told about, so a slow one skips ahead to the latest, and holds up nobody else.
+import server/listener
+import ./board { Board, Notice, Topic }
+import ./menu { Menu }
+import ./protocol
+import ./state { database }
+
+const batch_size = 16 << 10  // Notices are sent whenever this many bytes of them are ready.
+
+pub type Screen { topics: List<Topic> = [], told: Board }
+
+pub fn Screen.new(menu: Menu) -> Screen { Screen { told: latest_board(menu) } }
+
+// The revision of the shortages that this screen knows about.
+pub fn Screen.revision(self) -> Int { @told.revision }
+
+pub fn Screen.is_subscribed(self) -> Bool { not @topics.is_empty() }
+
+pub fn Screen.subscribe(edit self, edit connection: listener.Connection, menu: Menu, topic: Topic) {
+  @catch_up(edit connection, menu)
+  @topics.push_unique(topic)
+  send_notices(edit connection, menu, topic, @told.snapshot(menu, topic))
+}
+
+pub fn Screen.unsubscribe(edit self, topic: Topic) { @topics.retain(each => each != topic) }
+
+// Sends what has changed on this screen since it was last told.
+pub fn Screen.catch_up(edit self, edit connection: listener.Connection, menu: Menu) {
+  if database.state().revision == @told.revision { return }
+  latest = latest_board(menu)
+  for topic in @topics {
+    send_notices(edit connection, menu, topic, latest.news_since(@told, menu, topic))
+  }
+
+  @told = latest
+}
+
+fn latest_board(menu: Menu) -> Board {
+  state = database.state()
+  Board(menu, state.revision, Set.of(state.shortages.all().keys()))
+}
+
+fn send_notices(edit connection: listener.Connection, menu: Menu, topic: Topic, notices: [Notice]) {
+  var batch = ""
+  for index, notice in notices {
+    batch.add(protocol.notice_line(menu, topic, notice))
+    if batch.size >= batch_size or index == notices.size - 1 {
+      connection.send(batch)
+      batch.clear()
+    }
+  }
+}
