@@ -1,4 +1,4 @@
-// soldout --listen HOST:PORT --menu FILE [--data DIR]
+// COOKS=name:token,… soldout --listen HOST:PORT --menu FILE [--data DIR]
 //
 // A broker that turns a kitchen's shortages into notices for menu screens. README.md has the
 // protocol.
@@ -7,6 +7,7 @@ import net
 import settings
 import system
 import tasks
+import server/config
 import server/listener
 import server/saved_state
 import ./menu { Menu }
@@ -26,13 +27,13 @@ fn read_menu(path: Path) -> Menu {
   }
 }
 
-fn run_listener(address: net.Address, menu: Menu) {
+fn run_listener(address: net.Address, menu: Menu, tokens: config.Tokens) {
   has_listened = listener.serve(
     address.host,
     address.port,
     talk.options,
     port => Console.line("listening on {address.line_with_port(port)}"),
-    connection => talk.handle_connection(edit connection, menu),
+    connection => talk.handle_connection(edit connection, menu, tokens),
     talk.send_goodbye,
   )
   if not has_listened { tasks.quit(1) }
@@ -44,8 +45,9 @@ fn main() {
   system.private_file_modes()  // so that this machine's other users can't read what it saves
   options = cli.read<Options>("soldout")
   menu = read_menu(options.menu.path())
+  tokens = config.tokens_from_env("COOKS")
   data: Path = options.data?.path() else "data"
   with saved_state.Store = database.open_in(data) {
-    database.upkeep().run(() => run_listener(options.listen, menu))
+    database.upkeep().run(() => run_listener(options.listen, menu, tokens))
   }
 }

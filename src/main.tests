@@ -4,12 +4,25 @@ import ./samples { menu_json }
 
 with scenarios
 
+const ann_token = "5d1f0c8e7a3b49e6"
+const bo_token = "c42a9be07f6d1835"
+
+// Starts the broker, and signs Ann in on the connection named "ann".
 fn with_server(scenario: fn()) {
   scenarios.run(
     main,
-    settings: ["--listen", "127.0.0.1:8090", "--menu", "menu.json"],
+    settings: [
+      "--listen",
+      "127.0.0.1:8090",
+      "--menu",
+      "menu.json",
+      "COOKS=ann:{ann_token},bo:{bo_token}",
+    ],
     files: [("menu.json", menu_json)],
-    scenario,
+    () => {
+      sign_in("ann", ann_token)
+      scenario()
+    },
   )
 }
 
@@ -25,7 +38,9 @@ fn lines_of(reply: scenarios.Reply) -> List<Text> {
   reply.bytes().utf8_lossy().lines().map(line => "{line}")
 }
 
-fn publish(request: Str) { expect send("cook", request) == ["OK"] }
+fn sign_in(connection: Str, token: Str) { expect send(connection, "COOK {token}") == ["OK"] }
+
+fn publish(request: Str) { expect send("ann", request) == ["OK"] }
 
 fn subscribe(connection: Str, topic: Str) { expect send(connection, "SUB {topic}").last() == "OK" }
 
@@ -80,6 +95,34 @@ test "a line can have 4,096 bytes, and no more" {
   })
 }
 
+// ## Cooks
+
+test "only a cook can publish" {
+  with_server(() => {
+    publish("OUT basil")
+    expect send("screen", "OUT lemon\nBACK basil") == ["ERR cooks-only", "ERR cooks-only"]
+    expect shortages() == ["basil"]
+  })
+}
+
+test "a wrong token closes the connection, and the lines after it aren't run" {
+  with_server(() => {
+    reply = write_bytes("ann", "COOK ann\nOUT basil\n", 1s)
+    expect reply.bytes() == "ERR denied\n" and reply.is_closed()
+    expect shortages() == []
+  })
+}
+
+test "the log says who published, and has no token" {
+  with_server(() => {
+    since = scenarios.checkpoint()
+    sign_in("bo", bo_token)
+    expect send("bo", "OUT basil") == ["OK"]
+    expect since.was_logged(`"bo" says out: basil`)
+    expect not since.was_logged(bo_token)
+  })
+}
+
 // ## The menu
 
 test "a request with a name that isn't on the menu changes nothing" {
@@ -97,6 +140,7 @@ test "a shortage outlasts its place on the menu, until a cook ends it" {
     scenarios.write_file("menu.json", menu_json.replace("lemon", "lime"))
     start([])
     expect shortages() == ["lemon"]
+    sign_in("bo", bo_token)
     expect send("bo", "BACK lemon\nBACK lemon") == ["OK", "ERR missing lemon"]
   })
 }
@@ -197,12 +241,12 @@ test "a topic has to be on the menu" {
 
 test "a request's notices come before its reply" {
   with_server(() => {
-    subscribe("cook", "section:desserts")
-    expect send("cook", "OUT lemon\nPING") == ["OFF section:desserts sorbet", "OK", "OK"]
+    subscribe("ann", "section:desserts")
+    expect send("ann", "OUT lemon\nPING") == ["OFF section:desserts sorbet", "OK", "OK"]
   })
 }
 
-test "a screen may be silent for hours, but a stranger may not" {
+test "a screen or a cook may be silent for hours, but a stranger may not" {
   with_server(() => {
     subscribe("screen", "section:desserts")
     expect send("stranger", "PING") == ["OK"]

@@ -4,6 +4,7 @@ import ./menu { Menu }
 import ./name { Name }
 
 pub type Request =
+  | sign_in(token: Text)
   | out(List<Name>)
   | back(List<Name>)
   | shortages
@@ -16,18 +17,26 @@ pub type Refusal =
   | unknown        // There's no such command.
   | bad            // Its arguments are malformed, or there are too many or too few.
   | missing(Text)  // The menu has nothing by that name.
+  | cooks_only     // The client hasn't signed in.
+  | denied         // The token isn't a cook's.
+  | try_later      // The client's address has tried too many wrong tokens.
+
+// After a line that isn't a command, the client may be speaking another protocol, so its later
+// lines mustn't run. After a rejected token, it mustn't go on guessing.
+pub fn Refusal.ends_connection(self) -> Bool { self is :unknown | :denied | :try_later }
 
 pub fn parse(line: [u8]) -> Request {
   text = line.utf8() else fail Refusal.unknown
   words = text.words().list()
   match words[..] {
+    ["COOK", token] => :sign_in(token)
     ["OUT", _, ..] => :out(words[1..].map(parse_name))
     ["BACK", _, ..] => :back(words[1..].map(parse_name))
     ["SHORTAGES"] => :shortages
     ["SUB", topic] => :subscribe(parse_topic(topic))
     ["UNSUB", topic] => :unsubscribe(parse_topic(topic))
     ["PING"] => :ping
-    ["OUT" | "BACK" | "SHORTAGES" | "SUB" | "UNSUB" | "PING", ..] => fail Refusal.bad
+    ["COOK" | "OUT" | "BACK" | "SHORTAGES" | "SUB" | "UNSUB" | "PING", ..] => fail Refusal.bad
     else => fail Refusal.unknown
   }
 }
@@ -72,5 +81,8 @@ pub fn Refusal.line(self) -> Text {
     :unknown => "ERR unknown\n"
     :bad => "ERR bad\n"
     :missing(name) => "ERR missing {name}\n"
+    :cooks_only => "ERR cooks-only\n"
+    :denied => "ERR denied\n"
+    :try_later => "ERR try-later\n"
   }
 }

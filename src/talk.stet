@@ -1,14 +1,14 @@
 // Handles one connection. A shortage or a return gets its reply only once it's on disk.
 import error
 import net
+import server/config
 import server/listener
-import server/rules
 import ./board { Topic }
+import ./cooks { Cook }
 import ./menu { Menu }
-import ./name { Name }
 import ./protocol { Refusal, Request }
 import ./screen { Screen }
-import ./state { database, Shortage }
+import ./state { database }
 
 const max_line_size = 4_096
 
@@ -19,14 +19,16 @@ pub const options: listener.Options = listener.Options {
   files_per_connection: 0,
 }
 
-pub fn handle_connection(edit connection: listener.Connection, menu: Menu) {
-  var screen = Screen(menu)
+// What a client has set up on its connection. One that has signed in may subscribe too.
+type Client { screen: Screen, cook: Cook? = none }
+
+pub fn handle_connection(edit connection: listener.Connection, menu: Menu, tokens: config.Tokens) {
+  var client = Client { screen: Screen(menu) }
   loop {
-    line = wait_for_line(edit connection, edit screen, menu)
-    reply = respond(edit connection, edit screen, menu, protocol.parse(line)) catch e {
+    line = client.wait_for_line(edit connection, menu)
+    reply = client.respond(edit connection, menu, tokens, protocol.parse(line)) catch e {
       match e {
-        // The client may be speaking another protocol, so its later lines mustn't run as commands.
-        Refusal(:unknown) => return connection.send(Refusal.unknown.line())
+        Refusal(refusal) if refusal.ends_connection() => return connection.send(refusal.line())
         Refusal(refusal) => refusal.line()
         listener.EndReason(reason) => fail reason
         error.Error(failure) => {
@@ -37,21 +39,18 @@ pub fn handle_connection(edit connection: listener.Connection, menu: Menu) {
     }
 
     // A client that has a reply has also heard of all that was confirmed before its request.
-    screen.catch_up(edit connection, menu)
+    client.screen.catch_up(edit connection, menu)
     connection.send(reply)
   }
 }
 
 // Sends the screen its notices until a request arrives.
-fn wait_for_line(
-  edit connection: listener.Connection,
-  edit screen: Screen,
-  menu: Menu,
-) -> List<u8> {
-  // A screen may only listen. TCP keepalive drops one that has died.
-  connection.idle_timeout = if screen.is_subscribed() { forever } else { options.idle_timeout }
+fn Client.wait_for_line(edit self, edit connection: listener.Connection, menu: Menu) -> List<u8> {
+  // A screen or a cook may be silent all evening. TCP keepalive drops one that has died.
+  may_be_silent = @screen.is_subscribed() or @cook is not none
+  connection.idle_timeout = if may_be_silent { forever } else { options.idle_timeout }
   loop {
-    known = screen.revision()
+    known = @screen.revision()
     news = database.watch(state => state.revision != known) catch e {
       Log.line("can't watch the shortages: {e}")
       fail listener.EndReason.aborted
@@ -62,27 +61,29 @@ fn wait_for_line(
       return line
     }
 
-    screen.catch_up(edit connection, menu)
+    @screen.catch_up(edit connection, menu)
   }
 }
 
-fn respond(
+fn Client.respond(
+  edit self,
   edit connection: listener.Connection,
-  edit screen: Screen,
   menu: Menu,
+  tokens: config.Tokens,
   request: Request,
 ) -> Text {
   match request {
-    :out(names) => publish_shortage(menu, names)
-    :back(names) => publish_return(menu, names)
+    :sign_in(token) => @cook = cooks.sign_in(connection.socket, token, tokens)
+    :out(names) => @as_cook().publish_shortage(menu, names)
+    :back(names) => @as_cook().publish_return(menu, names)
     :shortages => return list_shortages() + "OK\n"
     :subscribe(topic) => {
       check_topic(menu, topic)
-      screen.subscribe(edit connection, menu, topic)
+      @screen.subscribe(edit connection, menu, topic)
     }
     :unsubscribe(topic) => {
       check_topic(menu, topic)
-      screen.unsubscribe(topic)
+      @screen.unsubscribe(topic)
     }
     :ping => {}
   }
@@ -90,29 +91,10 @@ fn respond(
   "OK\n"
 }
 
+fn Client.as_cook(self) -> Cook { @cook else fail Refusal.cooks_only }
+
 fn check_topic(menu: Menu, topic: Topic) {
   if not topic.is_on(menu) { fail Refusal.missing(protocol.topic_word(topic)) }
-}
-
-fn publish_shortage(menu: Menu, names: [Name]) {
-  for name in names {
-    if not menu.has_item(name) { fail Refusal.missing(name) }
-  }
-
-  database.change(rules.no_caller(), (state, tx) => {
-    state.run_out(names, Shortage { since: tx.now })
-  })
-}
-
-fn publish_return(menu: Menu, names: [Name]) {
-  // A shortage that was saved under an earlier menu can still be ended.
-  for name in names {
-    if not menu.has_item(name) and not database.state().shortages.has(name) {
-      fail Refusal.missing(name)
-    }
-  }
-
-  database.change(rules.no_caller(), (state, _) => state.bring_back(names))
 }
 
 fn list_shortages() -> Text {

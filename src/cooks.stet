@@ -1,0 +1,47 @@
+// What cooks may do and screens may not. Only `sign_in` can make a Cook.
+import net
+import server/auth_throttle
+import server/config
+import server/rules
+import ./menu { Menu }
+import ./name { Name }
+import ./protocol { Refusal }
+import ./state { database, Shortage }
+
+pub type Cook { name: Text }
+
+pub fn sign_in(socket: net.Conn, token: Str, tokens: config.Tokens) -> Cook {
+  match auth_throttle.verify_token_text(socket, token, tokens) {
+    :valid(name) => Cook { name }
+    :invalid => fail Refusal.denied
+    :try_later => fail Refusal.try_later
+  }
+}
+
+// Returns once the shortage is on disk.
+pub fn Cook.publish_shortage(self, menu: Menu, names: [Name]) {
+  for name in names {
+    if not menu.has_item(name) { fail Refusal.missing(name) }
+  }
+
+  database.change(rules.no_caller(), (state, tx) => {
+    tx.allow_when_full()  // The menu bounds this data, and a diner's safety may depend on it.
+    state.run_out(names, Shortage { since: tx.now })
+    tx.log_after_commit("{@name} says out: {names.join(" ")}")
+  })
+}
+
+// Returns once the return is on disk.
+pub fn Cook.publish_return(self, menu: Menu, names: [Name]) {
+  // A shortage that was saved under an earlier menu can still be ended.
+  for name in names {
+    if not menu.has_item(name) and not database.state().shortages.has(name) {
+      fail Refusal.missing(name)
+    }
+  }
+
+  database.change(rules.no_caller(), (state, tx) => {
+    state.bring_back(names)
+    tx.log_after_commit("{@name} says back: {names.join(" ")}")
+  })
+}
