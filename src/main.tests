@@ -1,4 +1,5 @@
 // These tests run the real main on a simulated network, disk and clock.
+import tasks
 import server/scenarios { power_loss, set_disk_fault, start, wait, write_bytes }
 import ./samples { menu_json }
 
@@ -257,6 +258,62 @@ test "a screen or a cook may be silent for hours, but a stranger may not" {
   })
 }
 
+// ## Several clients at once
+
+// What a screen shows after these lines, which is the last notice for each topic and dish.
+fn display(lines: [Text]) -> Map<Text, Text> {
+  var shown = Map<Text, Text>()
+  for line in lines {
+    [_, topic, dish, ..] = line.words().list() else continue
+    expect shown.get("{topic} {dish}") != line  // Each notice is news.
+    shown["{topic} {dish}"] = line
+  }
+
+  shown
+}
+
+fn fresh_display(requests: Str) -> Map<Text, Text> {
+  lines = send("fresh", requests)
+  scenarios.close("fresh")
+  display(lines)
+}
+
+test "a screen that subscribes while two cooks publish misses nothing" {
+  with_server(() => {
+    sign_in("bo", bo_token)
+    requests = "SUB label:vegan\nSUB section:mains"
+    (from_ann, from_bo, heard) = simulate(
+      only: [],
+      () => tasks.all(
+        () => send("ann", "OUT basil\nOUT oat-cream\nBACK basil"),
+        () => send("bo", "OUT rocket\nOUT vegetable-stock"),
+        () => send("screen", requests),
+      ),
+    )
+
+    expect from_ann == ["OK", "OK", "OK"] and from_bo == ["OK", "OK"]
+    expect shortages() == ["oat-cream", "rocket", "vegetable-stock"]
+    expect display(heard + receive("screen")) == fresh_display(requests)
+  })
+}
+
+test "a screen that stops reading holds up nobody, and then skips ahead" {
+  with_server(() => {
+    requests = "SUB label:vegan\nSUB label:vegetarian\nSUB section:mains\nSUB section:starters"
+    snapshot = send("stalled", requests)
+    subscribe("screen", "section:desserts")
+
+    // Each of these changes nine of the stalled screen's lines, and its socket can't hold them all.
+    replies = send("ann", "OUT basil\nBACK basil\n".repeat(100) + "OUT basil lemon")
+    expect replies == List.filled(201, "OK")
+    expect receive("screen") == ["OFF section:desserts sorbet"]
+
+    heard = receive("stalled")
+    expect heard.size < 201 * 9
+    expect display(snapshot + heard) == fresh_display(requests)
+  })
+}
+
 // ## Failures
 
 test "confirmed shortages and returns survive a power cut" {
@@ -284,5 +341,33 @@ test "whatever fails, a request is saved whole or not at all, and a confirmed on
     reply = simulate(() => send("ann", "OUT basil rocket"))
     saved = shortages()
     expect saved == ["basil", "rocket"] or (saved == [] and reply != ["OK"])
+  })
+}
+
+test "whatever fails, a screen isn't told that a dish is back unless that was saved" {
+  with_server(() => {
+    publish("OUT lemon")
+    subscribe("screen", "section:desserts")
+    heard = simulate(() => {
+      (_, lines) = tasks.all(() => send("ann", "BACK lemon"), () => receive("screen"))
+      lines
+    })
+
+    expect heard.is_empty() or shortages() == []
+  })
+}
+
+test "a shutdown closes the screens at once, and they find their dishes still off afterward" {
+  with_server(() => {
+    publish("OUT lemon")
+    subscribe("screen", "section:desserts")
+    since = scenarios.checkpoint()
+    scenarios.send_sigterm()
+    expect since.exit_codes() == [0]
+    expect scenarios.checkpoint().at - since.at < 1_000
+    expect write_bytes("screen", "", 1s).is_closed()
+
+    start([])
+    expect send("again", "SUB section:desserts") == ["OFF section:desserts sorbet", "OK"]
   })
 }
