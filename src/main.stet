@@ -10,6 +10,7 @@ import tasks
 import server/config
 import server/listener
 import server/saved_state
+import ./latest { Latest }
 import ./menu { Menu }
 import ./menu_file { MenuFile }
 import ./state { database }
@@ -47,7 +48,7 @@ fn main() {
   menu = read_menu(options.menu.path())
   tokens = config.tokens_from_env("COOKS")
   data: Path = options.data?.path() else "data"
-  with saved_state.Store = database.open_in(data) {
+  with saved_state.Store = database.open_in(data), Latest = latest.Cache() {
     database.upkeep().run(() => run_listener(options.listen, menu, tokens))
   }
 }

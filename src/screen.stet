@@ -2,15 +2,15 @@
 // was last told about, so a slow one skips ahead to the latest, and holds up nobody else.
 import server/listener
 import ./board { Board, Notice, Topic }
+import ./latest { current_board }
 import ./menu { Menu }
 import ./protocol
-import ./state { database }
 
 const batch_size = 16 << 10  // Notices are sent whenever this many bytes of them are ready.
 
-pub type Screen { topics: List<Topic> = [], told: Board }
+pub type Screen { topics: List<Topic> = [], told: Frozen<Board> }
 
-pub fn Screen.new(menu: Menu) -> Screen { Screen { told: latest_board(menu) } }
+pub fn Screen.new(menu: Menu) -> Screen { Screen { told: current_board(menu) } }
 
 // The revision of the shortages that this screen knows about.
 pub fn Screen.revision(self) -> Int { @told.revision }
@@ -27,18 +27,13 @@ pub fn Screen.unsubscribe(edit self, topic: Topic) { @topics.retain(each => each
 
 // Sends what has changed on this screen since it was last told.
 pub fn Screen.catch_up(edit self, edit connection: listener.Connection, menu: Menu) {
-  if database.state().revision == @told.revision { return }
-  latest = latest_board(menu)
+  current = current_board(menu)
+  if current.revision == @told.revision { return }
   for topic in @topics {
-    send_notices(edit connection, menu, topic, latest.news_since(@told, menu, topic))
+    send_notices(edit connection, menu, topic, current.news_since(@told, menu, topic))
   }
 
-  @told = latest
-}
-
-fn latest_board(menu: Menu) -> Board {
-  state = database.state()
-  Board(menu, state.revision, Set.of(state.shortages.all().keys()))
+  @told = current
 }
 
 fn send_notices(edit connection: listener.Connection, menu: Menu, topic: Topic, notices: [Notice]) {
