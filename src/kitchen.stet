@@ -1,6 +1,7 @@
 // Follows the recipes to decide what the kitchen can serve while some items are out.
 import ./menu { Dish, Item, ItemId, Menu, Part }
 import ./name { Name }
+import ./recipe_rules { can_make, choice_in_use, is_available, item_breaks, plate_breaks }
 
 // A part that isn't made with its usual choice. With no substitute, it's a garnish that's left off.
 pub data Change { usual: ItemId, substitute: ItemId? }
@@ -8,31 +9,93 @@ pub data Change { usual: ItemId, substitute: ItemId? }
 // A dish that can be served. It's altered if it has any changes.
 pub data Offer { labels: List<Name>, changes: List<Change> }
 
-// An ingredient, a sauce or a dish as it's made now, counting all that goes into it.
-data Portion { breaks: Set<Text> = Set(), changes: Set<Change> = Set() }
-
 // Returns an offer for each of the menu's dishes, or none for one that's off.
 pub fn offers(menu: Menu, out: Set<Text>) -> List<Offer?> {
-  portions = prepare_items(menu.items, out)
-  menu.dishes.map(dish => offer(dish, portions))
+  claim result.size == menu.dishes.size
+  claim every index, dish in menu.dishes { is_right_offer(menu.items, out, dish, result[index]) }
+
+  var kitchen = Kitchen { items: menu.items, out, portions: [] }
+  for at in 0..menu.items.size {
+    invariant kitchen.items == menu.items and identical(kitchen.out, out)
+    invariant kitchen.portions.size == at
+
+    portion = kitchen.prepare(at)
+    kitchen.portions.push(portion)
+  }
+
+  menu.dishes.map(dish => kitchen.offer(dish))
 }
 
-// Returns a portion of each item, or none for one that isn't available.
-fn prepare_items(items: [Item], out: Set<Text>) -> List<Portion?> {
-  var portions = List<Portion?>()
-  for item in items { portions.push(prepare_item(item, out, portions)) }
-  portions
+pub spec fn is_right_offer(items: [Item], out: Set<Text>, dish: Dish, offer: Offer?) -> Bool {
+  // A dish is offered exactly when everything that it requires has an available choice.
+  served = offer else return not can_make(items, out, dish.recipe)
+
+  // It then has exactly those of its labels that nothing on its plate breaks.
+  can_make(items, out, dish.recipe)
+    and every label: Name {
+      served.labels.has(label)
+        == (dish.labels.has(label) and not plate_breaks(items, out, dish.recipe, label))
+    }
+    and every change in served.changes {
+      is_needed(items, out, change)
+        and every label in served.labels { not substitute_breaks(items, change, label) }
+    }
 }
 
-fn prepare_item(item: Item, out: Set<Text>, portions: [Portion?]) -> Portion? {
-  if out.has(item.name) { return none }
-  var portion = try follow(item.recipe, portions)
-  for label in item.breaks { portion.breaks.add(label) }
+// Nothing is replaced or left off while it's available, and no substitute has run out.
+pub spec fn is_needed(items: [Item], out: Set<Text>, change: Change) -> Bool {
+  not is_available(items, out, change.usual)
+    and if change.substitute is some(id) { is_available(items, out, id) }
+}
+
+pub spec fn substitute_breaks(items: [Item], change: Change, label: Name) -> Bool {
+  change.substitute is some(id) and id < items.size and items[id].breaks.has(label)
+}
+
+// An ingredient, a sauce or a dish as it's made now, counting all that goes into it.
+data Portion { breaks: Set<Name> = Set(), changes: Set<Change> = Set() }
+
+spec fn has_right_changes(items: [Item], out: Set<Text>, portion: Portion) -> Bool {
+  every change in portion.changes {
+    is_needed(items, out, change) and every label: Name {
+      if substitute_breaks(items, change, label) { portion.breaks.has(label) }
+    }
+  }
+}
+
+spec fn is_right_portion(items: [Item], out: Set<Text>, id: Int, portion: Portion?) -> Bool {
+  made = portion else return not is_available(items, out, id)
+  is_available(items, out, id)
+    and has_right_changes(items, out, made)
+    and every label: Name { made.breaks.has(label) == item_breaks(items, out, id, label) }
+}
+
+// `portions` has one for each item that's been prepared so far, or none if it isn't available.
+type Kitchen { items: [Item], out: read Set<Text>, portions: List<Portion?> }
+  claim every id, portion in @portions { is_right_portion(@items, @out, id, portion) }
+
+spec fn Kitchen.is_ready_for(self, recipe: [Part]) -> Bool {
+  every part in recipe {
+    every id in part.choices { id < @portions.size }
+  }
+}
+
+fn Kitchen.prepare(self, id: ItemId) -> Portion? {
+  proved require id == @portions.size and id < @items.size and @is_ready_for(@items[id].recipe)
+  claim is_right_portion(@items, @out, id, result)
+
+  item = @items[id]
+  if @out.has(item.name) { return none }
+  var portion = try @follow(item.recipe)
+  portion.breaks.extend(item.breaks)
   portion
 }
 
-fn offer(dish: Dish, portions: [Portion?]) -> Offer? {
-  plate = try follow(dish.recipe, portions)
+fn Kitchen.offer(self, dish: Dish) -> Offer? {
+  proved require @is_ready_for(dish.recipe)
+  claim is_right_offer(@items, @out, dish, result)
+
+  plate = try @follow(dish.recipe)
   Offer {
     labels: dish.labels.filter(label => not plate.breaks.has(label)),
     changes: plate.changes.keys(),
@@ -40,21 +103,42 @@ fn offer(dish: Dish, portions: [Portion?]) -> Offer? {
 }
 
 // Makes each part with its first available choice. Returns none if a required part has none.
-fn follow(recipe: [Part], portions: [Portion?]) -> Portion? {
+fn Kitchen.follow(self, recipe: [Part]) -> Portion? {
+  proved require @is_ready_for(recipe)
+  claim (result is not none) == can_make(@items, @out, recipe)
+  claim if result is some(whole) {
+    has_right_changes(@items, @out, whole) and every label: Name {
+      whole.breaks.has(label) == plate_breaks(@items, @out, recipe, label)
+    }
+  }
+
   var made = Portion {}
-  for part in recipe {
+  for at, part in recipe {
+    invariant can_make(@items, @out, recipe[..at])
+    invariant has_right_changes(@items, @out, made)
+    invariant every label: Name {
+      made.breaks.has(label) == plate_breaks(@items, @out, recipe[..at], label)
+    }
+
     usual = part.choices[0]
-    chosen = part.choices.first_where(id => portions[id] is not none) else {
+    chosen = @choose(part) else {
       if not part.is_garnish { return none }
       made.changes.add(Change { usual, substitute: none })
       continue
     }
 
     if chosen != usual { made.changes.add(Change { usual, substitute: chosen }) }
-    portion = portions[chosen] else panic("it was chosen because it's available")
+    portion = @portions[chosen] else panic("it was chosen because it's available")
     made.breaks.add_all(portion.breaks)
     made.changes.add_all(portion.changes)
   }
 
   made
+}
+
+fn Kitchen.choose(self, part: Part) -> ItemId? {
+  proved require every id in part.choices { id < @portions.size }
+  claim result == choice_in_use(@items, @out, part)
+
+  part.choices.first_where(id => @portions[id] is not none)
 }
