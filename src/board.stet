@@ -2,6 +2,7 @@
 import ./kitchen { Offer }
 import ./menu { Dish, Menu }
 import ./name { Name }
+import ./recipe_rules { can_make, plate_breaks }
 
 // What a screen subscribes to.
 pub type Topic = section(Name) | label(Name)
@@ -34,6 +35,8 @@ fn Topic.covers(self, dish: Dish) -> Bool {
 
 // A dish that can be served is still off under a label that it has lost.
 fn Board.offer_under(self, topic: Topic, dish: Size) -> read Offer? {
+  claim @shows(topic, dish, result)
+
   offer = try @offers[dish]
   if topic is :label(label) and not offer.labels.has(label) { return none }
   offer
@@ -41,6 +44,14 @@ fn Board.offer_under(self, topic: Topic, dish: Size) -> read Offer? {
 
 // What a new subscriber is told.
 pub fn Board.snapshot(self, menu: Menu, topic: Topic) -> List<Notice> {
+  // It hears about each of its own dishes and no others, and what it hears is right.
+  claim every notice in result { @is_right_notice(menu, topic, notice) }
+  claim every index, dish in menu.dishes {
+    if belongs_to(topic, dish) {
+      any notice in result { notice.dish == index }
+    }
+  }
+
   var notices = List<Notice>()
   for index, dish in menu.dishes {
     if topic.covers(dish) {
@@ -53,5 +64,75 @@ pub fn Board.snapshot(self, menu: Menu, topic: Topic) -> List<Notice> {
 
 // What a subscriber is told if it last heard about `earlier`.
 pub fn Board.news_since(self, earlier: Board, menu: Menu, topic: Topic) -> List<Notice> {
+  // It hears about one of its own dishes exactly when what it should show has changed.
+  claim every notice in result {
+    @is_right_notice(menu, topic, notice) and not earlier.shows(topic, notice.dish, notice.offer)
+  }
+
+  claim every index, dish in menu.dishes {
+    if belongs_to(topic, dish) and @offer_under(topic, index) != earlier.offer_under(topic, index) {
+      any notice in result { notice.dish == index }
+    }
+  }
+
+  // However the rest of the menu has changed, it hears nothing if its own dishes haven't.
+  spec is_unaffected = every index, dish in menu.dishes {
+    if belongs_to(topic, dish) { @offers.get(index) == earlier.offers.get(index) }
+  }
+
+  claim if is_unaffected { result.is_empty() }
+
   @snapshot(menu, topic).filter(notice => notice.offer != earlier.offer_under(topic, notice.dish))
+}
+
+// ## What the claims mean
+
+spec fn belongs_to(topic: Topic, dish: Dish) -> Bool {
+  topic == :section(dish.section) or any label in dish.labels { topic == :label(label) }
+}
+
+// Whether `shown` is what a screen on this topic should have for the dish.
+spec fn Board.shows(self, topic: Topic, dish: Size, shown: read Offer?) -> Bool {
+  if dish >= @offers.size { return false }
+  offer = @offers[dish] else return shown is none
+  match topic {
+    :label(label) if not offer.labels.has(label) => shown is none
+    else => shown == offer
+  }
+}
+
+spec fn Board.is_right_notice(self, menu: Menu, topic: Topic, notice: Notice) -> Bool {
+  notice.dish < menu.dishes.size
+    and belongs_to(topic, menu.dishes[notice.dish])
+    and @shows(topic, notice.dish, notice.offer)
+}
+
+// Whether the notice offers its dish just if it can be made and, on a label's screen, keeps to it.
+spec fn follows_recipe(menu: Menu, out: Set<Text>, topic: Topic, notice: Notice) -> Bool {
+  if notice.dish >= menu.dishes.size { return false }
+  recipe = menu.dishes[notice.dish].recipe
+  is_broken = topic is :label(label) and plate_breaks(menu.items, out, recipe, label)
+  (notice.offer is not none) == (can_make(menu.items, out, recipe) and not is_broken)
+}
+
+// From the shortages to the notices: no screen is offered a dish that can't be made or that breaks
+// its label, and none is told that any other dish is off.
+pub proof fn notices_follow_recipes(
+  menu: Menu,
+  revision: Int,
+  out: Set<Text>,
+  earlier: Board,
+  topic: Topic,
+) {
+  require earlier.offers.size == menu.dishes.size  // Both boards are for the same menu.
+
+  claim if Board.new(menu, revision, out) returns board {
+    every notice in board.snapshot(menu, topic) { follows_recipe(menu, out, topic, notice) }
+  }
+
+  claim if Board.new(menu, revision, out) returns board {
+    every notice in board.news_since(earlier, menu, topic) {
+      follows_recipe(menu, out, topic, notice)
+    }
+  }
 }
