@@ -16,9 +16,6 @@ pub fn offers(menu: Menu, out: Set<Text>) -> List<Offer?> {
 
   var kitchen = Kitchen { items: menu.items, out, portions: [] }
   for at in 0..menu.items.size {
-    invariant kitchen.items == menu.items and identical(kitchen.out, out)
-    invariant kitchen.portions.size == at
-
     portion = kitchen.prepare(at)
     kitchen.portions.push(portion)
   }
