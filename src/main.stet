@@ -28,6 +28,15 @@ fn read_menu(path: Path) -> Menu {
   }
 }
 
+// If the item was only renamed, its dishes would otherwise come back without anybody noticing.
+fn warn_of_stray_shortages(menu: Menu) {
+  for name in database.state().shortages.all().keys() {
+    if not menu.has_item(name) {
+      Log.line("{name} is out but isn't on the menu. If it was renamed, send OUT for its new name")
+    }
+  }
+}
+
 fn run_listener(address: net.Address, menu: Menu, tokens: config.Tokens) {
   has_listened = listener.serve(
     address.host,
@@ -49,6 +58,7 @@ fn main() {
   tokens = config.tokens_from_env("COOKS")
   data: Path = options.data?.path() else "data"
   with saved_state.Store = database.open_in(data), Latest = latest.Cache() {
+    warn_of_stray_shortages(menu)
     database.upkeep().run(() => run_listener(options.listen, menu, tokens))
   }
 }

@@ -139,7 +139,9 @@ test "a shortage outlasts its place on the menu, until a cook ends it" {
   with_server(() => {
     expect send("ann", "OUT lemon") == ["OK"]
     scenarios.write_file("menu.json", menu_json.replace("lemon", "lime"))
+    since = scenarios.checkpoint()
     start([])
+    expect since.was_logged("is out but isn't on the menu")
     expect shortages() == ["lemon"]
     sign_in("bo", bo_token)
     expect send("bo", "BACK lemon\nBACK lemon") == ["OK", "ERR missing lemon"]

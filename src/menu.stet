@@ -18,7 +18,7 @@ pub data Dish { name: Name, section: Name, labels: List<Name>, recipe: List<Part
 pub data Menu { labels: List<Name>, items: List<Item>, dishes: List<Dish> }
   where items_are_in_order(items) and dishes.all(dish => uses_only_first(items.size, dish.recipe))
 
-pub fn Menu.has_item(self, name: Name) -> Bool { @items.any(item => item.name == name) }
+pub fn Menu.has_item(self, name: Str) -> Bool { @items.any(item => item.name == name) }
 
 fn items_are_in_order(items: [Item]) -> Bool {
   every id in 0..items.size { uses_only_first(id, items[id].recipe) }
