@@ -16,3 +16,19 @@
 5. A screen that has read all of its notices shows the menu as it is now.
 6. A shortage or a return that got `OK` isn't forgotten, even in a power cut.
 7. Only a cook can publish a shortage or a return.
+
+## Other rules
+- A sauce that a cook marks `OUT` stays out until its own `BACK`, whatever its ingredients do. A sauce
+  with a missing ingredient counts as unavailable, since the broker knows nothing of batches in stock.
+- A dish can't be marked `OUT` itself. Give it an ingredient of its own for that.
+- An altered sauce is still preferred to its substitutes.
+- All the names in one `OUT` or `BACK` take effect together, so no screen sees a state in between.
+- Repeating `OUT`, `BACK` or `UNSUB` gets `OK` and changes nothing. Repeating `SUB` sends the topic's
+  dishes again.
+- A screen that falls behind skips to the latest menu, so it may never hear of a brief shortage.
+- A label's screen isn't told why a dish is off, and hears no more of it until it can be offered there.
+- A dish that's in two of a connection's topics gets a notice for each.
+- A shortage whose name leaves the menu is kept until a cook sends `BACK`, and the log warns of it at
+  each start.
+- A connection that has neither subscribed nor signed in is closed after a minute of silence.
+- The log says which cook published each shortage and return.
