@@ -1,7 +1,10 @@
 // Follows the recipes to decide what the kitchen can serve while some items are out.
 import ./menu { Dish, Item, ItemId, Menu, Part }
 import ./name { Name }
-import ./recipe_rules { can_make, choice_in_use, is_available, item_breaks, plate_breaks }
+import ./recipe_rules {
+  can_make, choice_in_use, is_as_usual, is_available, item_breaks, item_has_change, plate_breaks,
+  plate_has_change, plate_is_as_usual,
+}
 
 // A part that isn't made with its usual choice. With no substitute, it's a garnish that's left off.
 pub data Change { usual: ItemId, substitute: ItemId? }
@@ -37,6 +40,12 @@ pub spec fn is_right_offer(items: [Item], out: Set<Text>, dish: Dish, offer: Off
       is_needed(items, out, change)
         and every label in served.labels { not substitute_breaks(items, change, label) }
     }
+    // It lists every change to its plate, and no other.
+    and every change: Change {
+      served.changes.has(change) == plate_has_change(items, out, dish.recipe, change)
+    }
+    // So it passes for unaltered exactly when nothing that usually goes into it has run out.
+    and served.changes.is_empty() == plate_is_as_usual(items, out, dish.recipe)
 }
 
 // Nothing is replaced or left off while it's available, and no substitute has run out.
@@ -61,10 +70,14 @@ spec fn has_right_changes(items: [Item], out: Set<Text>, portion: Portion) -> Bo
 }
 
 spec fn is_right_portion(items: [Item], out: Set<Text>, id: Int, portion: Portion?) -> Bool {
-  made = portion else return not is_available(items, out, id)
+  made = portion else return not is_available(items, out, id) and not is_as_usual(items, out, id)
   is_available(items, out, id)
     and has_right_changes(items, out, made)
     and every label: Name { made.breaks.has(label) == item_breaks(items, out, id, label) }
+    and every change: Change {
+      made.changes.has(change) == item_has_change(items, out, id, change)
+    }
+    and made.changes.is_empty() == is_as_usual(items, out, id)
 }
 
 // `portions` has one for each item that's been prepared so far, or none if it isn't available.
@@ -109,6 +122,15 @@ fn Kitchen.follow(self, recipe: [Part]) -> Portion? {
     }
   }
 
+  claim if result is some(whole) {
+    every change: Change {
+      whole.changes.has(change) == plate_has_change(@items, @out, recipe, change)
+    }
+  }
+
+  claim (result is some(whole) and whole.changes.is_empty())
+    == plate_is_as_usual(@items, @out, recipe)
+
   var made = Portion {}
   for at, part in recipe {
     invariant can_make(@items, @out, recipe[..at])
@@ -116,6 +138,12 @@ fn Kitchen.follow(self, recipe: [Part]) -> Portion? {
     invariant every label: Name {
       made.breaks.has(label) == plate_breaks(@items, @out, recipe[..at], label)
     }
+
+    invariant every change: Change {
+      made.changes.has(change) == plate_has_change(@items, @out, recipe[..at], change)
+    }
+
+    invariant made.changes.is_empty() == plate_is_as_usual(@items, @out, recipe[..at])
 
     usual = part.choices[0]
     chosen = @choose(part) else {

@@ -1,5 +1,6 @@
-// What the claims mean by "available" and "breaks a label". These functions read the recipes from
-// the top down, share nothing with the code that they judge, and never run.
+// What the claims mean by "available", "breaks a label" and "changed". These functions read the
+// recipes from the top down, share no logic with the code that they judge, and never run.
+import ./kitchen { Change }
 import ./menu { Item, Part }
 import ./name { Name }
 
@@ -40,4 +41,50 @@ pub spec fn plate_breaks(items: [Item], out: Set<Text>, recipe: [Part], label: N
   any part in recipe {
     choice_in_use(items, out, part) is some(choice) and item_breaks(items, out, choice, label)
   }
+}
+
+// Whether the change names this part's usual choice, and what's in use instead, if anything is.
+pub spec fn is_change_to(items: [Item], out: Set<Text>, part: Part, change: Change) -> Bool {
+  change.usual == part.choices[0]
+    and change.substitute == choice_in_use(items, out, part)
+    and change.substitute != change.usual
+}
+
+// An item has the changes to its own parts, and those of whatever now goes into it.
+pub spec fn item_has_change(items: [Item], out: Set<Text>, id: Int, change: Change) -> Bool {
+  decreases id
+
+  0 <= id < items.size and any part in items[id].recipe {
+    is_change_to(items, out, part, change)
+      or (choice_in_use(items, out, part) is some(choice)
+        and choice < id
+        and item_has_change(items, out, choice, change))
+  }
+}
+
+pub spec fn plate_has_change(
+  items: [Item],
+  out: Set<Text>,
+  recipe: [Part],
+  change: Change,
+) -> Bool {
+  any part in recipe {
+    is_change_to(items, out, part, change)
+      or (choice_in_use(items, out, part) is some(choice)
+        and item_has_change(items, out, choice, change))
+  }
+}
+
+// An item is as usual if neither it nor anything that usually goes into it has run out. This is how
+// a diner would put it, so it doesn't rest on the rules above.
+pub spec fn is_as_usual(items: [Item], out: Set<Text>, id: Int) -> Bool {
+  decreases id
+
+  0 <= id < items.size and not out.has(items[id].name) and every part in items[id].recipe {
+    part.choices[0] < id and is_as_usual(items, out, part.choices[0])
+  }
+}
+
+pub spec fn plate_is_as_usual(items: [Item], out: Set<Text>, recipe: [Part]) -> Bool {
+  every part in recipe { is_as_usual(items, out, part.choices[0]) }
 }
