@@ -1,5 +1,6 @@
 // The lines that clients send and receive. README.md lists them.
 import ./board { Notice, Topic }
+import ./kitchen { Change }
 import ./menu { Menu }
 import ./name { Name }
 
@@ -59,13 +60,23 @@ pub fn topic_word(topic: Topic) -> Text {
 }
 
 pub fn notice_line(menu: Menu, topic: Topic, notice: Notice) -> Text {
+  claim is_line_for(menu, topic, notice, result)
+
+  // An altered dish is never sent as AVAILABLE, and one that's off is never sent as anything else.
+  claim result.starts_with("AVAILABLE")
+    == (notice.offer is some(offer) and offer.changes.is_empty())
+  claim result.starts_with("OFF") == (notice.offer is none)
+
   subject = "{topic_word(topic)} {menu.dishes[notice.dish].name}"
   offer = notice.offer else return "OFF {subject}\n"
   labels = offer.labels.join(",")
   if offer.changes.is_empty() { return "AVAILABLE {subject} labels={labels}\n" }
 
   var swapped = List<Text>(), without = List<Text>()
-  for change in offer.changes {
+  for at, change in offer.changes {
+    invariant swapped == swapped_words(menu, offer.changes[..at])
+    invariant without == without_words(menu, offer.changes[..at])
+
     usual = menu.items[change.usual].name
     match change.substitute {
       some(id) => swapped.push("{usual}:{menu.items[id].name}")
@@ -86,3 +97,36 @@ pub fn Refusal.line(self) -> Text {
     :try_later => "ERR try-later\n"
   }
 }
+
+// ## What the claims mean
+
+// The three forms of a notice, as README.md gives them.
+pub spec fn is_line_for(menu: Menu, topic: Topic, notice: Notice, line: [u8]) -> Bool {
+  if notice.dish >= menu.dishes.size { return false }
+  subject = match topic {
+    :section(name) => "section:{name} {menu.dishes[notice.dish].name}"
+    :label(name) => "label:{name} {menu.dishes[notice.dish].name}"
+  }
+
+  offer = notice.offer else return line == "OFF {subject}\n"
+  labels = offer.labels.join(",")
+  if offer.changes.is_empty() { return line == "AVAILABLE {subject} labels={labels}\n" }
+  swapped = swapped_words(menu, offer.changes).join(",")
+  without = without_words(menu, offer.changes).join(",")
+  line == "ALTERED {subject} labels={labels} swapped={swapped} without={without}\n"
+}
+
+spec fn swapped_words(menu: Menu, changes: [Change]) -> List<List<u8>> {
+  changes.filter(change => change.substitute is not none).map(change => word_for(menu, change))
+}
+
+spec fn without_words(menu: Menu, changes: [Change]) -> List<List<u8>> {
+  changes.filter(change => change.substitute is none).map(change => word_for(menu, change))
+}
+
+spec fn word_for(menu: Menu, change: Change) -> [u8] {
+  substitute = change.substitute else return name_of(menu, change.usual)
+  name_of(menu, change.usual) + ":" + name_of(menu, substitute)
+}
+
+spec fn name_of(menu: Menu, id: Size) -> [u8] { menu.items.get(id)?.name else "" }
