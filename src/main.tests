@@ -157,6 +157,25 @@ test "the broker doesn't start with a mistake in its menu" {
   })
 }
 
+// If it did, the garnish would be left out of the recipe, along with the labels that it breaks.
+test "the broker doesn't start with a misspelled field in its menu" {
+  scenarios.run(main, autostart: false, () => {
+    scenarios.write_file("menu.json", menu_json.replace("garnishes", "garnish"))
+    result = scenarios.run_command("COOKS=ann:{ann_token} --listen 127.0.0.1:8090 --menu menu.json")
+    expect result.exit_code == 2
+    expect result.stderr.contains("garnish")
+  })
+}
+
+test "the broker doesn't start if an ingredient is listed twice" {
+  scenarios.run(main, autostart: false, () => {
+    scenarios.write_file("menu.json", menu_json.replace(`"cream":`, `"cream": [], "cream":`))
+    result = scenarios.run_command("COOKS=ann:{ann_token} --listen 127.0.0.1:8090 --menu menu.json")
+    expect result.exit_code == 2
+    expect result.stderr.contains(":15: a value appears twice")
+  })
+}
+
 // ## Screens
 
 test "a new subscriber is told about each of its dishes" {

@@ -2,6 +2,10 @@
 import json { Json }
 import ./kitchen
 import ./menu { Dish, Item, ItemId, Menu, Part }
+import ./menu_rules {
+  are_named, has_ingredients, has_sauces, is_dish_for, is_menu_for, is_recipe_for,
+  keeps_labels_as_usual,
+}
 import ./name { Name }
 
 // These limits are far above a real menu's. They bound the work and the notices for one shortage.
@@ -9,7 +13,7 @@ pub const max_bytes = 32 << 20
 const max_parts = 250  // in one recipe, counting those of its sauces
 
 type Labels = List<Name> where it.size <= 32, "can have 32 labels at most"
-type Choices = List<Name> where 1 <= it.size <= 8, "must have 1 to 8 choices"
+pub type Choices = List<Name> where 1 <= it.size <= 8, "must have 1 to 8 choices"
 type Needs = List<Choices> where it.size > 0, "can't be empty"
 
 pub data SauceEntry { name: Name, needs: Needs, garnishes: List<Choices> = [] }
@@ -56,8 +60,26 @@ pub Mistake is Shown {
 }
 
 pub fn MenuFile.to_menu(self) -> Menu {
+  claim if succeeds { is_menu_for(self, result) }
+
+  // A name means one thing, to the cooks and to the screens.
+  claim if succeeds { result.items.all_distinct(item => item.name) }
+  claim if succeeds { result.dishes.all_distinct(dish => dish.name) }
+
+  // No dish has a label that the ingredients weren't asked about, which nothing could ever break.
+  claim if succeeds {
+    every dish in result.dishes {
+      every label in dish.labels { result.labels.has(label) }
+    }
+  }
+
+  claim if succeeds { keeps_labels_as_usual(result) }
+
   var pantry = Pantry {}
   for key, suits in @ingredients {
+    invariant has_ingredients(self, pantry.items, pantry.items.size)
+    invariant @ingredients.entry_list()[pantry.items.size..] == _rest.entry_list()
+
     name = Name.of(key) else fail Mistake { at: key, problem: :bad_name }
     @check_labels(name, suits)
 
@@ -65,13 +87,25 @@ pub fn MenuFile.to_menu(self) -> Menu {
     pantry.add(Item { name, breaks: @labels.filter(label => not suits.has(label)), recipe: [] })
   }
 
-  for sauce in @sauces {
+  for at, sauce in @sauces {
+    invariant pantry.items.size == @ingredients.size + at
+    invariant has_ingredients(self, pantry.items, @ingredients.size)
+    invariant has_sauces(self, pantry.items, at)
+
     recipe = pantry.link_recipe(sauce.name, sauce.needs, sauce.garnishes)
     pantry.add(Item { name: sauce.name, breaks: [], recipe })
   }
 
   var dishes = List<Dish>(), dish_names = Set<Text>()
-  for dish in @dishes {
+  for at, dish in @dishes {
+    invariant dishes.size == at
+    invariant every index, made in dishes { is_dish_for(pantry.items, @dishes[index], made) }
+    invariant every made in dishes { dish_names.has(made.name) }
+    invariant dishes.all_distinct(made => made.name)
+    invariant every made in dishes {
+      every label in made.labels { @labels.has(label) }
+    }
+
     if not dish_names.add(dish.name) { fail Mistake { at: dish.name, problem: :listed_twice } }
     @check_labels(dish.name, dish.labels)
     dishes.push(Dish {
@@ -89,6 +123,8 @@ pub fn MenuFile.to_menu(self) -> Menu {
 
 // Without this, a dish could earn a label just while something is out.
 fn check_usual_recipes(menu: Menu) {
+  claim succeeds == keeps_labels_as_usual(menu)
+
   for index, offer in kitchen.offers(menu, Set()) {
     dish = menu.dishes[index]
     usual = offer else panic("with nothing out, every dish can be made")
@@ -106,15 +142,19 @@ fn MenuFile.check_labels(self, at: Name, labels: [Name]) {
 
 // The items that have been read so far, and the most parts that each one can bring to a plate.
 type Pantry { items: List<Item> = [], ids: Map<Text, ItemId> = Map(), part_counts: List<Int> = [] }
+  claim every name, id in @ids { id < @items.size and @items[id].name == name }
+  claim every id, item in @items { @ids.get(item.name) == id }
 
 fn Pantry.add(edit self, take item: Item) {
   if @ids.has(item.name) { fail Mistake { at: item.name, problem: :listed_twice } }
-  @ids[item.name] = @items.size
   @part_counts.push(@count_parts(item.recipe))
+  @ids[item.name] = @items.size
   @items.push(item)
 }
 
 fn Pantry.link_recipe(self, at: Name, needs: [Choices], garnishes: [Choices]) -> List<Part> {
+  claim if succeeds { is_recipe_for(@items, needs, garnishes, result) }
+
   recipe = needs.map(choices => Part { choices: @link_choices(at, choices), is_garnish: false })
     + garnishes.map(choices => Part { choices: @link_choices(at, choices), is_garnish: true })
   if @count_parts(recipe) > max_parts { fail Mistake { at, problem: :too_many_parts } }
@@ -122,6 +162,8 @@ fn Pantry.link_recipe(self, at: Name, needs: [Choices], garnishes: [Choices]) ->
 }
 
 fn Pantry.link_choices(self, at: Name, choices: Choices) -> List<ItemId> {
+  claim if succeeds { are_named(@items, result, choices) }
+
   choices.map(name => @ids.get(name) else fail Mistake { at, problem: :unknown_item(name) })
 }
 

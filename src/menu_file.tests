@@ -19,6 +19,26 @@ test "a recipe keeps its choices in the chef's order" {
   expect soup.map(part => part.is_garnish) == [false, false, true]
 }
 
+test "a sauce's garnish is on the plate, so it can break a dish's label" {
+  olive_oil = `["olive-oil"]]`
+  expect read_with(olive_oil, olive_oil + `, "garnishes": [["cream"]]`) fails Mistake {
+    at: "green-pasta",
+    problem: :broken_label("vegan"),
+  }
+
+  menu = read_with(olive_oil, olive_oil + `, "garnishes": [["lemon", "cream"]]`)
+  expect kitchen.offers(menu, Set())[1]?.labels == ["vegan", "vegetarian"]
+  expect kitchen.offers(menu, Set.of<Text>(["lemon"]))[1]?.labels == ["vegetarian"]
+  expect kitchen.offers(menu, Set.of<Text>(["lemon", "cream"]))[1]?.labels
+    == ["vegan", "vegetarian"]
+}
+
+test "a name can't have the protocol's punctuation, and has 1 to 40 characters" {
+  expect read_with("sorbet", "x".repeat(40)).dishes[3].name.size == 40
+  name = each("", "x".repeat(41), "a b", "a,b", "a:b", "a=b", `a\nb`, "crème")
+  expect read_with("sorbet", name) fails json.Error { .. }
+}
+
 test "a mistake in a name is refused" {
   expect read_with(`"lemon":`, `"Lemon":`) fails Mistake { at: "Lemon", problem: :bad_name }
   expect read_with(`"name": "pesto"`, `"name": "rice"`) fails Mistake {
@@ -55,9 +75,11 @@ test "a sauce can't go into itself, even as a substitute or through another sauc
   }
 }
 
-test "a recipe needs something, and a part has a choice" {
+test "a recipe needs something, and a part has 1 to 8 choices" {
   expect read_with(`[["lemon"]]`, `[]`) fails json.Error { .. }
   expect read_with(`[["lemon"]]`, `[[]]`) fails json.Error { .. }
+  expect read_with(`["lemon"]`, `["lemon"` + `, "rice"`.repeat(7) + "]") succeeds
+  expect read_with(`["lemon"]`, `["lemon"` + `, "rice"`.repeat(8) + "]") fails json.Error { .. }
 }
 
 test "a recipe has 250 parts at most, counting those of its substitute sauces" {
