@@ -13,13 +13,32 @@ pub type State {
 pub State is store.Tables
 
 pub State is saved_state.Stored {
-  fn rules(_before: State, _after: State, edit _tx: saved_state.Tx) {}
+  // Screens and the shared board look only at the revision to tell whether they're up to date, so
+  // one revision must never stand for two sets of shortages.
+  fn rules(before: State, after: State, edit tx: saved_state.Tx) {
+    kept_order = tx.keeps_rule("the revision never goes down", after.revision >= before.revision)
+    proved require kept_order
+
+    is_unchanged = after.shortages.all_changes(before.shortages, (_, _, _) => false)
+    kept_rise = tx.keeps_rule(
+      "the revision rises when the shortages change",
+      is_unchanged or after.revision > before.revision,
+    )
+    proved require kept_rise
+  }
 }
 
 pub const database = saved_state.Database<State>.new()
 
 // A name that's already out keeps its first report.
 pub fn State.run_out(edit self, names: [Name], shortage: Shortage) {
+  claim every name in names { @is_out(name) }
+  claim every other: Text {
+    if (old self).is_out(other) or not names.any(name => name == other) {
+      @shortages.row(other) == (old @shortages).row(other)
+    }
+  }
+
   for name in names {
     if @shortages.has(name) { continue }
     @shortages.insert(name, shortage)
@@ -28,9 +47,16 @@ pub fn State.run_out(edit self, names: [Name], shortage: Shortage) {
 }
 
 pub fn State.bring_back(edit self, names: [Name]) {
+  claim every name in names { not @is_out(name) }
+  claim every other: Text {
+    if not names.any(name => name == other) { @shortages.row(other) == (old @shortages).row(other) }
+  }
+
   for name in names {
     if not @shortages.has(name) { continue }
     @shortages.remove(name)
     @revision += 1
   }
 }
+
+pub spec fn State.is_out(self, name: Text) -> Bool { @shortages.row(name) is not none }
