@@ -1,5 +1,5 @@
 // What's on offer at one moment, and what a screen has to be told about it.
-import ./kitchen { Offer }
+import ./kitchen { is_right_offer, Offer }
 import ./menu { Dish, Menu }
 import ./name { Name }
 import ./recipe_rules { can_make, plate_breaks }
@@ -14,6 +14,8 @@ pub type Board { pub readonly revision: Int, offers: List<Offer?> }
 pub data Notice { dish: Size, offer: read Offer? }
 
 pub fn Board.new(menu: Menu, revision: Int, out: Set<Text>) -> Board {
+  claim result.revision == revision
+
   Board { revision, offers: kitchen.offers(menu, out) }
 }
 
@@ -107,12 +109,16 @@ spec fn Board.is_right_notice(self, menu: Menu, topic: Topic, notice: Notice) ->
     and @shows(topic, notice.dish, notice.offer)
 }
 
-// Whether the notice offers its dish just if it can be made and, on a label's screen, keeps to it.
+// Whether the notice offers its dish just if it can be made and, on a label's screen, keeps to it,
+// and whether it then has the right labels and changes.
 spec fn follows_recipe(menu: Menu, out: Set<Text>, topic: Topic, notice: Notice) -> Bool {
   if notice.dish >= menu.dishes.size { return false }
   recipe = menu.dishes[notice.dish].recipe
   is_broken = topic is :label(label) and plate_breaks(menu.items, out, recipe, label)
   (notice.offer is not none) == (can_make(menu.items, out, recipe) and not is_broken)
+    and if notice.offer is some(offer) {
+      is_right_offer(menu.items, out, menu.dishes[notice.dish], offer)
+    }
 }
 
 // From the shortages to the notices: no screen is offered a dish that can't be made or that breaks

@@ -1,8 +1,9 @@
 // The board for the saved shortages. It's worked out once after each change, and all the screens
 // share it.
+import server/saved_state
 import ./board { Board }
 import ./menu { Menu }
-import ./state { database }
+import ./state { database, State }
 
 pub shared port Latest = Cache { get, put }
 
@@ -15,6 +16,20 @@ fn Cache.get(self) -> Frozen<Board>? { @board }
 fn Cache.put(edit self, take board: Frozen<Board>) { @board = board }
 
 pub fn current_board(menu: Menu) -> Frozen<Board> {
+  // Whether it's cached or not, the board has the revision that's saved now.
+  claim any saved_state.Database<State>.state(_) returned state {
+    result.revision == state.revision
+  }
+
+  // A board is only made from the shortages that were saved under its revision. State.rules keeps
+  // a revision from being used twice, so a cached board is as good as a fresh one.
+  claim before Board.new(for_menu, revision, out) {
+    last saved_state.Database<State>.state(_) returned state
+      and identical(for_menu, menu)
+      and revision == state.revision
+      and every name: Text { out.has(name) == state.is_out(name) }
+  }
+
   state = database.state()
   if Latest.get() is some(cached) and cached.revision == state.revision { return cached }
 

@@ -10,11 +10,15 @@ import tasks
 import server/config
 import server/listener
 import server/saved_state
+import ./board
 import ./latest { Latest }
 import ./menu { Menu }
 import ./menu_file { MenuFile }
 import ./state { database }
 import ./talk
+
+// Every board is made from the saved shortages.
+claim never uses board.Board.new except [latest.current_board]
 
 data Options is cli.Cli {
   listen: net.Address,  // where cooks and screens connect
