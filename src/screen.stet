@@ -18,15 +18,61 @@ pub fn Screen.revision(self) -> Int { @told.revision }
 pub fn Screen.is_subscribed(self) -> Bool { not @topics.is_empty() }
 
 pub fn Screen.subscribe(edit self, edit connection: listener.Connection, menu: Menu, topic: Topic) {
+  // It's sent the topic from the board that it will next be compared with, so it misses nothing.
+  claim if succeeds {
+    last send_notices(_, _, sent_topic, notices) returned _
+      and sent_topic == topic
+      and notices == @told.snapshot(menu, topic)
+  }
+
+  // Its other topics have been brought up to that board.
+  claim if succeeds {
+    any Screen.catch_up(caught_up) returned _ { identical(caught_up.told, @told) }
+  }
+
+  claim if succeeds {
+    every each: Topic {
+      @topics.has(each) == (each == topic or (old @topics).has(each))
+    }
+  }
+
   @catch_up(edit connection, menu)
   @topics.push_unique(topic)
   send_notices(edit connection, menu, topic, @told.snapshot(menu, topic))
 }
 
-pub fn Screen.unsubscribe(edit self, topic: Topic) { @topics.retain(each => each != topic) }
+pub fn Screen.unsubscribe(edit self, topic: Topic) {
+  claim every each: Topic {
+    @topics.has(each) == (each != topic and (old @topics).has(each))
+  }
+
+  claim identical(@told, old @told)
+
+  @topics.retain(each => each != topic)
+}
 
 // Sends what has changed on this screen since it was last told.
 pub fn Screen.catch_up(edit self, edit connection: listener.Connection, menu: Menu) {
+  // It's only sent the news for its own topics, from the board that it knew to the current one.
+  claim before send_notices(_, _, topic, notices) {
+    last current_board returned latest
+      and (old @topics).has(topic)
+      and notices == latest.news_since(old @told, menu, topic)
+  }
+
+  // It only moves on to that board once every one of its topics has been sent.
+  claim if succeeds {
+    last current_board returned latest
+      and if latest.revision == old @told.revision {
+        identical(@told, old @told)
+      } else {
+        identical(@told, latest)
+          and every topic in @topics { send_notices(topic: topic) returned _ }
+      }
+  }
+
+  claim @topics == old @topics
+
   current = current_board(menu)
   if current.revision == @told.revision { return }
   for topic in @topics {
