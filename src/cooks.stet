@@ -3,6 +3,7 @@ import net
 import server/auth_throttle
 import server/config
 import server/rules
+import server/saved_state
 import ./menu { Menu }
 import ./name { Name }
 import ./protocol { Refusal }
@@ -20,11 +21,17 @@ pub fn sign_in(socket: net.Conn, token: Str, tokens: config.Tokens) -> Cook {
 
 // Returns once the shortage is on disk.
 pub fn Cook.publish_shortage(self, menu: Menu, names: [Name]) {
+  claim if succeeds { saved_state.Database.change returned _ }
+  claim saved_state.Database.change.calls.size <= 1
+
   for name in names {
     if not menu.has_item(name) { fail Refusal.missing(name) }
   }
 
   database.change(rules.no_caller(), (state, tx) => {
+    claim every name in names { state.is_out(name) }
+    claim saved_state.Tx.allow_when_full called
+
     tx.allow_when_full()  // The menu bounds this data, and a diner's safety may depend on it.
     state.run_out(names, Shortage { since: tx.now })
     tx.log_after_commit("{@name} says out: {names.join(" ")}")
@@ -33,6 +40,9 @@ pub fn Cook.publish_shortage(self, menu: Menu, names: [Name]) {
 
 // Returns once the return is on disk.
 pub fn Cook.publish_return(self, menu: Menu, names: [Name]) {
+  claim if succeeds { saved_state.Database.change returned _ }
+  claim saved_state.Database.change.calls.size <= 1
+
   // A shortage that was saved under an earlier menu can still be ended.
   for name in names {
     if not menu.has_item(name) and not database.state().shortages.has(name) {
@@ -41,6 +51,8 @@ pub fn Cook.publish_return(self, menu: Menu, names: [Name]) {
   }
 
   database.change(rules.no_caller(), (state, tx) => {
+    claim every name in names { not state.is_out(name) }
+
     state.bring_back(names)
     tx.log_after_commit("{@name} says back: {names.join(" ")}")
   })

@@ -357,6 +357,20 @@ test "a cook is told when a shortage can't be saved" {
   })
 }
 
+test "a shortage and its return are still saved when other files have filled the disk" {
+  with_server(() => {
+    scenarios.main_host().edit_disk((edit disk) => disk.free_bytes = 0)
+    publish("OUT basil rocket")
+    start([])
+    scenarios.main_host().edit_disk((edit disk) => disk.free_bytes = 0)
+    sign_in("bo", bo_token)
+    expect send("bo", "BACK rocket") == ["OK"]
+    power_loss()
+    start([])
+    expect shortages() == ["basil"]
+  })
+}
+
 test "whatever fails, a request is saved whole or not at all, and a confirmed one is kept" {
   with_server(() => {
     reply = simulate(() => send("ann", "OUT basil rocket"))

@@ -73,6 +73,13 @@ fn Client.respond(
   tokens: config.Tokens,
   request: Request,
 ) -> Text {
+  // A shortage or a return only gets OK once it has been saved, under the names that were sent.
+  claim if succeeds and request is :out(names) { Cook.publish_shortage(names: names) returned _ }
+  claim if succeeds and request is :back(names) { Cook.publish_return(names: names) returned _ }
+
+  // No dish comes back unless a cook asked for that.
+  claim before Cook.publish_return(_, _, names) { request == :back(names) }
+
   match request {
     :sign_in(token) => @cook = cooks.sign_in(connection.socket, token, tokens)
     :out(names) => @as_cook().publish_shortage(menu, names)
