@@ -61,9 +61,15 @@ trusting what it shows, and subscribe again. An ordering page can `PING` just be
 |-|-|
 | `bad`, `missing NAME`, `cooks-only` | The arguments are malformed, the menu has no such name, or you haven't signed in. Nothing changed |
 | `down` | The disk failed, so the change may not be saved. It's safe to send it again |
-| `unknown`, `too-long`, `denied`, `try-later`, `full` | It isn't a command, the line is too long, the token is wrong, there were too many wrong ones, or the broker is full. The connection closes |
+| `unknown`, `too-long`, `denied`, `try-later`, `full` | It isn't a command, the line is too long, the token is wrong, a public address has tried too many (see below), or the broker is full. The connection closes |
 
 Anyone who can connect may subscribe, and nothing is encrypted, so keep it on a network that you trust.
+
+**On a restaurant's own network, nothing limits how many tokens a client may try.** A wrong one gets
+`ERR denied` and closes the connection, but the client can connect again at once. Only a public address
+ever gets `try-later`: after 30 wrong tokens, it has one more try every 2 seconds. Even there, a token of
+16 bytes or more is always checked. So it's a long, random token that keeps strangers out. The broker
+accepts a shorter one, and warns of it in the log.
 
 ## The menu file
 Start from menu.json. To change the menu, edit the file and restart. The broker won't start if the

@@ -12,6 +12,8 @@ import ./state { database, Shortage }
 pub type Cook { name: Text }
 
 pub fn sign_in(socket: net.Conn, token: Str, tokens: config.Tokens) -> Cook {
+  claim succeeds == auth_throttle.verify_token_text(token: token, tokens: tokens) returned :valid(_)
+
   match auth_throttle.verify_token_text(socket, token, tokens) {
     :valid(name) => Cook { name }
     :invalid => fail Refusal.denied

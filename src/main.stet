@@ -11,11 +11,20 @@ import server/config
 import server/listener
 import server/saved_state
 import ./board
+import ./cooks
 import ./latest { Latest }
 import ./menu { Menu }
 import ./menu_file { MenuFile }
 import ./state { database }
 import ./talk
+
+// The shortages are only changed for a connection that has signed in as a cook.
+claim before saved_state.Database.change inside talk.handle_connection { cooks.sign_in returned _ }
+
+claim never uses saved_state.Database.change except [
+  cooks.Cook.publish_shortage,
+  cooks.Cook.publish_return,
+]
 
 // Every board is made from the saved shortages.
 claim never uses board.Board.new except [latest.current_board]

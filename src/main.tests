@@ -114,6 +114,34 @@ test "a wrong token closes the connection, and the lines after it aren't run" {
   })
 }
 
+// Tries a token on a new connection, with a shortage right behind it, and expects to be cut off.
+fn guess(token: Str) -> Text {
+  reply = write_bytes("guesser", "COOK {token}\nOUT basil\n", 1s)
+  expect reply.is_closed()
+  scenarios.close("guesser")
+  reply.bytes().utf8_lossy()
+}
+
+test "a local address may try any number of wrong tokens" {
+  with_server(() => {
+    for _ in 0..50 { expect guess("short") == "ERR denied\n" }
+    expect shortages() == []
+  })
+}
+
+test "a public address is cut off after 30 wrong tokens, but only for short ones" {
+  with_server(() => {
+    // A scene's clients are all local, so this answers for the network, with answers to spare.
+    outsider = net.PeerKey { network: 7, subnet: 7, is_public: true }
+    for _ in 0..200 { Net.peer_key.answer_next(outsider) }
+    for _ in 0..30 { expect guess("short") == "ERR denied\n" }
+    expect guess("short") == "ERR try-later\n"
+    expect guess("0123456789abcdef") == "ERR denied\n"
+    expect shortages() == []
+    sign_in("bo", bo_token)
+  })
+}
+
 test "the log says who published, and has no token" {
   with_server(() => {
     since = scenarios.checkpoint()
@@ -121,6 +149,32 @@ test "the log says who published, and has no token" {
     expect send("bo", "OUT basil") == ["OK"]
     expect since.was_logged(`"bo" says out: basil`)
     expect not since.was_logged(bo_token)
+  })
+}
+
+test "a token that's mistyped, or sent in the wrong way, isn't repeated, logged or saved" {
+  with_server(() => {
+    since = scenarios.checkpoint()
+    expect guess("{bo_token}0") == "ERR denied\n"
+    expect send("clumsy", "COOK bo {bo_token}\n{bo_token}") == ["ERR bad", "ERR unknown"]
+    sign_in("bo", bo_token)
+    expect send("bo", "OUT basil") == ["OK"]
+
+    expect since.places_reached("basil") == [:log]
+      and scenarios.count_writes_containing("basil") > 0
+    expect since.places_reached(bo_token) == [] and scenarios.count_writes_containing(bo_token) == 0
+  })
+}
+
+test "a stranger's replies don't depend on the cooks' names or tokens" {
+  with_server(() => {
+    publish("OUT basil")
+    requests = "SHORTAGES\nSUB label:vegan\nBACK basil\nCOOK\nCOOK {ann_token[..15]}"
+    replies = send("stranger", requests)
+    expect replies.last() == "ERR denied"
+    start(["COOKS=cy:90e3b1c7d24f6a58"])
+    expect send("stranger again", requests) == replies
+    expect guess(ann_token) == "ERR denied\n"
   })
 }
 
