@@ -1,6 +1,9 @@
 // These tests run the real main on a simulated network, disk and clock.
+import json
+import random
 import tasks
 import server/scenarios { power_loss, set_disk_fault, start, wait, write_bytes }
+import ./plain_broker
 import ./samples { menu_json }
 
 with scenarios
@@ -330,6 +333,57 @@ test "a screen or a cook may be silent for hours, but a stranger may not" {
     expect write_bytes("stranger", "", 1s).is_closed()
     publish("OUT lemon")
     expect receive("screen") == ["OFF section:desserts sorbet"]
+  })
+}
+
+// ## Against a plain version
+
+test "on a random menu, a screen hears just what the plain version says" (seed: u16) {
+  var rng = random.new(seed)
+  file = plain_broker.random_file(edit rng)
+  with_server(() => {
+    scenarios.write_file("menu.json", json.encode(file))
+    var out = Set<Text>(), topics = List<Text>()
+    for step in 0..40 {
+      if step % 20 == 0 {
+        power_loss()
+        start([])
+        scenarios.close("ann")
+        sign_in("ann", ann_token)
+        topics.clear()
+      }
+
+      screen = "screen {step / 20}"  // A new one connects after each restart.
+      topic = plain_broker.topics[rng.below(plain_broker.topics.size)]
+      names = List.filled_by(
+        1 + rng.below(2),
+        _ => plain_broker.item_names[rng.below(plain_broker.item_names.size)],
+      )
+      shown = topics.flat_map(each => plain_broker.notices(file, out, each))
+      match rng.below(8) {
+        0 | 1 => {
+          expect send(screen, "SUB {topic}") == plain_broker.notices(file, out, topic) + ["OK"]
+          topics.push_unique(topic)
+          continue
+        }
+        2 => {
+          expect send(screen, "UNSUB {topic}") == ["OK"]
+          topics.retain(each => each != topic)
+          continue
+        }
+        3 | 4 => {
+          publish("OUT {names.join(" ")}")
+          for name in names { out.add(name) }
+        }
+        else => {
+          publish("BACK {names.join(" ")}")
+          for name in names { out.swap_remove(name) }
+        }
+      }
+
+      due = topics.flat_map(each => plain_broker.notices(file, out, each))
+      expect receive(screen) == due.filter(line => not shown.has(line))
+    }
   })
 }
 
