@@ -454,6 +454,16 @@ test "confirmed shortages and returns survive a power cut" {
   })
 }
 
+test "the shortages are kept in the folder that --data names" {
+  with_server(() => {
+    publish("OUT basil")
+    start(["--listen", "127.0.0.1:8090", "--menu", "menu.json", "--data", "other"])
+    expect shortages() == []
+    start(["--listen", "127.0.0.1:8090", "--menu", "menu.json", "--data", "data"])
+    expect shortages() == ["basil"]
+  })
+}
+
 test "a cook is told when a shortage can't be saved" {
   with_server(() => {
     set_disk_fault(:full)
