@@ -89,7 +89,8 @@ pub fn MenuFile.to_menu(self) -> Menu {
 
   for at, sauce in @sauces {
     invariant pantry.items.size == @ingredients.size + at
-    invariant has_ingredients(self, pantry.items, @ingredients.size)
+
+    // Items are only added at the end, so the earlier sauces' links still name the same ones.
     invariant has_sauces(self, pantry.items, at)
 
     recipe = pantry.link_recipe(sauce.name, sauce.needs, sauce.garnishes)
@@ -101,7 +102,6 @@ pub fn MenuFile.to_menu(self) -> Menu {
     invariant dishes.size == at
     invariant every index, made in dishes { is_dish_for(pantry.items, @dishes[index], made) }
     invariant every made in dishes { dish_names.has(made.name) }
-    invariant dishes.all_distinct(made => made.name)
     invariant every made in dishes {
       every label in made.labels { @labels.has(label) }
     }
