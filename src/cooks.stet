@@ -31,7 +31,10 @@ pub fn Cook.publish_shortage(self, menu: Menu, names: [Name]) {
   }
 
   database.change(rules.no_caller(), (state, tx) => {
-    claim every name in names { state.is_out(name) }
+    claim every name: Text {
+      state.is_out(name) == ((old state).is_out(name) or names.any(each => each == name))
+    }
+
     claim saved_state.Tx.allow_when_full called
 
     tx.allow_when_full()  // The menu bounds this data, and a diner's safety may depend on it.
@@ -53,7 +56,9 @@ pub fn Cook.publish_return(self, menu: Menu, names: [Name]) {
   }
 
   database.change(rules.no_caller(), (state, tx) => {
-    claim every name in names { not state.is_out(name) }
+    claim every name: Text {
+      state.is_out(name) == ((old state).is_out(name) and not names.any(each => each == name))
+    }
 
     state.bring_back(names)
     tx.log_after_commit("{@name} says back: {names.join(" ")}")

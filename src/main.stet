@@ -26,6 +26,9 @@ claim never uses saved_state.Database.change except [
   cooks.Cook.publish_return,
 ]
 
+// Client.respond's claims tie a return to the request for it.
+claim never uses cooks.Cook.publish_return except [talk.Client.respond]
+
 // Every board is made from the saved shortages.
 claim never uses board.Board.new except [latest.current_board]
 
