@@ -6,6 +6,8 @@
   gains another.
 - **Should a substitute be picked to save a label?** We assumed not. The kitchen makes each dish one
   way for everybody, with the first available choice in the chef's order.
+- **Should wrong tokens be limited on the local network?** They aren't, since Stet's limit leaves out
+  private addresses. We rely on long, random tokens, as README.md says.
 
 ## Rules that must always hold
 1. A dish is never offered under a dietary label that anything now on its plate breaks.
@@ -31,4 +33,7 @@
 - A shortage whose name leaves the menu is kept until a cook sends `BACK`, and the log warns of it at
   each start.
 - A connection that has neither subscribed nor signed in is closed after a minute of silence.
+- A broker that's full refuses a cook's new connection like any other. It drops no screen or cook to
+  make room.
+- When the disk fills up, shortages and returns use the store's reserved space for as long as it lasts.
 - The log says which cook published each shortage and return.

@@ -85,23 +85,69 @@ file has a mistake, such as an unknown name, or a dish with a label that its usu
   parts, counting those of its sauces.
 
 ## What's proved
-For any menu and any shortages (src/kitchen.stet and src/board.stet, in the terms of
-src/recipe_rules.stet):
+These hold for any menu and any shortages. src/menu_rules.stet and src/recipe_rules.stet define the
+claims' terms. The proofs rely on Stet's libraries, such as the store, doing what they say.
+
+**The menu** (src/menu_file.stet)
+- A menu that's accepted has just the file's ingredients, sauces and dishes, with every need, garnish
+  and label, and each part's choices in the chef's order. An ingredient breaks each label that it
+  doesn't list.
+- No two dishes share a name, and nor do two ingredients or sauces. A dish's labels are all among the
+  menu's, and its usual recipe breaks none of them.
+
+The proof starts once the JSON has been decoded. Decoding it, and accepting every good file, are only
+tested.
+
+**The dishes** (src/kitchen.stet)
 - A dish is offered exactly when each required part has an available choice, at every depth of sauce.
-- It has exactly those of its labels that nothing on its plate breaks, and a label's screen is
-  offered it only while it has that label.
-- No substitute that a notice names has run out, or breaks one of the notice's labels. Nothing is
-  said to be swapped or left off while it's available.
-- A new subscriber gets a notice for each of its dishes. After that, it gets one exactly when what it
-  should show for one of those has changed, and never for another dish.
+- It has exactly those of its labels that nothing on its plate breaks.
+- It lists every substitute that's in use and every garnish that's left off, and nothing else. The
+  substitute is the first available choice, so it hasn't run out.
+- It has no changes exactly when nothing that usually goes into it has run out.
 
-Those cover deciding what the notices are. The rest is only tested:
-- that a notice lists all of a dish's changes, which is compared with a plain model on random menus
-- reading the menu file, and writing the notices as text
-- that notices are made from the latest shortages and reach their screens, including slow ones, and
-  ones that subscribe while cooks publish
-- that only cooks can publish, and that what got `OK` survives a crash or a power cut
-- a menu with the most dishes and parts allowed, and 500 screens (test/run.py). There, a shortage
+That the changes come once each, in the recipe's order, is only tested.
+
+**The notices** (src/board.stet, src/screen.stet and src/protocol.stet)
+- A notice gives those labels and changes, and a label's screen is offered a dish only while it has
+  that label.
+- A new subscriber gets a notice for each of its dishes. When it catches up, it gets one exactly for
+  those of its dishes that it should now show differently, in every one of its topics.
+- A notice's line is the one in the table above, so an altered dish is never written as `AVAILABLE`.
+
+The proof stops at which notices are due, and each one's text. That `SUB` and `UNSUB` reach the screen,
+that a change wakes it to catch up, that it catches up before each reply, and that the lines are
+delivered are only tested.
+
+**Staying up to date** (src/state.stet and src/latest.stet)
+- The saved revision never goes down, and rises with every change to the shortages.
+- The screens share a cached list of offers, called the board. `Board.new` is only ever given a saved
+  revision together with that revision's own shortages.
+- A screen that catches up uses a board with the revision that's saved at that moment, cached or not.
+
+So a cached board is never stale. That last step is an argument and not a claim. It also needs the menu
+to stay the same while the broker runs, and `Board.new` to be the only way to make a board.
+
+**The cooks** (src/cooks.stet, src/talk.stet and src/main.stet)
+- The shortages are only changed for a connection that has signed in, and signing in succeeds exactly
+  when the library accepts the token.
+- An `OUT` or a `BACK` succeeds only once the store has confirmed one change, which leaves all of its
+  names out or back and the others as they were. Nothing is brought back except by a `BACK` that
+  names it.
+
+Reading a request's line, checking its names and topics against the menu, accepting a good request,
+and turning a failure into its `ERR` are only tested.
+
+## What's checked as it runs
+- That no sauce goes into itself, and the limits on names and sizes, when the menu is read.
+- The two rules about the revision, on every save, besides being proved.
+
+## What else is tested
+- The whole broker, from the menu file to the lines on the wire, against a plain version on random
+  menus and requests (src/plain_broker.tests).
+- Slow screens, and ones that subscribe while cooks publish.
+- That what got `OK` survives a crash or a power cut, and that a cook can still publish when other
+  files have filled the disk. Being short of memory isn't tested.
+- What wrong tokens get, from local and public addresses, and that no token is logged or saved.
+- A broker that's full (test/full.py).
+- A menu with the most dishes and parts allowed, and 500 screens (test/run.py). There, a shortage
   holds up the broker for about a tenth of a second.
-
-That no sauce goes into itself is checked when the menu is read.
