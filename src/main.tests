@@ -155,6 +155,14 @@ test "the log says who published, and has no token" {
   })
 }
 
+test "the log has the last name of a long request" {
+  with_server(() => {
+    since = scenarios.checkpoint()
+    publish("OUT {"vegetable-stock ".repeat(100)}lemon")
+    expect since.was_logged("lemon")
+  })
+}
+
 test "a token that's mistyped, or sent in the wrong way, isn't repeated, logged or saved" {
   with_server(() => {
     since = scenarios.checkpoint()
