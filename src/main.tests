@@ -163,6 +163,28 @@ test "the log has the last name of a long request" {
   })
 }
 
+// As many names as fit in a request.
+type NameCount = Int where 1 <= it <= 99
+
+test "the log gives the cook for every name in a request" (count: NameCount) {
+  names = List.filled_by(count, at => "{at}-".pad_end(40, 'x'))
+  ingredients = Map.of(names, name => (name, List<Text>()))
+  with_server(() => {
+    scenarios.write_file(
+      "menu.json",
+      `{"dishes": [], "ingredients": ` + json.encode(ingredients) + "}",
+    )
+    start([])
+    sign_in("bo", bo_token)
+    for command in ["OUT", "BACK"] {
+      since = scenarios.checkpoint()
+      expect send("bo", "{command} {names.join(" ")}") == ["OK"]
+      lines = since.log_lines().filter(line => line.contains(`"bo" says ` + command.lower_ascii()))
+      expect names.filter(name => not lines.any(line => line.contains(name))) == []
+    }
+  })
+}
+
 test "a token that's mistyped, or sent in the wrong way, isn't repeated, logged or saved" {
   with_server(() => {
     since = scenarios.checkpoint()
