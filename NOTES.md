@@ -36,4 +36,4 @@
 - A broker that's full refuses a cook's new connection like any other. It drops no screen or cook to
   make room.
 - When the disk fills up, shortages and returns use the store's reserved space for as long as it lasts.
-- The log says which cook published each shortage and return.
+- The log says which cook published each shortage and return, in a line for each name.

@@ -39,7 +39,7 @@ pub fn Cook.publish_shortage(self, menu: Menu, names: [Name]) {
 
     tx.allow_when_full()  // The menu bounds this data, and a diner's safety may depend on it.
     state.run_out(names, Shortage { since: tx.now })
-    tx.log_after_commit("{@name} says out: {names.join(" ")}")
+    @log_names(edit tx, "out", names)
   })
 }
 
@@ -61,6 +61,11 @@ pub fn Cook.publish_return(self, menu: Menu, names: [Name]) {
     }
 
     state.bring_back(names)
-    tx.log_after_commit("{@name} says back: {names.join(" ")}")
+    @log_names(edit tx, "back", names)
   })
+}
+
+// Each name has a line of its own, since the log cuts off a long value.
+fn Cook.log_names(self, edit tx: saved_state.Tx, verb: Str, names: [Name]) {
+  for name in names { tx.log_after_commit("{@name} says {verb}: {name}") }
 }
