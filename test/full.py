@@ -1,5 +1,5 @@
 #!/usr/bin/env python3
-"""Fills the built broker with screens. One more is refused, and the others still hear the cook."""
+"""One device opens screens until it's refused. They still hear the cook, and others can still connect."""
 import json
 import os
 import resource
@@ -9,11 +9,12 @@ import subprocess
 PORT = int(os.environ["PORT"])
 TOKEN = os.urandom(16).hex()
 MAX_FILES = 400  # The broker works out from this how many connections fit.
+GREEDY, TABLET = "127.0.0.1", "127.0.0.2"
 
 
-def connect(request):
+def connect(request, device=GREEDY):
     """Sends the request on a new connection, and returns that connection's lines."""
-    with socket.create_connection(("127.0.0.1", PORT), timeout=60) as connection:
+    with socket.create_connection(("127.0.0.1", PORT), timeout=60, source_address=(device, 0)) as connection:
         lines = connection.makefile("rw")  # This keeps it open.
     send(lines, request)
     return lines
@@ -28,13 +29,19 @@ def exercise():
     cook = connect(f"COOK {TOKEN}")
     assert cook.readline() == "OK\n"
 
-    screens = []
+    screens = [connect("SUB section:desserts", TABLET)]
+    assert screens[0].readline() == "AVAILABLE section:desserts sorbet labels=\n"
+    assert screens[0].readline() == "OK\n"
     while (line := (screen := connect("SUB section:desserts")).readline()) != "ERR full\n":
         assert line == "AVAILABLE section:desserts sorbet labels=\n", line
         assert screen.readline() == "OK\n"
         screens.append(screen)
         assert len(screens) < MAX_FILES
-    assert screens and screen.readline() == ""
+    assert len(screens) > 1 and screen.readline() == ""
+
+    # The kitchen's tablet already shows a screen, and now a cook signs in on it.
+    reply = connect(f"COOK {TOKEN}", TABLET).readline()
+    assert reply == "OK\n", reply
 
     send(cook, "OUT lemon")
     assert cook.readline() == "OK\n"
