@@ -8,6 +8,10 @@
   way for everybody, with the first available choice in the chef's order.
 - **Should wrong tokens be limited on the local network?** They aren't, since Stet's limit leaves out
   private addresses. We rely on long, random tokens, as README.md says.
+- **Should cooks have a port of their own?** They share the screens' port, and the broker can't tell a
+  cook from a screen until it signs in. So a cook is refused if its own address has used up its share,
+  as behind a proxy, or if a dozen or so addresses fill the broker. A second port would end that, but
+  every cook's device would have to be set up again.
 
 ## Rules that must always hold
 1. A dish is never offered under a dietary label that anything now on its plate breaks.
@@ -33,7 +37,9 @@
 - A shortage whose name leaves the menu is kept until a cook sends `BACK`, and the log warns of it at
   each start.
 - A connection that has neither subscribed nor signed in is closed after a minute of silence.
-- A broker that's full refuses a cook's new connection like any other. It drops no screen or cook to
-  make room.
+- Once three quarters of the places are taken, an address that holds half of them gets `ERR full`. The
+  last eighth are for addresses that hold fewer than eight. With 1,024 open files allowed, there are
+  704 places, and one address can have 528.
+- A broker that's full drops no screen or cook to make room.
 - When the disk fills up, shortages and returns use the store's reserved space for as long as it lasts.
 - The log says which cook published each shortage and return, in a line for each name.

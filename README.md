@@ -61,7 +61,7 @@ trusting what it shows, and subscribe again. An ordering page can `PING` just be
 |-|-|
 | `bad`, `missing NAME`, `cooks-only` | The arguments are malformed, the menu has no such name, or you haven't signed in. Nothing changed |
 | `down` | The disk failed, so the change may not be saved. It's safe to send it again |
-| `unknown`, `too-long`, `denied`, `try-later`, `full` | It isn't a command, the line is too long, the token is wrong, a public address has tried too many (see below), or the broker is full. The connection closes |
+| `unknown`, `too-long`, `denied`, `try-later`, `full` | It isn't a command, the line is too long, the token is wrong, a public address has tried too many (see below), or there's no room for another connection from your address. The connection closes |
 
 Anyone who can connect may subscribe, and nothing is encrypted, so keep it on a network that you trust.
 
@@ -148,6 +148,6 @@ and turning a failure into its `ERR` are only tested.
 - That what got `OK` survives a crash or a power cut, and that a cook can still publish when other
   files have filled the disk. Being short of memory isn't tested.
 - What wrong tokens get, from local and public addresses, and that no token is logged or saved.
-- A broker that's full (test/full.py).
+- A broker that's full, and that three greedy devices can't shut out a cook on a fourth (test/full.py).
 - A menu with the most dishes and parts allowed, and 500 screens (test/run.py). There, a shortage
   holds up the broker for about a tenth of a second.

@@ -12,12 +12,21 @@ import ./state { database }
 
 const max_line_size = 4_096
 
-pub const options: listener.Options = listener.Options {
+const base_options: listener.Options = listener.Options {
   read_timeout: 30s,
   request_read_timeout: 30s,
   shutdown_timeout: 4s,
   files_per_connection: 0,
   memory_per_connection: 64 << 10,
+}
+
+// By default, one device on the restaurant's own network could take every place and shut the cooks
+// out. With a limit of half, the listener also keeps the last places for devices that have few.
+pub fn options() -> listener.Options {
+  listener.Options {
+    ..base_options,
+    max_per_address: base_options.effective_max_connections().ceil_div(2),
+  }
 }
 
 // What a client has set up on its connection. One that has signed in may subscribe too.
@@ -49,7 +58,7 @@ pub fn handle_connection(edit connection: listener.Connection, menu: Menu, token
 fn Client.wait_for_line(edit self, edit connection: listener.Connection, menu: Menu) -> List<u8> {
   // A screen or a cook may be silent all evening. TCP keepalive drops one that has died.
   may_be_silent = @screen.is_subscribed() or @cook is not none
-  connection.idle_timeout = if may_be_silent { forever } else { options.idle_timeout }
+  connection.idle_timeout = if may_be_silent { forever } else { base_options.idle_timeout }
   loop {
     known = @screen.revision()
     news = database.watch(state => state.revision != known) catch e {

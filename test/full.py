@@ -1,5 +1,5 @@
 #!/usr/bin/env python3
-"""One device opens screens until it's refused. They still hear the cook, and others can still connect."""
+"""Fills the built broker with screens. A few devices can't shut a cook out, and every screen hears."""
 import json
 import os
 import resource
@@ -9,10 +9,10 @@ import subprocess
 PORT = int(os.environ["PORT"])
 TOKEN = os.urandom(16).hex()
 MAX_FILES = 400  # The broker works out from this how many connections fit.
-GREEDY, TABLET = "127.0.0.1", "127.0.0.2"
+TABLET, *OTHER_DEVICES = (f"127.0.0.{number}" for number in range(1, 100))
 
 
-def connect(request, device=GREEDY):
+def connect(request, device):
     """Sends the request on a new connection, and returns that connection's lines."""
     with socket.create_connection(("127.0.0.1", PORT), timeout=60, source_address=(device, 0)) as connection:
         lines = connection.makefile("rw")  # This keeps it open.
@@ -25,24 +25,40 @@ def send(lines, request):
     lines.flush()
 
 
-def exercise():
-    cook = connect(f"COOK {TOKEN}")
-    assert cook.readline() == "OK\n"
+def subscribe(device):
+    """Returns a new screen, or None if the device is refused."""
+    screen = connect("SUB section:desserts", device)
+    if (line := screen.readline()) == "ERR full\n":
+        assert screen.readline() == ""
+        return None
+    assert line == "AVAILABLE section:desserts sorbet labels=\n", line
+    assert screen.readline() == "OK\n"
+    return screen
 
-    screens = [connect("SUB section:desserts", TABLET)]
-    assert screens[0].readline() == "AVAILABLE section:desserts sorbet labels=\n"
-    assert screens[0].readline() == "OK\n"
-    while (line := (screen := connect("SUB section:desserts")).readline()) != "ERR full\n":
-        assert line == "AVAILABLE section:desserts sorbet labels=\n", line
-        assert screen.readline() == "OK\n"
+
+def take_every_place(device, screens):
+    """Adds screens until the device is refused, and returns whether it got any."""
+    before = len(screens)
+    while screen := subscribe(device):
         screens.append(screen)
         assert len(screens) < MAX_FILES
-    assert len(screens) > 1 and screen.readline() == ""
+    return len(screens) > before
 
-    # The kitchen's tablet already shows a screen, and now a cook signs in on it.
-    reply = connect(f"COOK {TOKEN}", TABLET).readline()
-    assert reply == "OK\n", reply
 
+def exercise():
+    screens, cooks = [subscribe(TABLET)], []
+    for device in OTHER_DEVICES[:3]:
+        assert take_every_place(device, screens)
+
+        # The kitchen's tablet already shows a screen, and now a cook signs in on it.
+        cooks.append(connect(f"COOK {TOKEN}", TABLET))
+        reply = cooks[-1].readline()
+        assert reply == "OK\n", reply
+
+    # With enough devices, the broker is full even for one that has no connection yet.
+    assert not all(take_every_place(device, screens) for device in OTHER_DEVICES[3:])
+
+    cook = cooks[0]
     send(cook, "OUT lemon")
     assert cook.readline() == "OK\n"
     for screen in screens:

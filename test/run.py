@@ -2,12 +2,14 @@
 """Runs the built broker over real sockets, with the largest menu and 500 screens."""
 import json
 import os
+import resource
 import socket
 import subprocess
 import time
 
 PORT = int(os.environ["PORT"])
 TOKEN = os.urandom(16).hex()
+MAX_FILES = 1024  # Even with this common limit, the screens all fit in one device's share.
 
 
 def names(kind, count):
@@ -86,7 +88,12 @@ def exercise():
 
 write_menu()
 command = [os.environ["PROGRAM"], "--listen", f"127.0.0.1:{PORT}", "--menu", "menu.json"]
-server = subprocess.Popen(command, env={**os.environ, "COOKS": f"ann:{TOKEN}"}, stdout=subprocess.PIPE)
+server = subprocess.Popen(
+    command,
+    env={**os.environ, "COOKS": f"ann:{TOKEN}"},
+    stdout=subprocess.PIPE,
+    preexec_fn=lambda: resource.setrlimit(resource.RLIMIT_NOFILE, (MAX_FILES, MAX_FILES)),
+)
 try:
     assert server.stdout.readline().startswith(b"listening on ")
     exercise()
