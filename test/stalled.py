@@ -1,5 +1,5 @@
 #!/usr/bin/env python3
-"""Screens stop reading at different times, on a large menu. The cook and a good screen carry on."""
+"""However clients stop reading on a large menu, the cook and a good screen carry on."""
 import json
 import os
 import socket
@@ -9,11 +9,17 @@ PORT = int(os.environ["PORT"])
 TOKEN = os.urandom(16).hex()
 MEMORY = "300M"  # It's too little to keep a board for each of the stalled screens.
 LABELS = [f"label-{number}-".ljust(40, "x") for number in range(32)]
+SPICES = [f"spice-{number}-".ljust(40, "x") for number in range(99)]
 
 
 class Client:
     def __init__(self):
-        self.socket = socket.create_connection(("127.0.0.1", PORT), timeout=60)
+        # With these options, the system holds little of what isn't read.
+        self.socket = socket.socket()
+        self.socket.setsockopt(socket.SOL_SOCKET, socket.SO_RCVBUF, 16 << 10)
+        self.socket.setsockopt(socket.IPPROTO_TCP, socket.TCP_MAXSEG, 1000)
+        self.socket.settimeout(60)
+        self.socket.connect(("127.0.0.1", PORT))
         self.lines = self.socket.makefile()
 
     def ask(self, request):
@@ -25,36 +31,58 @@ class Client:
             lines.append(line.rstrip("\n"))
         return lines
 
+    def begin(self, requests):
+        """Reads just the first line that comes back."""
+        self.socket.sendall(requests.encode())
+        assert self.lines.readline().startswith(("AVAILABLE", "ALTERED", "SHORT"))
 
-def exercise():
+
+# Each leaves a client with far more to read than its socket holds, at the latest after the next change.
+WAYS_TO_STALL = {
+    "in a subscription": lambda client: client.begin("SUB section:mains\n"),
+    "in the notices for a change": lambda client: client.ask("SUB section:mains"),
+    "in replies, with no subscription": lambda client: client.begin("SHORTAGES\n" * 1000),
+}
+
+
+def exercise(stall):
     cook, screen, stalled = Client(), Client(), []
     cook.ask(f"COOK {TOKEN}")
+    cook.ask("OUT " + " ".join(SPICES))
     (available,) = screen.ask("SUB section:desserts")
-    for number in range(150):
-        # This asks for far more than its socket holds, and reads just the first line.
+    for number in range(200):
         stalled.append(Client())
-        stalled[-1].socket.sendall("".join(f"SUB label:{label}\n" for label in LABELS).encode())
-        assert stalled[-1].lines.readline().startswith("AVAILABLE")
+        stall(stalled[-1])
 
         is_out = number % 2 == 0
         cook.ask("OUT lemon" if is_out else "BACK lemon")
         assert screen.ask("PING") == ["OFF section:desserts sorbet" if is_out else available]
 
 
-with open("menu.json", "w") as file:
-    mains = [{"name": f"main-{n}", "section": "mains", "labels": LABELS, "needs": [["rice"]]} for n in range(999)]
+def write_menu():
+    main = {"section": "mains", "labels": LABELS, "needs": [["rice"]], "garnishes": [["lemon"]]}
     sorbet = {"name": "sorbet", "section": "desserts", "needs": [["lemon"]]}
-    json.dump({"labels": LABELS, "ingredients": {"rice": LABELS, "lemon": []}, "dishes": mains + [sorbet]}, file)
+    menu = {
+        "labels": LABELS,
+        "ingredients": {name: LABELS for name in ["rice", "lemon", *SPICES]},
+        "dishes": [{"name": f"main-{number}", **main} for number in range(999)] + [sorbet],
+    }
+    with open("menu.json", "w") as file:
+        json.dump(menu, file)
 
-server = subprocess.Popen(
-    [os.environ["PROGRAM"], "--listen", f"127.0.0.1:{PORT}", "--menu", "menu.json"],
-    env={**os.environ, "COOKS": f"ann:{TOKEN}", "STET_MEMORY": MEMORY},
-    stdout=subprocess.PIPE,
-)
-try:
-    assert server.stdout.readline().startswith(b"listening on ")
-    exercise()
-    server.terminate()
-    assert server.wait(30) == 0
-finally:
-    server.kill()
+
+write_menu()
+for way, stall in WAYS_TO_STALL.items():
+    print(f"stalling {way}", flush=True)
+    server = subprocess.Popen(
+        [os.environ["PROGRAM"], "--listen", f"127.0.0.1:{PORT}", "--menu", "menu.json"],
+        env={**os.environ, "COOKS": f"ann:{TOKEN}", "STET_MEMORY": MEMORY},
+        stdout=subprocess.PIPE,
+    )
+    try:
+        assert server.stdout.readline().startswith(b"listening on ")
+        exercise(stall)
+        server.terminate()
+        assert server.wait(30) == 0
+    finally:
+        server.kill()
