@@ -32,6 +32,9 @@
 - Repeating `OUT`, `BACK` or `UNSUB` gets `OK` and changes nothing. Repeating `SUB` sends the topic's
   dishes again.
 - A screen that falls behind skips to the latest menu, so it may never hear of a brief shortage.
+- A client that reads nothing for a minute while it has lines waiting is closed. So is one that's still
+  being sent one reply or one change's notices when later changes have used 64 MB for boards. That
+  takes about eight changes on the largest menu, and hundreds on a real one.
 - A label's screen isn't told why a dish is off, and hears no more of it until it can be offered there.
 - A dish that's in two of a connection's topics gets a notice for each.
 - A shortage whose name leaves the menu is kept until a cook sends `BACK`, and the log warns of it at

@@ -145,6 +145,7 @@ and turning a failure into its `ERR` are only tested.
 - The whole broker, from the menu file to the lines on the wire, against a plain version on random
   menus and requests (src/plain_broker.tests).
 - Slow screens, and ones that subscribe while cooks publish.
+- That 200 clients that stop reading don't stop a cook, with a large menu and 300 MB (test/stalled.py).
 - That what got `OK` survives a crash or a power cut, and that a cook can still publish when other
   files have filled the disk. Being short of memory isn't tested.
 - What wrong tokens get, from local and public addresses, and that no token is logged or saved.

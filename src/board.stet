@@ -19,6 +19,11 @@ pub fn Board.new(menu: Menu, revision: Int, out: Set<Text>) -> Board {
   Board { revision, offers: kitchen.offers(menu, out) }
 }
 
+// Roughly how many bytes of memory it takes.
+pub fn Board.memory_size(self) -> Int {
+  @offers.sum(offer => 64 + 72 * (offer?.labels.size else 0) + 24 * (offer?.changes.size else 0))
+}
+
 // A label that no dish has yet is still a topic.
 pub fn Topic.is_on(self, menu: Menu) -> Bool {
   match self {

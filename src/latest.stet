@@ -1,19 +1,29 @@
 // The board for the saved shortages. It's worked out once after each change, and all the screens
 // share it.
+import tasks
 import server/saved_state
 import ./board { Board }
 import ./menu { Menu }
 import ./state { database, State }
 
-pub shared port Latest = Cache { get, put }
+pub const board_made = tasks.Notify.new()
 
-pub type Cache { board: Frozen<Board>? = none }
+pub shared port Latest = Cache { get, put, bytes_made }
+
+// `total_bytes` counts every board that has been made so far.
+pub type Cache { board: Frozen<Board>? = none, total_bytes: Int = 0 }
 
 pub fn Cache.new() -> Cache { Cache {} }
 
 fn Cache.get(self) -> Frozen<Board>? { @board }
 
-fn Cache.put(edit self, take board: Frozen<Board>) { @board = board }
+fn Cache.put(edit self, take board: Frozen<Board>) {
+  @total_bytes += board.memory_size()
+  @board = board
+  board_made.wake_all()
+}
+
+fn Cache.bytes_made(self) -> Int { @total_bytes }
 
 pub fn current_board(menu: Menu) -> Frozen<Board> {
   // Whether it's cached or not, the board has the revision that's saved now.

@@ -473,6 +473,45 @@ test "a screen that stops reading holds up nobody, and then skips ahead" {
   })
 }
 
+// Each of this menu's boards takes about 2 MB.
+fn large_menu() -> Text {
+  labels = json.encode(List.filled_by(32, at => "label-{at}"))
+  rice = `"section": "mains", "needs": [["rice"]], "labels": ` + labels
+  dishes = List.filled_by(999, at => `{"name": "` + "main-{at}" + `", ` + rice + "}")
+    + [`{"name": "sorbet", "section": "desserts", "needs": [["lemon"]]}`]
+  `{"labels": `
+    + labels
+    + `, "ingredients": {"lemon": [], "rice": `
+    + labels
+    + "}, "
+    + `"dishes": [`
+    + dishes.join(", ")
+    + "]}"
+}
+
+test "on a large menu, a screen that falls far behind is closed, and one that keeps up isn't" {
+  with_server(() => {
+    scenarios.write_file("menu.json", large_menu())
+    start([])
+    sign_in("bo", bo_token)
+    for screen in ["stalled", "screen"] { subscribe(screen, "section:desserts") }
+    expect send("quiet", "PING") == ["OK"]
+
+    since = scenarios.checkpoint()
+    _ = write_bytes("stalled", "SUB section:mains\n", 0s)
+    for round in 1..=20 {
+      expect send("bo", "OUT lemon\nBACK lemon") == ["OK", "OK"]
+      if round == 10 { expect not since.was_logged("too far behind") }
+    }
+
+    expect since.log_lines().count(line => line.contains("too far behind")) == 1
+    reply = write_bytes("stalled", "", 1s)
+    expect reply.is_closed() and not lines_of(reply).has("OK")
+    expect receive("screen").last() == "AVAILABLE section:desserts sorbet labels="
+    expect send("screen", "PING") == ["OK"] and send("quiet", "PING") == ["OK"]
+  })
+}
+
 // ## Failures
 
 test "confirmed shortages and returns survive a power cut" {

@@ -1,8 +1,10 @@
 // Handles one connection. A shortage or a return gets its reply only once it's on disk.
 import error
 import net
+import tasks
 import server/config
 import server/listener
+import ./backlog { Backlog }
 import ./board { Topic }
 import ./cooks { Cook }
 import ./menu { Menu }
@@ -33,6 +35,15 @@ pub fn options() -> listener.Options {
 type Client { screen: Screen, cook: Cook? = none }
 
 pub fn handle_connection(edit connection: listener.Connection, menu: Menu, tokens: config.Tokens) {
+  with Backlog = backlog.Mark() {
+    tasks.cancel_when(
+      () => answer_requests(edit connection, menu, tokens),
+      backlog.wait_until_too_large,
+    )
+  }
+}
+
+fn answer_requests(edit connection: listener.Connection, menu: Menu, tokens: config.Tokens) {
   var client = Client { screen: Screen(menu) }
   loop {
     line = client.wait_for_line(edit connection, menu)
@@ -60,6 +71,7 @@ fn Client.wait_for_line(edit self, edit connection: listener.Connection, menu: M
   may_be_silent = @screen.is_subscribed() or @cook is not none
   connection.idle_timeout = if may_be_silent { forever } else { base_options.idle_timeout }
   loop {
+    Backlog.clear()  // It isn't stuck, since the screen catches up each time before it gets here.
     known = @screen.revision()
     news = database.watch(state => state.revision != known) catch e {
       Log.line("can't watch the shortages: {e}")
