@@ -131,8 +131,8 @@ to stay the same while the broker runs, and `Board.new` to be the only way to ma
 - The shortages are only changed for a connection that has signed in, and signing in succeeds exactly
   when the library accepts the token.
 - An `OUT` or a `BACK` succeeds only once the store has confirmed one change, which leaves all of its
-  names out or back and the others as they were. Nothing is brought back except by a `BACK` that
-  names it.
+  names out or back and the others as they were. Nothing is marked out or brought back except by
+  an `OUT` or a `BACK` that names it.
 
 Reading a request's line, checking its names and topics against the menu, accepting a good request,
 and turning a failure into its `ERR` are only tested.

@@ -26,7 +26,8 @@ claim never uses saved_state.Database.change except [
   cooks.Cook.publish_return,
 ]
 
-// Client.respond's claims tie a return to the request for it.
+// Client.respond's claims tie a shortage or a return to the request for it.
+claim never uses cooks.Cook.publish_shortage except [talk.Client.respond]
 claim never uses cooks.Cook.publish_return except [talk.Client.respond]
 
 // Every board is made from the saved shortages.

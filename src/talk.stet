@@ -98,7 +98,8 @@ fn Client.respond(
   claim if succeeds and request is :out(names) { Cook.publish_shortage(names: names) returned _ }
   claim if succeeds and request is :back(names) { Cook.publish_return(names: names) returned _ }
 
-  // No dish comes back unless a cook asked for that.
+  // No dish goes off or comes back unless a cook asked for that.
+  claim before Cook.publish_shortage(_, _, names) { request == :out(names) }
   claim before Cook.publish_return(_, _, names) { request == :back(names) }
 
   match request {
