@@ -110,7 +110,7 @@ That the changes come once each, in the recipe's order, is only tested.
 **The notices** (src/board.stet, src/screen.stet and src/protocol.stet)
 - A notice gives those labels and changes, and a label's screen is offered a dish only while it has
   that label.
-- A new subscriber gets a notice for each of its dishes. When it catches up, it gets one exactly for
+- A new subscriber is due one notice for each of its dishes. When it catches up, it's due one for just
   those of its dishes that it should now show differently, in every one of its topics.
 - A notice's line is the one in the table above, so an altered dish is never written as `AVAILABLE`.
 

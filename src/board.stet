@@ -59,6 +59,8 @@ pub fn Board.snapshot(self, menu: Menu, topic: Topic) -> List<Notice> {
     }
   }
 
+  claim has_each_dish_once(result)
+
   var notices = List<Notice>()
   for index, dish in menu.dishes {
     if topic.covers(dish) {
@@ -88,6 +90,7 @@ pub fn Board.news_since(self, earlier: Board, menu: Menu, topic: Topic) -> List<
   }
 
   claim if is_unaffected { result.is_empty() }
+  claim has_each_dish_once(result)
 
   @snapshot(menu, topic).filter(notice => notice.offer != earlier.offer_under(topic, notice.dish))
 }
@@ -96,6 +99,10 @@ pub fn Board.news_since(self, earlier: Board, menu: Menu, topic: Topic) -> List<
 
 spec fn belongs_to(topic: Topic, dish: Dish) -> Bool {
   topic == :section(dish.section) or any label in dish.labels { topic == :label(label) }
+}
+
+spec fn has_each_dish_once(notices: [Notice]) -> Bool {
+  notices.all_distinct(notice => notice.dish)
 }
 
 // Whether `shown` is what a screen on this topic should have for the dish.
