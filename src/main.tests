@@ -544,6 +544,33 @@ test "a cook is told when a shortage can't be saved" {
   })
 }
 
+// The second change gets the revision that the first would have had, so a board that was made from
+// the first would pass for the second's.
+test "a change that wasn't saved leaves nothing in the shared board" {
+  with_server(() => {
+    subscribe("screen", "section:desserts")
+    set_disk_fault(each(:full, :error))
+    expect send("ann", "OUT tomato") == ["ERR down"]
+    expect send("screen", "PING") == ["OK"]
+
+    set_disk_fault(:ok)
+    wait(30s)
+    publish("OUT lemon")
+    expect receive("screen") == ["OFF section:desserts sorbet"]
+    expect send("screen", "SUB section:starters")[0].starts_with("AVAILABLE")
+  })
+}
+
+test "whatever became of a return, a shortage that's confirmed after it is kept" {
+  with_server(() => {
+    publish("OUT lemon")
+    replies = simulate(() => send("ann", "BACK lemon\nOUT lemon"))
+    if each(true, false) { scenarios.kill() } else { power_loss() }
+    start([])
+    expect shortages() == ["lemon"] or replies.get(1) != "OK"
+  })
+}
+
 test "a shortage and its return are still saved when other files have filled the disk" {
   with_server(() => {
     scenarios.main_host().edit_disk((edit disk) => disk.free_bytes = 0)
