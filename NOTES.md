@@ -7,7 +7,13 @@
 - **Should a substitute be picked to save a label?** We assumed not. The kitchen makes each dish one
   way for everybody, with the first available choice in the chef's order.
 - **Should wrong tokens be limited on the local network?** They aren't, since Stet's limit leaves out
-  private addresses. We rely on long, random tokens, as README.md says.
+  private addresses. We rely on long, random tokens, as README.md says. A client can try about 10,000 a
+  second, so a four-digit token lasts a second. The broker could refuse to start with a short token, but
+  today it only warns.
+- **Should the broker refuse to start when a shortage's name has left the menu?** It starts, and warns in
+  the log. If `oat-cream` is renamed while it's out, the pasta is offered as vegan again until a cook
+  sends `OUT` for the new name. Refusing would be safer, but every shortage would then need its `BACK`
+  before its ingredient could be dropped.
 - **Should cooks have a port of their own?** They share the screens' port, and the broker can't tell a
   cook from a screen until it signs in. So a cook is refused if its own address has used up its share,
   as behind a proxy, or if a dozen or so addresses fill the broker. A second port would end that, but
@@ -38,11 +44,12 @@
 - A label's screen isn't told why a dish is off, and hears no more of it until it can be offered there.
 - A dish that's in two of a connection's topics gets a notice for each.
 - A shortage whose name leaves the menu is kept until a cook sends `BACK`, and the log warns of it at
-  each start.
+  each start. After that the name is unknown, so a second `BACK` gets `ERR missing`.
 - A connection that has neither subscribed nor signed in is closed after a minute of silence.
 - Once three quarters of the places are taken, an address that holds half of them gets `ERR full`. The
   last eighth are for addresses that hold fewer than eight. With 1,024 open files allowed, there are
   704 places, and one address can have 528.
 - A broker that's full drops no screen or cook to make room.
-- When the disk fills up, shortages and returns use the store's reserved space for as long as it lasts.
+- When the disk or the memory fills up, shortages and returns use the store's small reserve for as long
+  as it lasts, and then get `ERR down`.
 - The log says which cook published each shortage and return, in a line for each name.

@@ -10,7 +10,10 @@ Build it with `stet build`, and start it with the sample menu:
     COOKS=ann:5d1f0c8e7a3b49e6 tmp/main --listen 127.0.0.1:7000 --menu menu.json --data data
 
 `COOKS` has a `name:token` for each cook, with commas between them. For real use, make each token
-from 16 random bytes. Connect a screen, as with `nc 127.0.0.1 7000`, and type the line after `>`:
+from 16 random bytes, written in hex. After the first start, set `DATA_THERE=1`, or a wrong `--data`
+starts the broker with nothing out.
+
+Connect a screen, as with `nc 127.0.0.1 7000`, and type the line after `>`:
 
     > SUB label:vegan
     AVAILABLE label:vegan tomato-soup labels=vegan,vegetarian,gluten-free,nut-free
@@ -40,7 +43,7 @@ A topic is `section:NAME` or `label:NAME`, and a connection can subscribe to sev
 |-|-|
 | `SUB topic` | Sends a notice for each of the topic's dishes, and another whenever one changes |
 | `UNSUB topic` | Stops those notices |
-| `PING` | Nothing. Like any reply, its `OK` comes after the notices for all that was confirmed before |
+| `PING` | Nothing. Like any other, its `OK` comes after the notices for all that was confirmed before |
 | `SHORTAGES` | Sends `SHORT name since` for each shortage, with the time in UTC |
 | `COOK token` | Signs in as a cook |
 | `OUT name…` | For cooks: these ingredients or sauces have run out |
@@ -60,7 +63,7 @@ trusting what it shows, and subscribe again. An ordering page can `PING` just be
 | `ERR` | Why |
 |-|-|
 | `bad`, `missing NAME`, `cooks-only` | The arguments are malformed, the menu has no such name, or you haven't signed in. Nothing changed |
-| `down` | The disk failed, so the change may not be saved. It's safe to send it again |
+| `down` | The disk failed or memory ran out, so the change may not be saved. It's safe to send it again |
 | `unknown`, `too-long`, `denied`, `try-later`, `full` | It isn't a command, the line is too long, the token is wrong, a public address has tried too many (see below), or there's no room for another connection from your address. The connection closes |
 
 Anyone who can connect may subscribe, and nothing is encrypted, so keep it on a network that you trust.
@@ -147,8 +150,9 @@ and turning a failure into its `ERR` are only tested.
 - Slow screens, and ones that subscribe while cooks publish.
 - That 200 clients that stop reading don't stop a cook, with a large menu and 300 MB (test/stalled.py).
 - That what got `OK` survives a crash or a power cut, and that a cook can still publish when other
-  files have filled the disk. Being short of memory isn't tested.
+  files have filled the disk. Publishing when memory is short isn't tested.
 - What wrong tokens get, from local and public addresses, and that no token is logged or saved.
 - A broker that's full, and that three greedy devices can't shut out a cook on a fourth (test/full.py).
-- A menu with the most dishes and parts allowed, and 500 screens (test/run.py). There, a shortage
-  holds up the broker for about a tenth of a second.
+- A menu with the most dishes and parts allowed, and 500 screens of ten dishes each (test/run.py).
+  There, a shortage holds up the broker for about a tenth of a second. It takes longer the more dishes
+  the screens follow: 100 screens that each had all 32 labels took 1.5 seconds.
