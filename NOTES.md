@@ -48,7 +48,7 @@
 - A connection that has neither subscribed nor signed in is closed after a minute of silence.
 - Once three quarters of the places are taken, an address that holds half of them gets `ERR full`. The
   last eighth are for addresses that hold fewer than eight. With 1,024 open files allowed, there are
-  704 places, and one address can have 528.
+  704 places, and one address can have 528. Connections that have sent nothing count until they time out.
 - A broker that's full drops no screen or cook to make room.
 - When the disk or the memory fills up, shortages and returns use the store's small reserve for as long
   as it lasts, and then get `ERR down`.
