@@ -263,6 +263,50 @@ test "the broker doesn't start if an ingredient is listed twice" {
   })
 }
 
+// ## Changing the menu while something is out
+
+// Stops the broker, and expects it to refuse to start again. Returns its error.
+fn refused_start() -> Text {
+  scenarios.send_sigterm()
+  broker = scenarios.start_command("--listen 127.0.0.1:8090 --menu menu.json")
+  expect broker.wait_for_exit(10s) == 2
+  expect broker.stdout() == ""
+  broker.stderr()
+}
+
+fn restart_with_menu(contents: [u8]) {
+  scenarios.write_file("menu.json", contents)
+  start([])
+  scenarios.close("ann")
+  sign_in("ann", ann_token)
+}
+
+test "the broker doesn't start if an ingredient that's out was renamed, and keeps the shortage" {
+  with_server(() => {
+    publish("OUT oat-cream")
+    report = send("ann", "SHORTAGES")
+    wait(5s)
+    scenarios.write_file("menu.json", menu_json.replace("oat-cream", "oat-milk"))
+    message = refused_start()
+    expect message.contains("oat-cream")
+    expect message.contains("each in the file until a cook has sent BACK for it")
+
+    restart_with_menu(menu_json)
+    expect send("ann", "SHORTAGES") == report
+    expect send("screen", "SUB label:vegan").has("OFF label:vegan green-pasta")
+  })
+}
+
+test "the error names just the lost shortages, even one whose name is now a dish's" {
+  with_server(() => {
+    publish("OUT basil lemon pesto")
+    renamed = menu_json.replace("lemon", "lime").replace("pesto", "pistou")
+    scenarios.write_file("menu.json", renamed.replace("sorbet", "lemon"))
+    message = refused_start()
+    expect message.contains("lemon") and message.contains("pesto") and not message.contains("basil")
+  })
+}
+
 // ## Screens
 
 test "a new subscriber is told about each of its dishes" {
