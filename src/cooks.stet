@@ -26,6 +26,13 @@ pub fn Cook.publish_shortage(self, menu: Menu, names: [Name]) {
   claim if succeeds { saved_state.Database.change returned _ }
   claim saved_state.Database.change.calls.size <= 1
 
+  // Nothing is marked out unless it's one of the menu's ingredients or sauces.
+  claim before saved_state.Database.change {
+    every name in names {
+      any item in menu.items { item.name == name }
+    }
+  }
+
   for name in names {
     if not menu.has_item(name) { fail Refusal.missing(name) }
   }

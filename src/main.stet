@@ -15,7 +15,7 @@ import ./cooks
 import ./latest { Latest }
 import ./menu { Menu }
 import ./menu_file { MenuFile }
-import ./state { database }
+import ./state { database, State }
 import ./talk
 
 // The shortages are only changed for a connection that has signed in as a cook.
@@ -29,6 +29,11 @@ claim never uses saved_state.Database.change except [
 // Client.respond's claims tie a shortage or a return to the request for it.
 claim never uses cooks.Cook.publish_shortage except [talk.Client.respond]
 claim never uses cooks.Cook.publish_return except [talk.Client.respond]
+
+// Everything that's out is on the menu that's being served. These claims cover what was saved
+// before the start, and Cook.publish_shortage's cover what's added afterward.
+claim before run_listener(_, menu, _) { check_shortages(menu) returned _ }
+claim never uses listener.serve except [run_listener]
 
 // Every board is made from the saved shortages.
 claim never uses board.Board.new except [latest.current_board]
@@ -46,7 +51,11 @@ fn read_menu(path: Path) -> Menu {
 }
 
 // If the item was only renamed, its dishes would otherwise come back without anybody noticing.
-fn warn_of_stray_shortages(menu: Menu) {
+fn check_shortages(menu: Menu) {
+  claim any saved_state.Database<State>.state(_) returned saved {
+    succeeds == saved.is_covered_by(menu)
+  }
+
   for name in database.state().shortages.all().keys() {
     if not menu.has_item(name) {
       Log.line("{name} is out but isn't on the menu. If it was renamed, send OUT for its new name")
@@ -75,7 +84,7 @@ fn main() {
   tokens = config.tokens_from_env("COOKS")
   data: Path = options.data?.path() else "data"
   with saved_state.Store = database.open_in(data), Latest = latest.Cache() {
-    warn_of_stray_shortages(menu)
+    check_shortages(menu)
     database.upkeep().run(() => run_listener(options.listen, menu, tokens))
   }
 }

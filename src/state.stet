@@ -1,6 +1,7 @@
 // The saved data: what the kitchen has run out of.
 import server/saved_state
 import server/store
+import ./menu { Menu }
 import ./name { Name }
 
 pub data Shortage { since: Moment }
@@ -60,3 +61,12 @@ pub fn State.bring_back(edit self, names: [Name]) {
 }
 
 pub spec fn State.is_out(self, name: Text) -> Bool { @shortages.row(name) is not none }
+
+// Whether everything that's out is one of the menu's ingredients or sauces.
+pub spec fn State.is_covered_by(self, menu: Menu) -> Bool {
+  every name: Text {
+    if @is_out(name) {
+      any item in menu.items { item.name == name }
+    }
+  }
+}
