@@ -10,10 +10,6 @@
   private addresses. We rely on long, random tokens, as README.md says. A client can try about 10,000 a
   second, so a four-digit token lasts a second. The broker could refuse to start with a short token, but
   today it only warns.
-- **Should the broker refuse to start when a shortage's name has left the menu?** It starts, and warns in
-  the log. If `oat-cream` is renamed while it's out, the pasta is offered as vegan again until a cook
-  sends `OUT` for the new name. Refusing would be safer, but every shortage would then need its `BACK`
-  before its ingredient could be dropped.
 - **Should cooks have a port of their own?** They share the screens' port, and the broker can't tell a
   cook from a screen until it signs in. So a cook is refused if its own address has used up its share,
   as behind a proxy, or if a dozen or so addresses fill the broker. A second port would end that, but
@@ -28,6 +24,8 @@
 5. A screen that has read all of its notices shows the menu as it is now.
 6. A shortage or a return that got `OK` isn't forgotten, even in a power cut.
 7. Only a cook can publish a shortage or a return.
+8. While the broker is serving, everything that's out is an ingredient or a sauce on its menu.
+9. A start that's refused loses no shortage.
 
 ## Other rules
 - A sauce that a cook marks `OUT` stays out until its own `BACK`, whatever its ingredients do. A sauce
@@ -43,8 +41,6 @@
   takes about eight changes on the largest menu, and hundreds on a real one.
 - A label's screen isn't told why a dish is off, and hears no more of it until it can be offered there.
 - A dish that's in two of a connection's topics gets a notice for each.
-- A shortage whose name leaves the menu is kept until a cook sends `BACK`, and the log warns of it at
-  each start. After that the name is unknown, so a second `BACK` gets `ERR missing`.
 - A connection that has neither subscribed nor signed in is closed after a minute of silence.
 - Once three quarters of the places are taken, an address that holds half of them gets `ERR full`. The
   last eighth are for addresses that hold fewer than eight. With 1,024 open files allowed, there are

@@ -33,10 +33,7 @@ pub fn Cook.publish_shortage(self, menu: Menu, names: [Name]) {
     }
   }
 
-  for name in names {
-    if not menu.has_item(name) { fail Refusal.missing(name) }
-  }
-
+  check_names(menu, names)
   database.change(rules.no_caller(), (state, tx) => {
     claim every name: Text {
       state.is_out(name) == ((old state).is_out(name) or names.any(each => each == name))
@@ -55,13 +52,7 @@ pub fn Cook.publish_return(self, menu: Menu, names: [Name]) {
   claim if succeeds { saved_state.Database.change returned _ }
   claim saved_state.Database.change.calls.size <= 1
 
-  // A shortage that was saved under an earlier menu can still be ended.
-  for name in names {
-    if not menu.has_item(name) and not database.state().shortages.has(name) {
-      fail Refusal.missing(name)
-    }
-  }
-
+  check_names(menu, names)
   database.change(rules.no_caller(), (state, tx) => {
     claim every name: Text {
       state.is_out(name) == ((old state).is_out(name) and not names.any(each => each == name))
@@ -70,6 +61,12 @@ pub fn Cook.publish_return(self, menu: Menu, names: [Name]) {
     state.bring_back(names)
     @log_names(edit tx, "back", names)
   })
+}
+
+fn check_names(menu: Menu, names: [Name]) {
+  for name in names {
+    if not menu.has_item(name) { fail Refusal.missing(name) }
+  }
 }
 
 // Each name has a line of its own, since the log cuts off a long value.

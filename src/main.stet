@@ -50,17 +50,24 @@ fn read_menu(path: Path) -> Menu {
   }
 }
 
-// If the item was only renamed, its dishes would otherwise come back without anybody noticing.
+// A name that has left the menu may only have been changed, and its dishes would then come back.
 fn check_shortages(menu: Menu) {
   claim any saved_state.Database<State>.state(_) returned saved {
     succeeds == saved.is_covered_by(menu)
   }
 
-  for name in database.state().shortages.all().keys() {
-    if not menu.has_item(name) {
-      Log.line("{name} is out but isn't on the menu. If it was renamed, send OUT for its new name")
-    }
+  lost = database.state().lost_shortages(menu)
+  if lost.is_empty() { return }
+
+  // Each name has a line of its own, since the log cuts off a long value.
+  for name in lost {
+    Log.line("out, but not an ingredient or a sauce in the menu file: {name}")
   }
+
+  fail settings.invalid(
+    "--menu",
+    "lacks the names above. Keep each in the file until a cook has sent BACK for it. To rename one, follow the steps in README.md, or screens will be told that it's back",
+  )
 }
 
 fn run_listener(address: net.Address, menu: Menu, tokens: config.Tokens) {
@@ -75,8 +82,8 @@ fn run_listener(address: net.Address, menu: Menu, tokens: config.Tokens) {
   if not has_listened { tasks.quit(1) }
 }
 
-// The exit code is 2 for a bad option or menu, 3 if the data is in use, 4 if it's damaged, and 1
-// for any other failure.
+// The exit code is 2 for a bad setting or menu, or a menu that lacks a shortage. It's 3 if the data
+// is in use, 4 if it's damaged, and 1 for any other failure.
 fn main() {
   system.private_file_modes()  // so that this machine's other users can't read what it saves
   options = cli.read<Options>("soldout")

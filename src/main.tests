@@ -3,6 +3,7 @@ import json
 import random
 import tasks
 import server/scenarios { power_loss, set_disk_fault, start, wait, write_bytes }
+import ./menu_file { MenuFile }
 import ./plain_broker
 import ./samples { menu_json }
 
@@ -222,19 +223,6 @@ test "a request with a name that isn't on the menu changes nothing" {
   })
 }
 
-test "a shortage outlasts its place on the menu, until a cook ends it" {
-  with_server(() => {
-    expect send("ann", "OUT lemon") == ["OK"]
-    scenarios.write_file("menu.json", menu_json.replace("lemon", "lime"))
-    since = scenarios.checkpoint()
-    start([])
-    expect since.was_logged("is out but isn't on the menu")
-    expect shortages() == ["lemon"]
-    sign_in("bo", bo_token)
-    expect send("bo", "BACK lemon\nBACK lemon") == ["OK", "ERR missing lemon"]
-  })
-}
-
 test "the broker doesn't start with a mistake in its menu" {
   scenarios.run(main, autostart: false, () => {
     scenarios.write_file("menu.json", menu_json.replace(`["lemon"]`, `["lime"]`))
@@ -304,6 +292,55 @@ test "the error names just the lost shortages, even one whose name is now a dish
     scenarios.write_file("menu.json", renamed.replace("sorbet", "lemon"))
     message = refused_start()
     expect message.contains("lemon") and message.contains("pesto") and not message.contains("basil")
+  })
+}
+
+test "the error names every lost shortage, however many there are" {
+  names = List.filled_by(2_000, at => "{at}-".pad_end(40, 'x'))
+  added = names.map(name => "\"{name}\": [], ").join("")
+  with_server(() => {
+    restart_with_menu(menu_json.replace(`"basil": `, added + `"basil": `))
+    for batch in names.chunks(99) { publish("OUT {batch.join(" ")}") }
+    scenarios.write_file("menu.json", menu_json)
+    words = Set.of(refused_start().words().map(word => "{word}"))
+    expect names.filter(name => not words.has(name)) == []
+  })
+}
+
+test "an ingredient that no recipe uses is still in the file, and can be dropped once it's back" {
+  with_server(() => {
+    publish("OUT lemon")
+    var file = json.decode<MenuFile>(menu_json)
+    file.dishes.retain(dish => dish.name != "sorbet")
+    restart_with_menu(json.encode(file))
+    publish("BACK lemon")
+
+    file.ingredients.swap_remove("lemon")
+    restart_with_menu(json.encode(file))
+    expect send("ann", "SHORTAGES\nBACK lemon") == ["OK", "ERR missing lemon"]
+  })
+}
+
+test "a sauce that no recipe uses is still in the file" {
+  with_server(() => {
+    publish("OUT green-cream")
+    restart_with_menu(menu_json.replace(`["green-cream"]`, `["pesto"]`))
+    expect shortages() == ["green-cream"]
+  })
+}
+
+test "a sauce that's out can become an ingredient, and is still out" {
+  with_server(() => {
+    publish("OUT pesto")
+    var file = json.decode<MenuFile>(menu_json)
+    file.sauces.retain(sauce => sauce.name != "pesto")
+    file.ingredients["pesto"] = ["vegan", "vegetarian", "gluten-free"]
+    restart_with_menu(json.encode(file))
+    expect send("screen", "SUB section:mains") == [
+      "OFF section:mains green-pasta",
+      "ALTERED section:mains risotto labels=vegan,vegetarian,gluten-free swapped= without=pesto",
+      "OK",
+    ]
   })
 }
 

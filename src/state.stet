@@ -60,6 +60,17 @@ pub fn State.bring_back(edit self, names: [Name]) {
   }
 }
 
+// The names that are out, but aren't among the menu's ingredients and sauces.
+pub fn State.lost_shortages(self, menu: Menu) -> List<Text> {
+  claim every name: Text {
+    result.has(name) == (@is_out(name) and not menu.items.any(item => item.name == name))
+  }
+
+  claim result.is_empty() == @is_covered_by(menu)
+
+  @shortages.all().keys().filter(name => not menu.has_item(name))
+}
+
 pub spec fn State.is_out(self, name: Text) -> Bool { @shortages.row(name) is not none }
 
 // Whether everything that's out is one of the menu's ingredients or sauces.
