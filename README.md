@@ -87,6 +87,31 @@ file has a mistake, such as an unknown name, or a dish with a label that its usu
   5,000 ingredients, 1,000 sauces and 1,000 dishes. A part can have 8 choices, and a recipe 250
   parts, counting those of its sauces.
 
+### Dropping or renaming something that's out
+The broker won't start if something that's out is neither an ingredient nor a sauce in the file, since
+it can't tell a rename from a removal. It lists those names on standard error and exits with 2, and the
+shortages stay as they were. Put the old file back, and follow these steps in order. If you no longer
+have it, undo any rename throughout, and list any dropped name in `ingredients`, as `"lemon": []`.
+
+To drop `lemon` while it's out:
+1. Take it out of every recipe, and remove the dishes and sauces that can't be made without it. Where a
+   substitute becomes the usual choice, remove the dish's labels that it breaks. Keep `lemon` in
+   `ingredients`, and restart.
+2. Have a cook send `BACK lemon`. No recipe uses it, so no screen hears of that.
+3. Remove it from `ingredients`, and restart.
+
+To rename `oat-cream` to `oat-milk` while it's out:
+1. Add `oat-milk` to `ingredients`, with the same labels. Leave the recipes alone, and restart.
+2. Have a cook send `OUT oat-milk`, and wait for its `OK`. Its time in `SHORTAGES` starts from now.
+3. Change every recipe to use `oat-milk`. Keep `oat-cream` in `ingredients`, and restart.
+4. Have a cook send `BACK oat-cream`. No recipe uses it, so no screen hears of that.
+5. Remove `oat-cream` from `ingredients`, and restart.
+
+**Don't change the recipes before step 2.** With both names in the file, the broker would start and take
+`oat-milk` to be in stock. If the real thing comes back or runs out again along the way, cooks should
+name both in their `BACK` or `OUT`. The steps are the same for a sauce, with `sauces` in place of
+`ingredients`, and its copy goes right below it.
+
 ## What's proved
 These hold for any menu and any shortages. src/menu_rules.stet and src/recipe_rules.stet define the
 claims' terms. The proofs rely on Stet's libraries, such as the store, doing what they say.
@@ -130,6 +155,14 @@ delivered are only tested.
 So a cached board is never stale. That last step is an argument and not a claim. It also needs the menu
 to stay the same while the broker runs, and `Board.new` to be the only way to make a board.
 
+**The shortages and the menu** (src/main.stet, src/state.stet and src/cooks.stet)
+- The broker only listens after a check of the saved shortages, which passes exactly when each one is
+  an ingredient or a sauce on the menu that it will serve. An `OUT` only adds such names.
+- The check finds every name that's missing, and no others.
+
+That the error prints those names, its exit code, and that a refused start keeps the shortages and
+their times are only tested.
+
 **The cooks** (src/cooks.stet, src/talk.stet and src/main.stet)
 - The shortages are only changed for a connection that has signed in, and signing in succeeds exactly
   when the library accepts the token.
@@ -137,8 +170,8 @@ to stay the same while the broker runs, and `Board.new` to be the only way to ma
   names out or back and the others as they were. Nothing is marked out or brought back except by
   an `OUT` or a `BACK` that names it.
 
-Reading a request's line, checking its names and topics against the menu, accepting a good request,
-and turning a failure into its `ERR` are only tested.
+Reading a request's line, checking its topic or a `BACK`'s names against the menu, accepting a good
+request, and turning a failure into its `ERR` are only tested.
 
 ## What's checked as it runs
 - That no sauce goes into itself, and the limits on names and sizes, when the menu is read.
@@ -147,6 +180,8 @@ and turning a failure into its `ERR` are only tested.
 ## What else is tested
 - The whole broker, from the menu file to the lines on the wire, against a plain version on random
   menus and requests (src/plain_broker.tests).
+- That no screen is wrong at any of the steps above for dropping or renaming an ingredient.
+- A refused start with all of the largest menu's 6,000 ingredients and sauces out (test/refused.py).
 - Slow screens, and ones that subscribe while cooks publish.
 - That 200 clients that stop reading don't stop a cook, with a large menu and 300 MB (test/stalled.py).
 - That what got `OK` survives a crash or a power cut, and that a cook can still publish when other

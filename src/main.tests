@@ -344,6 +344,62 @@ test "a sauce that's out can become an ingredient, and is still out" {
   })
 }
 
+fn whole_menu() -> Map<Text, Text> {
+  fresh_display("SUB section:starters\nSUB section:mains\nSUB label:vegan\nSUB label:vegetarian")
+}
+
+test "README.md's steps to drop an ingredient never put its substitute on the vegan screen" {
+  with_server(() => {
+    publish("OUT oat-cream")
+    unused = menu_json
+      .replace(`["oat-cream", "cream"]`, `["cream"]`)
+      .replace(`"labels": ["vegan", "vegetarian"],`, `"labels": ["vegetarian"],`)
+    restart_with_menu(unused)
+    shown = whole_menu()
+    expect not shown.has("label:vegan green-pasta") and shown.has("label:vegetarian green-pasta")
+
+    publish("BACK oat-cream")
+    expect whole_menu() == shown
+
+    var file = json.decode<MenuFile>(unused)
+    file.ingredients.swap_remove("oat-cream")
+    restart_with_menu(json.encode(file))
+    expect whole_menu() == shown and shortages() == []
+  })
+}
+
+test "README.md's steps to rename an ingredient change nothing on the screens but its name" {
+  with_server(() => {
+    publish("OUT oat-cream")
+    before = whole_menu()
+    after = Map.of(
+      before.entry_list(),
+      entry => (entry.key, entry.value.replace("oat-cream", "oat-milk")),
+    )
+    expect before["label:vegan green-pasta"] == "OFF label:vegan green-pasta"
+
+    var file = json.decode<MenuFile>(menu_json)
+    suits = file.ingredients["oat-cream"]
+    file.ingredients["oat-milk"] = suits
+    restart_with_menu(json.encode(file))
+    expect whole_menu() == before
+
+    publish("OUT oat-milk")
+    expect whole_menu() == before
+
+    renamed = menu_json.replace("oat-cream", "oat-milk")
+    file.sauces = json.decode<MenuFile>(renamed).sauces
+    restart_with_menu(json.encode(file))
+    expect whole_menu() == after
+
+    publish("BACK oat-cream")
+    expect whole_menu() == after
+
+    restart_with_menu(renamed)
+    expect whole_menu() == after and shortages() == ["oat-milk"]
+  })
+}
+
 // ## Screens
 
 test "a new subscriber is told about each of its dishes" {
