@@ -1,6 +1,7 @@
 // These tests run the real main on a simulated network, disk and clock.
 import json
 import random
+import shlex
 import tasks
 import server/scenarios { power_loss, set_disk_fault, start, wait, write_bytes }
 import ./menu_file { MenuFile }
@@ -55,6 +56,16 @@ fn shortages() -> List<Text> {
   scenarios.close("auditor")
   expect lines.last() == "OK"
   lines[..lines.size - 1].map(line => "{line.words().list()[1]}")
+}
+
+// Stops the broker, and expects it to refuse to start again. Returns its error.
+fn refused_start(cooks: Str = "ann:{ann_token}") -> Text {
+  scenarios.send_sigterm()
+  broker =
+    scenarios.start_command("COOKS={shlex.quote(cooks)} --listen 127.0.0.1:8090 --menu menu.json")
+  expect broker.wait_for_exit(10s) == 2
+  expect broker.stdout() == ""
+  broker.stderr()
 }
 
 // ## Shortages and returns
@@ -212,6 +223,45 @@ test "a stranger's replies don't depend on the cooks' names or tokens" {
   })
 }
 
+// ## The tokens that the broker starts with
+
+// Expects an error that says what a token must be, and has none of these names and tokens.
+fn expect_bad_token(cooks: Str, secrets: [Str]) {
+  message = refused_start(cooks)
+  expect message.contains("COOKS: each token must have at least 16 bytes")
+  expect secrets.filter(secret => message.contains(secret)) == []
+}
+
+test "the broker doesn't start with a token of 15 bytes, but does with one of 16" {
+  with_server(() => {
+    publish("OUT oat-cream")
+    report = send("ann", "SHORTAGES")
+    short = "0123456789abcde"
+    expect_bad_token("ann:{ann_token},bo:{short}", ["ann", "bo", ann_token, short])
+
+    start(["COOKS=ann:{ann_token},bo:{short}f"])
+    sign_in("ann again", ann_token)
+    sign_in("bo", "{short}f")
+    expect send("bo", "SHORTAGES") == report
+  })
+}
+
+test "the broker doesn't start with a short token in either form, or with a name in its place" {
+  with_server(() => {
+    cooks = each("ann:1234", `{"1234":"ann"}`, "{ann_token}:ann", json.encode(Map.of_pairs([
+      ("ann", ann_token),
+    ])))
+    expect_bad_token(cooks, ["ann", "1234", ann_token])
+  })
+}
+
+test "the broker can start with no cooks" {
+  with_server(() => {
+    start(["COOKS=" + each(`{}`, ` { } `)])
+    expect guess(ann_token) == "ERR denied\n"
+  })
+}
+
 // ## The menu
 
 test "a request with a name that isn't on the menu changes nothing" {
@@ -252,15 +302,6 @@ test "the broker doesn't start if an ingredient is listed twice" {
 }
 
 // ## Changing the menu while something is out
-
-// Stops the broker, and expects it to refuse to start again. Returns its error.
-fn refused_start() -> Text {
-  scenarios.send_sigterm()
-  broker = scenarios.start_command("--listen 127.0.0.1:8090 --menu menu.json")
-  expect broker.wait_for_exit(10s) == 2
-  expect broker.stdout() == ""
-  broker.stderr()
-}
 
 fn restart_with_menu(contents: [u8]) {
   scenarios.write_file("menu.json", contents)
