@@ -2,6 +2,7 @@
 import json
 import random
 import shlex
+import sim
 import tasks
 import server/scenarios { power_loss, set_disk_fault, start, wait, write_bytes }
 import ./menu_file { MenuFile }
@@ -226,7 +227,7 @@ test "a stranger's replies don't depend on the cooks' names or tokens" {
 // ## The tokens that the broker starts with
 
 // Expects an error that says what a token must be, and has none of these names and tokens.
-fn expect_bad_token(cooks: Str, secrets: [Str]) {
+fn expect_bad_token(cooks: Str, secrets: [Text]) {
   message = refused_start(cooks)
   expect message.contains("COOKS: each token must have at least 16 bytes")
   expect secrets.filter(secret => message.contains(secret)) == []
@@ -259,6 +260,45 @@ test "the broker can start with no cooks" {
   with_server(() => {
     start(["COOKS=" + each(`{}`, ` { } `)])
     expect guess(ann_token) == "ERR denied\n"
+  })
+}
+
+// The ways to write COOKS. In the last, a token takes more bytes to write than it has.
+type CooksForm = pairs | json | escaped_json
+type CookCount = Int where 1 <= it <= 3
+
+fn cooks_setting(form: CooksForm, names_by_token: Map<Text, Text>) -> Text {
+  match form {
+    :pairs => names_by_token.map((token, name) => "{name}:{token}").join(",")
+    :json => json.encode(names_by_token)
+    :escaped_json => " {json.encode(names_by_token).replace("z", `\u007a`)}\n"
+  }
+}
+
+// Its size is near a limit, and it has a character somewhere inside that could be misread.
+fn draw_token(number: Int) -> Text {
+  size = sim.one_of([8, 15, 16, 17, 32])
+  odd = sim.one_of(["z", ":", "}", "\\", "é", "🍋"])
+  filler = "z".repeat(size - odd.size - 2)
+  at = sim.one_of([0, filler.size / 2, filler.size])
+  "{number}{filler[..at]}{odd}{filler[at..]}z"
+}
+
+test "the broker starts just when every token is long enough" (form: CooksForm, count: CookCount) {
+  // The names are long enough to be tokens themselves.
+  cooks = Map.of_pairs(List.filled_by(count, at => (draw_token(at), "the-cook-at-station-{at}")))
+  setting = cooks_setting(form, cooks)
+  with_server(() => {
+    if cooks.any((token, _) => token.size < 16) {
+      return expect_bad_token(setting, cooks.keys() + cooks.values())
+    }
+
+    start(["COOKS={setting}"])
+    for token, name in cooks {
+      since = scenarios.checkpoint()
+      expect send(name, "COOK {token}\nOUT basil") == ["OK", "OK"]
+      expect since.was_logged(name)
+    }
   })
 }
 
