@@ -7,9 +7,7 @@
 - **Should a substitute be picked to save a label?** We assumed not. The kitchen makes each dish one
   way for everybody, with the first available choice in the chef's order.
 - **Should wrong tokens be limited on the local network?** They aren't, since Stet's limit leaves out
-  private addresses. We rely on long, random tokens, as README.md says. A client can try about 10,000 a
-  second, so a four-digit token lasts a second. The broker could refuse to start with a short token, but
-  today it only warns.
+  private addresses. We rely on long, random tokens, as README.md says.
 - **Should cooks have a port of their own?** They share the screens' port, and the broker can't tell a
   cook from a screen until it signs in. So a cook is refused if its own address has used up its share,
   as behind a proxy, or if a dozen or so addresses fill the broker. A second port would end that, but
@@ -25,7 +23,8 @@
 6. A shortage or a return that got `OK` isn't forgotten, even in a power cut.
 7. Only a cook can publish a shortage or a return.
 8. While the broker is serving, everything that's out is an ingredient or a sauce on its menu.
-9. A start that's refused loses no shortage.
+9. A start that's refused loses no shortage, and gives away no token.
+10. Every token that the broker starts with has at least 16 bytes.
 
 ## Other rules
 - A sauce that a cook marks `OUT` stays out until its own `BACK`, whatever its ingredients do. A sauce

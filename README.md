@@ -9,9 +9,12 @@ Build it with `stet build`, and start it with the sample menu:
 
     COOKS=ann:5d1f0c8e7a3b49e6 tmp/main --listen 127.0.0.1:7000 --menu menu.json --data data
 
-`COOKS` has a `name:token` for each cook, with commas between them. For real use, make each token
-from 16 random bytes, written in hex. After the first start, set `DATA_THERE=1`, or a wrong `--data`
-starts the broker with nothing out.
+`COOKS` has a `name:token` for each cook, with commas between them. It can also be a JSON object,
+as in `{"token":"name"}`, and `{}` means no cooks. For real use, make each token from 16 random bytes,
+written in hex. If any token has fewer than 16 bytes, the broker exits with 2, and its error shows no
+token and no name.
+
+After the first start, set `DATA_THERE=1`, or a wrong `--data` starts the broker with nothing out.
 
 Connect a screen, as with `nc 127.0.0.1 7000`, and type the line after `>`:
 
@@ -72,7 +75,7 @@ Anyone who can connect may subscribe, and nothing is encrypted, so keep it on a 
 `ERR denied` and closes the connection, but the client can connect again at once. Only a public address
 ever gets `try-later`: after 30 wrong tokens, it has one more try every 2 seconds. Even there, a token of
 16 bytes or more is always checked. So it's a long, random token that keeps strangers out. The broker
-accepts a shorter one, and warns of it in the log.
+checks a token's length at startup, but can't tell whether it's random.
 
 ## The menu file
 Start from menu.json. To change the menu, edit the file and restart. The broker won't start if the

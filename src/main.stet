@@ -11,6 +11,7 @@ import server/config
 import server/listener
 import server/saved_state
 import ./board
+import ./cook_tokens
 import ./cooks
 import ./latest { Latest }
 import ./menu { Menu }
@@ -88,7 +89,7 @@ fn main() {
   system.private_file_modes()  // so that this machine's other users can't read what it saves
   options = cli.read<Options>("soldout")
   menu = read_menu(options.menu.path())
-  tokens = config.tokens_from_env("COOKS")
+  tokens = cook_tokens.from_env()
   data: Path = options.data?.path() else "data"
   with saved_state.Store = database.open_in(data), Latest = latest.Cache() {
     check_shortages(menu)
