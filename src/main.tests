@@ -256,6 +256,22 @@ test "the broker doesn't start with a short token in either form, or with a name
   })
 }
 
+test "the broker doesn't start with a space in a token" {
+  with_server(() => {
+    cooks = each("ann:5d1f0c8e 7a3b49e6x", `{"5d1f0c8e\u00207a3b49e6x":"ann"}`)
+    expect_bad_token(cooks, ["ann", "5d1f0c8e", "7a3b49e6x"])
+  })
+}
+
+test "a token can have 4,091 bytes, and no more" {
+  with_server(() => {
+    longest = "x".repeat(4_091)
+    expect_bad_token("ann:{longest}x", ["ann", "xxxx"])
+    start(["COOKS=ann:{longest}"])
+    expect send("tablet", "COOK {longest}\nCOOK {longest}\r") == ["OK", "OK"]
+  })
+}
+
 test "the broker can start with no cooks" {
   with_server(() => {
     start(["COOKS=" + each(`{}`, ` { } `)])
