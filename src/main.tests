@@ -293,19 +293,32 @@ fn cooks_setting(form: CooksForm, names_by_token: Map<Text, Text>) -> Text {
 
 // Its size is near a limit, and it has a character somewhere inside that could be misread.
 fn draw_token(number: Int) -> Text {
-  size = sim.one_of([8, 15, 16, 17, 32])
-  odd = sim.one_of(["z", ":", "}", "\\", "é", "🍋"])
+  size = sim.one_of([8, 15, 16, 17, 32, 4_090, 4_091, 4_092, 16_385])
+  odd = if Sim.below(4) == 0 {
+    sim.one_of([" ", "\t", "\n", "\r", "\u{c}"])
+  } else {
+    sim.one_of(["z", ":", "}", "\\", "é", "🍋", "\u{a0}"])
+  }
+
   filler = "z".repeat(size - odd.size - 2)
   at = sim.one_of([0, filler.size / 2, filler.size])
   "{number}{filler[..at]}{odd}{filler[at..]}z"
 }
 
-test "the broker starts just when every token is long enough" (form: CooksForm, count: CookCount) {
+// A COOK line has 4,096 bytes at most, and its token is one word.
+fn is_good_token(token: Str) -> Bool {
+  16 <= token.size <= 4_091 and not token.bytes.any(c => c == ' ' or 9 <= c <= 13)
+}
+
+test "the broker starts just when every token is long enough and signs its cook in" (
+  form: CooksForm,
+  count: CookCount,
+) {
   // The names are long enough to be tokens themselves.
   cooks = Map.of_pairs(List.filled_by(count, at => (draw_token(at), "the-cook-at-station-{at}")))
   setting = cooks_setting(form, cooks)
   with_server(() => {
-    if cooks.any((token, _) => token.size < 16) {
+    if cooks.any((token, _) => not is_good_token(token)) {
       return expect_bad_token(setting, cooks.keys() + cooks.values())
     }
 
