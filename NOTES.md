@@ -24,7 +24,7 @@
 7. Only a cook can publish a shortage or a return.
 8. While the broker is serving, everything that's out is an ingredient or a sauce on its menu.
 9. A start that's refused loses no shortage, and gives away no token.
-10. Every token that the broker starts with has at least 16 bytes.
+10. Every token that the broker starts with has at least 16 bytes, and signs its cook in.
 
 ## Other rules
 - A sauce that a cook marks `OUT` stays out until its own `BACK`, whatever its ingredients do. A sauce

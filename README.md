@@ -11,8 +11,8 @@ Build it with `stet build`, and start it with the sample menu:
 
 `COOKS` has a `name:token` for each cook, with commas between them. It can also be a JSON object,
 as in `{"token":"name"}`, and `{}` means no cooks. For real use, make each token from 16 random bytes,
-written in hex. If any token has fewer than 16 bytes, the broker exits with 2, and its error shows no
-token and no name.
+written in hex. A token must have 16 to 4,091 bytes of UTF-8, and no spaces, tabs or line breaks, so that it fits
+in a `COOK` line. Otherwise the broker exits with 2, and its error shows no token and no name.
 
 After the first start, set `DATA_THERE=1`, or a wrong `--data` starts the broker with nothing out.
 
@@ -178,6 +178,7 @@ request, and turning a failure into its `ERR` are only tested.
 
 ## What's checked as it runs
 - That no sauce goes into itself, and the limits on names and sizes, when the menu is read.
+- That each token has at least 16 bytes and is read back unchanged from a `COOK` line, at each start.
 - The two rules about the revision, on every save, besides being proved.
 
 ## What else is tested
@@ -189,6 +190,8 @@ request, and turning a failure into its `ERR` are only tested.
 - That 200 clients that stop reading don't stop a cook, with a large menu and 300 MB (test/stalled.py).
 - That what got `OK` survives a crash or a power cut, and that a cook can still publish when other
   files have filled the disk. Publishing when memory is short isn't tested.
+- That the broker starts just when every token is allowed, that each one then signs its cook in, and that
+  a refusal shows no token or name, on drawn tokens in both forms of `COOKS`.
 - What wrong tokens get, from local and public addresses, and that no token is logged or saved.
 - A broker that's full, and that three greedy devices can't shut out a cook on a fourth (test/full.py).
 - A menu with the most dishes and parts allowed, and 500 screens of ten dishes each (test/run.py).

@@ -1,7 +1,8 @@
-// Reads the cooks' tokens from COOKS, and refuses any that a cook shouldn't be given.
+// Reads the cooks' tokens from COOKS, and refuses any that's easy to guess or could never sign in.
 import json
 import settings
 import server/config
+import ./protocol
 
 const min_size = 16
 
@@ -12,16 +13,13 @@ pub fn from_env() -> config.Tokens {
   if listed is some(found) and not found.all(is_allowed) { fail bad_token() }
 
   tokens = config.tokens_from_env("COOKS")  // This explains a setting that's missing or malformed.
-  if listed is none { fail bad_token() }  // A form that only the library knows would go unchecked.
+  if listed is none { fail bad_token() }  // The library mustn't accept a token that wasn't checked.
   tokens
 }
 
-// The tokens in either of the forms that `config.tokens_from_env` reads, or none for any other
-// text.
+// The tokens in either form that `config.tokens_from_env` takes, or none if they can't be read.
 fn listed_tokens(setting: Str) -> List<Text>? {
-  if setting.trim_start().starts_with("\{") {
-    return json.try_decode<Map<Text, Text>>(setting)?.keys()
-  }
+  if setting.trim_start().starts_with("\{") { return json_tokens(setting) }
 
   var tokens = List<Text>()
   for pair in setting.split(',') {
@@ -32,12 +30,20 @@ fn listed_tokens(setting: Str) -> List<Text>? {
   tokens
 }
 
-fn is_allowed(token: Str) -> Bool { token.size >= min_size }
+fn json_tokens(setting: Str) -> List<Text>? {
+  tokens = (try json.try_decode<Map<Text, Text>>(setting)).keys()
+
+  // Half of a surrogate pair is decoded as U+FFFD, so that token isn't the one that its cook has.
+  is_garbled = json.has_lone_surrogate(setting) and tokens.any(token => token.contains("\u{fffd}"))
+  if is_garbled { none } else { tokens }
+}
+
+fn is_allowed(token: Str) -> Bool { token.size >= min_size and protocol.can_send_token(token) }
 
 // It doesn't say whose token is wrong, since a name and a token may have been swapped.
 fn bad_token() -> settings.Invalid {
   settings.invalid(
     "COOKS",
-    "each token must have at least {min_size} bytes. Check the order too: it's name:token, or in JSON, the token and then the name",
+    "each token must have at least {min_size} bytes and at most {protocol.max_token_size}, with no spaces, tabs or line breaks, in UTF-8. Check the order too: it's name:token, or in JSON, the token and then the name",
   )
 }

@@ -229,7 +229,9 @@ test "a stranger's replies don't depend on the cooks' names or tokens" {
 // Expects an error that says what a token must be, and has none of these names and tokens.
 fn expect_bad_token(cooks: Str, secrets: [Text]) {
   message = refused_start(cooks)
-  expect message.contains("COOKS: each token must have at least 16 bytes")
+  expect message.contains(
+    "COOKS: each token must have at least 16 bytes and at most 4091, with no spaces"
+  )
   expect secrets.filter(secret => message.contains(secret)) == []
 }
 
@@ -260,6 +262,14 @@ test "the broker doesn't start with a space in a token" {
   with_server(() => {
     cooks = each("ann:5d1f0c8e 7a3b49e6x", `{"5d1f0c8e\u00207a3b49e6x":"ann"}`)
     expect_bad_token(cooks, ["ann", "5d1f0c8e", "7a3b49e6x"])
+  })
+}
+
+test "the broker doesn't start with a token that UTF-8 can't hold" {
+  with_server(() => {
+    expect_bad_token(`{"5d1f0c8e7a3b49e6\ud83c":"ann"}`, ["ann", ann_token])
+    start([`COOKS={"5d1f0c8e7a3b49e6\ud83c\udf4b":"ann"}`])
+    sign_in("tablet", "5d1f0c8e7a3b49e6🍋")
   })
 }
 

@@ -4,6 +4,9 @@ import ./kitchen { Change }
 import ./menu { Menu }
 import ./name { Name }
 
+pub const max_line_size = 4_096
+pub const max_token_size = max_line_size - "COOK ".size
+
 pub type Request =
   | sign_in(token: Text)
   | out(List<Name>)
@@ -40,6 +43,13 @@ pub fn parse(line: [u8]) -> Request {
     ["COOK" | "OUT" | "BACK" | "SHORTAGES" | "SUB" | "UNSUB" | "PING", ..] => fail Refusal.bad
     else => fail Refusal.unknown
   }
+}
+
+// Whether the token fits in a COOK line, and is read back from it unchanged.
+pub fn can_send_token(token: Str) -> Bool {
+  if token.size > max_token_size { return false }
+  request = parse("COOK {token}") catch _ { return false }
+  request is :sign_in(received) and received == token
 }
 
 fn parse_name(word: Str) -> Name { Name.of(word) else fail Refusal.bad }

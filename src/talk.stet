@@ -8,11 +8,9 @@ import ./backlog { Backlog }
 import ./board { Topic }
 import ./cooks { Cook }
 import ./menu { Menu }
-import ./protocol { Refusal, Request }
+import ./protocol { max_line_size, Refusal, Request }
 import ./screen { Screen }
 import ./state { database }
-
-const max_line_size = 4_096
 
 const base_options: listener.Options = listener.Options {
   read_timeout: 30s,
