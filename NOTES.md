@@ -1,17 +1,7 @@
 # Notes
 
 ## Open questions
-- **Can a shortage earn a dish a label?** Pesto made with sunflower seeds has no nuts, but the last
-  batch did. We took the safer answer: a dish can lose the labels that the menu gives it, and never
-  gains another.
-- **Should a substitute be picked to save a label?** We assumed not. The kitchen makes each dish one
-  way for everybody, with the first available choice in the chef's order.
-- **Should wrong tokens be limited on the local network?** They aren't, since Stet's limit leaves out
-  private addresses. We rely on long, random tokens, as README.md says.
-- **Should cooks have a port of their own?** They share the screens' port, and the broker can't tell a
-  cook from a screen until it signs in. So a cook is refused if its own address has used up its share,
-  as behind a proxy, or if a dozen or so addresses fill the broker. A second port would end that, but
-  every cook's device would have to be set up again.
+None.
 
 ## Rules that must always hold
 1. A dish is never offered under a dietary label that anything now on its plate breaks.
@@ -27,6 +17,10 @@
 10. Every token that the broker starts with has at least 16 bytes, and signs its cook in.
 
 ## Other rules
+- A shortage never earns a dish a label. Pesto made with sunflower seeds has no nuts, but the last batch
+  did, so a dish can lose the labels that the menu gives it, and never gains another.
+- Substitutes go by the chef's order, even where a later one would keep a label. The kitchen makes each
+  dish one way for everybody.
 - A sauce that a cook marks `OUT` stays out until its own `BACK`, whatever its ingredients do. A sauce
   with a missing ingredient counts as unavailable, since the broker knows nothing of batches in stock.
 - A dish can't be marked `OUT` itself. Give it an ingredient of its own for that.
@@ -40,7 +34,15 @@
   takes about eight changes on the largest menu, and hundreds on a real one.
 - A label's screen isn't told why a dish is off, and hears no more of it until it can be offered there.
 - A dish that's in two of a connection's topics gets a notice for each.
+- An ingredient or a sauce that no recipe uses is still on the menu, so it can be out. A dish with the
+  same name doesn't count. A shortage goes by its name, so it stays if a sauce becomes an ingredient.
+- A start reports one kind of fault at a time: first in the menu file, then in `COOKS`, and then a lost
+  shortage.
 - A connection that has neither subscribed nor signed in is closed after a minute of silence.
+- Wrong tokens aren't limited on the local network, since one stuck tablet could lock out the kitchen.
+- Cooks and screens share one port, and the broker can't tell them apart until a cook signs in. So a cook
+  gets `ERR full` if its own address has used up its share, as behind a proxy, or if a dozen or so
+  addresses fill the broker.
 - Once three quarters of the places are taken, an address that holds half of them gets `ERR full`. The
   last eighth are for addresses that hold fewer than eight. With 1,024 open files allowed, there are
   704 places, and one address can have 528. Connections that have sent nothing count until they time out.
