@@ -11,8 +11,9 @@ Build it with `stet build`, and start it with the sample menu:
 
 `COOKS` has a `name:token` for each cook, with commas between them. It can also be a JSON object,
 as in `{"token":"name"}`, and `{}` means no cooks. For real use, make each token from 16 random bytes,
-written in hex. A token must have 16 to 4,091 bytes of UTF-8, and no spaces, tabs or line breaks, so that it fits
-in a `COOK` line. Otherwise the broker exits with 2, and its error shows no token and no name.
+written in hex. A token must have 16 to 4,091 bytes of UTF-8, with no spaces or ASCII control characters,
+so that it's hard to guess and fits in a `COOK` line. Otherwise the broker exits with 2, and its error
+shows no token and no name.
 
 After the first start, set `DATA_THERE=1`, or a wrong `--data` starts the broker with nothing out.
 
@@ -160,11 +161,11 @@ to stay the same while the broker runs, and `Board.new` to be the only way to ma
 
 **The shortages and the menu** (src/main.stet, src/state.stet and src/cooks.stet)
 - The broker only listens after a check of the saved shortages, which passes exactly when each one is
-  an ingredient or a sauce on the menu that it will serve. An `OUT` only adds such names.
+  an ingredient or a sauce on the menu. An `OUT` only adds such names.
 - The check finds every name that's missing, and no others.
 
-That the error prints those names, its exit code, and that a refused start keeps the shortages and
-their times are only tested.
+That every connection is then given that same menu, that the error prints those names, its exit code,
+and that a refused start keeps the shortages and their times are only tested.
 
 **The cooks** (src/cooks.stet, src/talk.stet and src/main.stet)
 - The shortages are only changed for a connection that has signed in, and signing in succeeds exactly
