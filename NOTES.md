@@ -1,7 +1,10 @@
 # Notes
 
 ## Open questions
-None.
+- Should the broker start if a token is in both `COOKS` and `TILLS`? It exits with 2, since that
+  ordering page would hold a cook's token.
+- May one connection sign in with both a cook's token and a till's? It may, and can then do what either
+  can. A second `TILL` replaces the first, as a second `COOK` does.
 
 ## Rules that must always hold
 1. A dish is never offered under a dietary label that anything now on its plate breaks.
@@ -10,22 +13,33 @@ None.
 3. Nothing that has run out is on a plate.
 4. A screen hears nothing when its own dishes are unaffected.
 5. A screen that has read all of its notices shows the menu as it is now.
-6. A shortage or a return that got `OK` isn't forgotten, even in a power cut.
-7. Only a cook can publish a shortage or a return.
-8. While the broker is serving, everything that's out is an ingredient or a sauce on its menu.
-9. A start that's refused loses no shortage, and gives away no token.
-10. Every token that the broker starts with has at least 16 bytes, and signs its cook in.
+6. A shortage, a return, a count or an order that got `OK` isn't lost, even in a power cut.
+7. Only a cook can publish a shortage, a return or a count, and only a till can order. A till causes a
+   shortage only by taking the last portion that was counted.
+8. While the broker is serving, everything that's out or counted is an ingredient or a sauce on its menu.
+9. A start that's refused loses no shortage, count or order, and gives away no token.
+10. Every token that the broker starts with has at least 16 bytes, and signs its cook or its till
+    in. No token does both.
+11. However tills race or retry, confirmed orders never take more portions than a cook counted. Each
+    takes its portions exactly once, for as long as it's among the latest 10,000.
+12. No order is taken for a dish that's off, or that lacks a label that the guest needs.
+13. Nothing is both out and counted.
 
 ## Other rules
 - A shortage never earns a dish a label. Pesto made with sunflower seeds has no nuts, but the last batch
   did, so a dish can lose the labels that the menu gives it, and never gains another.
 - Substitutes go by the chef's order, even where a later one would keep a label. The kitchen makes each
   dish one way for everybody.
-- A sauce that a cook marks `OUT` stays out until its own `BACK`, whatever its ingredients do. A sauce
-  with a missing ingredient counts as unavailable, since the broker knows nothing of batches in stock.
-- A dish can't be marked `OUT` itself. Give it an ingredient of its own for that.
+- A sauce that a cook marks `OUT` stays out until its own `BACK` or `COUNT`, whatever its ingredients
+  do. A sauce with a missing ingredient is unavailable even if it's counted, and it keeps its count.
+- A dish can't be marked `OUT` or counted itself. Give it an ingredient of its own for that.
 - An altered sauce is still preferred to its substitutes.
 - All the names in one `OUT` or `BACK` take effect together, so no screen sees a state in between.
+- `COUNT name 0` for something that's already out keeps the shortage's time, as `OUT` does.
+- A number is written in digits alone. It may have leading zeros, but no sign.
+- An order's labels are compared as a list, so a retry that reorders or repeats them gets `ERR reused`.
+- The latest 10,000 orders are counted across all tills. A retry doesn't make an order any newer, and a
+  refused order doesn't use up its id. Two tokens with the same name are one till.
 - Repeating `OUT`, `BACK` or `UNSUB` gets `OK` and changes nothing. Repeating `SUB` sends the topic's
   dishes again.
 - A screen that falls behind skips to the latest menu, so it may never hear of a brief shortage.
@@ -36,8 +50,8 @@ None.
 - A dish that's in two of a connection's topics gets a notice for each.
 - An ingredient or a sauce that no recipe uses is still on the menu, so it can be out. A dish with the
   same name doesn't count. A shortage goes by its name, so it stays if a sauce becomes an ingredient.
-- A start reports one kind of fault at a time: first in the menu file, then in `COOKS`, and then a lost
-  shortage.
+- A start reports one kind of fault at a time: first in the menu file, then in `COOKS`, then in
+  `TILLS`, and then a lost shortage or count. An empty `TILLS` is the same as none.
 - A connection that has neither subscribed nor signed in is closed after a minute of silence.
 - Wrong tokens aren't limited on the local network, since one stuck tablet could lock out the kitchen.
 - Cooks and screens share one port, and the broker can't tell them apart until a cook signs in. So a cook
@@ -47,6 +61,7 @@ None.
   last eighth are for addresses that hold fewer than eight. With 1,024 open files allowed, there are
   704 places, and one address can have 528. Connections that have sent nothing count until they time out.
 - A broker that's full drops no screen or cook to make room.
-- When the disk or the memory fills up, shortages and returns use the store's small reserve for as long
-  as it lasts, and then get `ERR down`.
-- The log says which cook published each shortage and return, in a line for each name.
+- When the disk or the memory fills up, shortages, returns and counts use the store's small reserve for
+  as long as it lasts, and then get `ERR down`. New orders get `ERR down` without using the reserve.
+- The log says which cook published each shortage, return and count, and which till's order took the
+  last of something, in a line for each name.
