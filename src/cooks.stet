@@ -6,6 +6,7 @@ import server/rules
 import server/saved_state
 import ./menu { Menu }
 import ./name { Name }
+import ./portions { Portions }
 import ./protocol { Refusal }
 import ./state { database, Shortage }
 
@@ -39,6 +40,7 @@ pub fn Cook.publish_shortage(self, menu: Menu, names: [Name]) {
       state.is_out(name) == ((old state).is_out(name) or names.any(each => each == name))
     }
 
+    claim state.has_ended_counts(old state, names)
     claim saved_state.Tx.allow_when_full called
 
     tx.allow_when_full()  // The menu bounds this data, and a diner's safety may depend on it.
@@ -58,8 +60,39 @@ pub fn Cook.publish_return(self, menu: Menu, names: [Name]) {
       state.is_out(name) == ((old state).is_out(name) and not names.any(each => each == name))
     }
 
+    claim state.has_ended_counts(old state, names)
+
     state.bring_back(names)
     @log_names(edit tx, "back", names)
+  })
+}
+
+// Returns once the count is on disk.
+pub fn Cook.publish_count(self, menu: Menu, name: Name, portions: Portions) {
+  claim if succeeds { saved_state.Database.change returned _ }
+  claim saved_state.Database.change.calls.size <= 1
+
+  // Nothing is counted or marked out unless it's one of the menu's ingredients or sauces.
+  claim before saved_state.Database.change {
+    any item in menu.items { item.name == name }
+  }
+
+  check_names(menu, [name])
+  database.change(rules.no_caller(), (state, tx) => {
+    claim state.has_portions(name, portions)
+    claim every other: Text {
+      if other != name { state.has_same_stock(old state, other) }
+    }
+
+    claim saved_state.Tx.allow_when_full called
+
+    tx.allow_when_full()  // A count of 0 is a shortage, and the menu bounds the others too.
+    state.set_portions(name, portions, Shortage { since: tx.now })
+    if portions == 0 {
+      @log_names(edit tx, "out", [name])
+    } else {
+      tx.log_after_commit("{@name} says {portions} left: {name}")
+    }
   })
 }
 

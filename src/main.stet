@@ -19,17 +19,19 @@ import ./menu_file { MenuFile }
 import ./state { database, State }
 import ./talk
 
-// The shortages are only changed for a connection that has signed in as a cook.
+// The shortages and counts are only changed for a connection that has signed in as a cook.
 claim before saved_state.Database.change inside talk.handle_connection { cooks.sign_in returned _ }
 
 claim never uses saved_state.Database.change except [
   cooks.Cook.publish_shortage,
   cooks.Cook.publish_return,
+  cooks.Cook.publish_count,
 ]
 
-// Client.respond's claims tie a shortage or a return to the request for it.
+// Client.respond's claims tie a shortage, a return or a count to the request for it.
 claim never uses cooks.Cook.publish_shortage except [talk.Client.respond]
 claim never uses cooks.Cook.publish_return except [talk.Client.respond]
+claim never uses cooks.Cook.publish_count except [talk.Client.respond]
 
 // Everything that's out is on the menu that's being served. These claims cover what was saved
 // before the start, and Cook.publish_shortage's cover what's added afterward.

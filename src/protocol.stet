@@ -3,6 +3,7 @@ import ./board { Notice, Topic }
 import ./kitchen { Change }
 import ./menu { Menu }
 import ./name { Name }
+import ./portions { Portions }
 
 pub const max_line_size = 4_096
 pub const max_token_size = max_line_size - "COOK ".size
@@ -11,7 +12,9 @@ pub type Request =
   | sign_in(token: Text)
   | out(List<Name>)
   | back(List<Name>)
+  | count(Name, Portions)
   | shortages
+  | counts
   | subscribe(Topic)
   | unsubscribe(Topic)
   | ping
@@ -36,11 +39,14 @@ pub fn parse(line: [u8]) -> Request {
     ["COOK", token] => :sign_in(token)
     ["OUT", _, ..] => :out(words[1..].map(parse_name))
     ["BACK", _, ..] => :back(words[1..].map(parse_name))
+    ["COUNT", name, portions] => :count(parse_name(name), parse_portions(portions))
     ["SHORTAGES"] => :shortages
+    ["COUNTS"] => :counts
     ["SUB", topic] => :subscribe(parse_topic(topic))
     ["UNSUB", topic] => :unsubscribe(parse_topic(topic))
     ["PING"] => :ping
-    ["COOK" | "OUT" | "BACK" | "SHORTAGES" | "SUB" | "UNSUB" | "PING", ..] => fail Refusal.bad
+    ["COOK" | "OUT" | "BACK" | "COUNT", ..] => fail Refusal.bad
+    ["SHORTAGES" | "COUNTS" | "SUB" | "UNSUB" | "PING", ..] => fail Refusal.bad
     else => fail Refusal.unknown
   }
 }
@@ -53,6 +59,10 @@ pub fn can_send_token(token: Str) -> Bool {
 }
 
 fn parse_name(word: Str) -> Name { Name.of(word) else fail Refusal.bad }
+
+fn parse_number(word: Str) -> u64 { word.to_u64() else fail Refusal.bad }
+
+fn parse_portions(word: Str) -> Portions { Portions.of(parse_number(word)) else fail Refusal.bad }
 
 fn parse_topic(word: Str) -> Topic {
   match word.cut(':') {

@@ -1,21 +1,23 @@
-// The saved data: what the kitchen has run out of.
+// The saved data: what the kitchen has run out of, and what it has counted.
 import server/saved_state
 import server/store
 import ./menu { Menu }
 import ./name { Name }
+import ./portions { Count, Portions }
 
 pub data Shortage { since: Moment }
 
 pub type State {
   pub readonly shortages: store.Table<Text, Shortage> = store.Table(),
-  pub readonly revision: Int = 0,  // This goes up whenever the shortages change.
+  pub readonly counts: store.Table<Text, Count> = store.Table(),
+  pub readonly revision: Int = 0,  // This goes up whenever the shortages or the counts change.
 }
 
 pub State is store.Tables
 
 pub State is saved_state.Stored {
   // Screens and the shared board look only at the revision to tell whether they're up to date, so
-  // one revision must never stand for two sets of shortages.
+  // one revision must never stand for two sets of shortages or counts.
   fn rules(before: State, after: State, edit tx: saved_state.Tx) {
     kept_order = tx.keeps_rule("the revision never goes down", after.revision >= before.revision)
     proved require kept_order
@@ -26,10 +28,26 @@ pub State is saved_state.Stored {
       is_unchanged or after.revision > before.revision,
     )
     proved require kept_rise
+
+    has_same_counts = after.counts.all_changes(before.counts, (_, _, _) => false)
+    kept_count_rise = tx.keeps_rule(
+      "the revision rises when the counts change",
+      has_same_counts or after.revision > before.revision,
+    )
+    proved require kept_count_rise
+
+    kept_apart = tx.keeps_rule(
+      "nothing is both out and counted",
+      after.counts.all_changes(before.counts, (name, _, _) => not after.has_both(name))
+        and after.shortages.all_changes(before.shortages, (name, _, _) => not after.has_both(name)),
+    )
+    proved require kept_apart
   }
 }
 
 pub const database = saved_state.Database<State>.new()
+
+fn State.has_both(self, name: Text) -> Bool { @shortages.has(name) and @counts.has(name) }
 
 // A name that's already out keeps its first report.
 pub fn State.run_out(edit self, names: [Name], shortage: Shortage) {
@@ -40,7 +58,10 @@ pub fn State.run_out(edit self, names: [Name], shortage: Shortage) {
     }
   }
 
+  claim @has_ended_counts(old self, names)
+
   for name in names {
+    @end_count(name)
     if @shortages.has(name) { continue }
     @shortages.insert(name, shortage)
     @revision += 1
@@ -53,11 +74,33 @@ pub fn State.bring_back(edit self, names: [Name]) {
     if not names.any(name => name == other) { @shortages.row(other) == (old @shortages).row(other) }
   }
 
+  claim @has_ended_counts(old self, names)
+
   for name in names {
+    @end_count(name)
     if not @shortages.has(name) { continue }
     @shortages.remove(name)
     @revision += 1
   }
+}
+
+fn State.end_count(edit self, name: Name) {
+  if not @counts.has(name) { return }
+  @counts.remove(name)
+  @revision += 1
+}
+
+// Replaces any earlier count or shortage. With no portions, the name is out.
+pub fn State.set_portions(edit self, name: Name, portions: Portions, shortage: Shortage) {
+  claim @has_portions(name, portions)
+  claim every other: Text {
+    if other != name { @has_same_stock(old self, other) }
+  }
+
+  count = Count.of(portions) else return @run_out([name], shortage)
+  @shortages.remove(name)
+  @counts.put(name, count)
+  @revision += 1
 }
 
 // The names that are out, but aren't among the menu's ingredients and sauces.
@@ -72,6 +115,31 @@ pub fn State.lost_shortages(self, menu: Menu) -> List<Text> {
 }
 
 pub spec fn State.is_out(self, name: Text) -> Bool { @shortages.row(name) is not none }
+
+// Whether the name has this count, or is out and uncounted if that's 0.
+pub spec fn State.has_portions(self, name: Text, portions: Int) -> Bool {
+  if portions == 0 {
+    @is_out(name) and @counts.row(name) is none
+  } else {
+    not @is_out(name) and @counts.row(name) is some(count) and count == portions
+  }
+}
+
+pub spec fn State.has_same_stock(self, earlier: State, name: Text) -> Bool {
+  @shortages.row(name) == earlier.shortages.row(name)
+    and @counts.row(name) == earlier.counts.row(name)
+}
+
+// Whether these names have no counts, and the others have the ones that they had.
+pub spec fn State.has_ended_counts(self, earlier: State, names: [Name]) -> Bool {
+  every name: Text {
+    if names.any(each => each == name) {
+      @counts.row(name) is none
+    } else {
+      @counts.row(name) == earlier.counts.row(name)
+    }
+  }
+}
 
 // Whether everything that's out is one of the menu's ingredients or sauces.
 pub spec fn State.is_covered_by(self, menu: Menu) -> Bool {

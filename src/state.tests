@@ -24,3 +24,17 @@ test "the rules refuse a change that the screens would miss" {
   expect broken_rule((edit state) => state.shortages.remove("basil")) == must_rise
   expect broken_rule((edit state) => state.revision = 0) == "the revision never goes down"
 }
+
+test "the rules allow a count, even in place of a shortage" {
+  (name, portions) = (each("basil", "lemon"), each(0, 3))
+  expect broken_rule((edit state) => state.set_portions(name, portions, report)) is none
+}
+
+test "the rules refuse a count that the screens would miss, or one of something that's out" {
+  expect broken_rule((edit state) => state.counts.put("lemon", 3))
+    == "the revision rises when the counts change"
+  expect broken_rule((edit state) => {
+    state.counts.put("basil", 3)
+    state.revision += 1
+  }) == "nothing is both out and counted"
+}

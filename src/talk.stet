@@ -1,4 +1,4 @@
-// Handles one connection. A shortage or a return gets its reply only once it's on disk.
+// Handles one connection. A change gets its reply only once it's on disk.
 import error
 import net
 import tasks
@@ -92,19 +92,26 @@ fn Client.respond(
   tokens: config.Tokens,
   request: Request,
 ) -> Text {
-  // A shortage or a return only gets OK once it has been saved, under the names that were sent.
+  // A shortage, a return or a count only gets OK once it has been saved, under the names that were
+  // sent.
   claim if succeeds and request is :out(names) { Cook.publish_shortage(names: names) returned _ }
   claim if succeeds and request is :back(names) { Cook.publish_return(names: names) returned _ }
+  claim if succeeds and request is :count(name, portions) {
+    Cook.publish_count(name: name, portions: portions) returned _
+  }
 
   // No dish goes off or comes back unless a cook asked for that.
   claim before Cook.publish_shortage(_, _, names) { request == :out(names) }
   claim before Cook.publish_return(_, _, names) { request == :back(names) }
+  claim before Cook.publish_count(_, _, name, portions) { request == :count(name, portions) }
 
   match request {
     :sign_in(token) => @cook = cooks.sign_in(connection.socket, token, tokens)
     :out(names) => @as_cook().publish_shortage(menu, names)
     :back(names) => @as_cook().publish_return(menu, names)
+    :count(name, portions) => @as_cook().publish_count(menu, name, portions)
     :shortages => return list_shortages() + "OK\n"
+    :counts => return list_counts() + "OK\n"
     :subscribe(topic) => {
       check_topic(menu, topic)
       @screen.subscribe(edit connection, menu, topic)
@@ -131,6 +138,12 @@ fn list_shortages() -> Text {
     lines.add("SHORT {row.key()} {row.value().since}\n")
   }
 
+  lines
+}
+
+fn list_counts() -> Text {
+  var lines = ""
+  for row in database.state().counts.all() { lines.add("LEFT {row.key()} {row.value()}\n") }
   lines
 }
 

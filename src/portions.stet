@@ -1,0 +1,8 @@
+// How many unsold portions there are of an ingredient or a sauce.
+pub const max_portions = 9_999
+
+// What a cook may report.
+pub type Portions = Int where 0 <= it <= max_portions
+
+// What's kept, since something that has none left is out and no longer counted.
+pub type Count = Int where 1 <= it <= max_portions
