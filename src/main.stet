@@ -33,9 +33,9 @@ claim never uses cooks.Cook.publish_shortage except [talk.Client.respond]
 claim never uses cooks.Cook.publish_return except [talk.Client.respond]
 claim never uses cooks.Cook.publish_count except [talk.Client.respond]
 
-// Everything that's out is on the menu that's being served. These claims cover what was saved
-// before the start, and Cook.publish_shortage's cover what's added afterward.
-claim before run_listener(_, menu, _) { check_shortages(menu) returned _ }
+// Everything that's out or counted is on the menu that's being served. These claims cover what was
+// saved before the start, and Cook's cover what's added afterward.
+claim before run_listener(_, menu, _) { check_saved_names(menu) returned _ }
 claim never uses listener.serve except [run_listener]
 
 // Every board is made from the saved shortages.
@@ -54,17 +54,23 @@ fn read_menu(path: Path) -> Menu {
 }
 
 // A name that has left the menu may only have been changed, and its dishes would then come back.
-fn check_shortages(menu: Menu) {
+fn check_saved_names(menu: Menu) {
   claim any saved_state.Database<State>.state(_) returned saved {
     succeeds == saved.is_covered_by(menu)
   }
 
-  lost = database.state().lost_shortages(menu)
-  if lost.is_empty() { return }
+  state = database.state()
+  lost_shortages = state.lost_shortages(menu)
+  lost_counts = state.lost_counts(menu)
+  if lost_shortages.is_empty() and lost_counts.is_empty() { return }
 
   // Each name has a line of its own, since the log cuts off a long value.
-  for name in lost {
+  for name in lost_shortages {
     Log.line("out, but not an ingredient or a sauce in the menu file: {name}")
+  }
+
+  for name in lost_counts {
+    Log.line("counted, but not an ingredient or a sauce in the menu file: {name}")
   }
 
   fail settings.invalid(
@@ -85,8 +91,8 @@ fn run_listener(address: net.Address, menu: Menu, tokens: config.Tokens) {
   if not has_listened { tasks.quit(1) }
 }
 
-// The exit code is 2 for a bad setting or menu, or a menu that lacks a shortage. It's 3 if the data
-// is in use, 4 if it's damaged, and 1 for any other failure.
+// The exit code is 2 for a bad setting or menu, or a menu that lacks a shortage or a count. It's 3
+// if the data is in use, 4 if it's damaged, and 1 for any other failure.
 fn main() {
   system.private_file_modes()  // so that this machine's other users can't read what it saves
   options = cli.read<Options>("soldout")
@@ -94,7 +100,7 @@ fn main() {
   tokens = cook_tokens.from_env()
   data: Path = options.data?.path() else "data"
   with saved_state.Store = database.open_in(data), Latest = latest.Cache() {
-    check_shortages(menu)
+    check_saved_names(menu)
     database.upkeep().run(() => run_listener(options.listen, menu, tokens))
   }
 }

@@ -473,6 +473,26 @@ test "the broker doesn't start if an ingredient that's out was renamed, and keep
   })
 }
 
+test "the broker doesn't start if an ingredient that's counted was renamed, and keeps the count" {
+  with_server(() => {
+    publish("COUNT oat-cream 2")
+    scenarios.write_file("menu.json", menu_json.replace("oat-cream", "oat-milk"))
+    expect refused_start().contains("oat-cream")
+
+    restart_with_menu(menu_json)
+    expect counts() == ["LEFT oat-cream 2"]
+  })
+}
+
+test "one error names both the lost shortages and the lost counts" {
+  with_server(() => {
+    for request in ["OUT lemon", "COUNT pesto 2", "COUNT basil 2"] { publish(request) }
+    scenarios.write_file("menu.json", menu_json.replace("lemon", "lime").replace("pesto", "pistou"))
+    message = refused_start()
+    expect message.contains("lemon") and message.contains("pesto") and not message.contains("basil")
+  })
+}
+
 test "the error names just the lost shortages, even one whose name is now a dish's" {
   with_server(() => {
     publish("OUT basil lemon pesto")

@@ -109,17 +109,26 @@ pub fn State.lost_shortages(self, menu: Menu) -> List<Text> {
     result.has(name) == (@is_out(name) and not menu.items.any(item => item.name == name))
   }
 
-  claim result.is_empty() == @is_covered_by(menu)
-
   @shortages.all().keys().filter(name => not menu.has_item(name))
+}
+
+// The names that are counted, but aren't among the menu's ingredients and sauces.
+pub fn State.lost_counts(self, menu: Menu) -> List<Text> {
+  claim every name: Text {
+    result.has(name) == (@is_counted(name) and not menu.items.any(item => item.name == name))
+  }
+
+  @counts.all().keys().filter(name => not menu.has_item(name))
 }
 
 pub spec fn State.is_out(self, name: Text) -> Bool { @shortages.row(name) is not none }
 
+pub spec fn State.is_counted(self, name: Text) -> Bool { @counts.row(name) is not none }
+
 // Whether the name has this count, or is out and uncounted if that's 0.
 pub spec fn State.has_portions(self, name: Text, portions: Int) -> Bool {
   if portions == 0 {
-    @is_out(name) and @counts.row(name) is none
+    @is_out(name) and not @is_counted(name)
   } else {
     not @is_out(name) and @counts.row(name) is some(count) and count == portions
   }
@@ -134,17 +143,17 @@ pub spec fn State.has_same_stock(self, earlier: State, name: Text) -> Bool {
 pub spec fn State.has_ended_counts(self, earlier: State, names: [Name]) -> Bool {
   every name: Text {
     if names.any(each => each == name) {
-      @counts.row(name) is none
+      not @is_counted(name)
     } else {
       @counts.row(name) == earlier.counts.row(name)
     }
   }
 }
 
-// Whether everything that's out is one of the menu's ingredients or sauces.
+// Whether everything that's out or counted is one of the menu's ingredients or sauces.
 pub spec fn State.is_covered_by(self, menu: Menu) -> Bool {
   every name: Text {
-    if @is_out(name) {
+    if @is_out(name) or @is_counted(name) {
       any item in menu.items { item.name == name }
     }
   }
