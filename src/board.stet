@@ -2,21 +2,22 @@
 import ./kitchen { is_right_offer, Offer }
 import ./menu { Dish, Menu }
 import ./name { Name }
+import ./portions { Counts }
 import ./recipe_rules { can_make, plate_breaks }
 
 // What a screen subscribes to.
 pub type Topic = section(Name) | label(Name)
 
-// `offers` has an entry for each of the menu's dishes, as of one revision of the shortages.
+// `offers` has an entry for each of the menu's dishes, as of one revision of the saved state.
 pub type Board { pub readonly revision: Int, offers: List<Offer?> }
 
 // Tells a screen what to show for the dish at this position in the menu. With no offer, it's off.
 pub data Notice { dish: Size, offer: read Offer? }
 
-pub fn Board.new(menu: Menu, revision: Int, out: Set<Text>) -> Board {
+pub fn Board.new(menu: Menu, revision: Int, out: Set<Text>, counts: Counts) -> Board {
   claim result.revision == revision
 
-  Board { revision, offers: kitchen.offers(menu, out) }
+  Board { revision, offers: kitchen.offers(menu, out, counts) }
 }
 
 // Roughly how many bytes of memory it takes.
@@ -122,14 +123,20 @@ spec fn Board.is_right_notice(self, menu: Menu, topic: Topic, notice: Notice) ->
 }
 
 // Whether the notice offers its dish just if it can be made and, on a label's screen, keeps to it,
-// and whether it then has the right labels and changes.
-spec fn follows_recipe(menu: Menu, out: Set<Text>, topic: Topic, notice: Notice) -> Bool {
+// and whether it then has the right labels, changes and number left.
+spec fn follows_recipe(
+  menu: Menu,
+  out: Set<Text>,
+  counts: Counts,
+  topic: Topic,
+  notice: Notice,
+) -> Bool {
   if notice.dish >= menu.dishes.size { return false }
   recipe = menu.dishes[notice.dish].recipe
   is_broken = topic is :label(label) and plate_breaks(menu.items, out, recipe, label)
   (notice.offer is not none) == (can_make(menu.items, out, recipe) and not is_broken)
     and if notice.offer is some(offer) {
-      is_right_offer(menu.items, out, menu.dishes[notice.dish], offer)
+      is_right_offer(menu.items, out, counts, menu.dishes[notice.dish], offer)
     }
 }
 
@@ -139,18 +146,19 @@ pub proof fn notices_follow_recipes(
   menu: Menu,
   revision: Int,
   out: Set<Text>,
+  counts: Counts,
   earlier: Board,
   topic: Topic,
 ) {
   require earlier.offers.size == menu.dishes.size  // Both boards are for the same menu.
 
-  claim if Board.new(menu, revision, out) returns board {
-    every notice in board.snapshot(menu, topic) { follows_recipe(menu, out, topic, notice) }
+  claim if Board.new(menu, revision, out, counts) returns board {
+    every notice in board.snapshot(menu, topic) { follows_recipe(menu, out, counts, topic, notice) }
   }
 
-  claim if Board.new(menu, revision, out) returns board {
+  claim if Board.new(menu, revision, out, counts) returns board {
     every notice in board.news_since(earlier, menu, topic) {
-      follows_recipe(menu, out, topic, notice)
+      follows_recipe(menu, out, counts, topic, notice)
     }
   }
 }

@@ -1,23 +1,27 @@
 // Follows the recipes to decide what the kitchen can serve while some items are out.
 import ./menu { Dish, Item, ItemId, Menu, Part }
 import ./name { Name }
+import ./portions { Count, Counts }
 import ./recipe_rules {
-  can_make, choice_in_use, is_as_usual, is_available, item_breaks, item_has_change, plate_breaks,
-  plate_has_change, plate_is_as_usual,
+  is_smallest_count, item_has, plate_has, can_make, choice_in_use, is_as_usual, is_available,
+  item_breaks, item_has_change, plate_breaks, plate_has_change, plate_is_as_usual,
 }
 
 // A part that isn't made with its usual choice. With no substitute, it's a garnish that's left off.
 pub data Change { usual: ItemId, substitute: ItemId? }
 
-// A dish that can be served. It's altered if it has any changes.
-pub data Offer { labels: List<Name>, changes: List<Change> }
+// A dish that can be served. It's altered if it has any changes. `left` is how many more can be
+// made just this way, if anything on its plate is counted.
+pub data Offer { labels: List<Name>, changes: List<Change>, left: Count? }
 
 // Returns an offer for each of the menu's dishes, or none for one that's off.
-pub fn offers(menu: Menu, out: Set<Text>) -> List<Offer?> {
+pub fn offers(menu: Menu, out: Set<Text>, counts: Counts) -> List<Offer?> {
   claim result.size == menu.dishes.size
-  claim every index, dish in menu.dishes { is_right_offer(menu.items, out, dish, result[index]) }
+  claim every index, dish in menu.dishes {
+    is_right_offer(menu.items, out, counts, dish, result[index])
+  }
 
-  var kitchen = Kitchen { items: menu.items, out, portions: [] }
+  var kitchen = Kitchen { items: menu.items, out, counts, portions: [] }
   for at in 0..menu.items.size {
     portion = kitchen.prepare(at)
     kitchen.portions.push(portion)
@@ -26,7 +30,13 @@ pub fn offers(menu: Menu, out: Set<Text>) -> List<Offer?> {
   menu.dishes.map(dish => kitchen.offer(dish))
 }
 
-pub spec fn is_right_offer(items: [Item], out: Set<Text>, dish: Dish, offer: Offer?) -> Bool {
+pub spec fn is_right_offer(
+  items: [Item],
+  out: Set<Text>,
+  counts: Counts,
+  dish: Dish,
+  offer: Offer?,
+) -> Bool {
   // A dish is offered exactly when everything that it requires has an available choice.
   served = offer else return not can_make(items, out, dish.recipe)
 
@@ -46,6 +56,7 @@ pub spec fn is_right_offer(items: [Item], out: Set<Text>, dish: Dish, offer: Off
     }
     // So it passes for unaltered exactly when nothing that usually goes into it has run out.
     and served.changes.is_empty() == plate_is_as_usual(items, out, dish.recipe)
+    and is_smallest_count(items, out, counts, dish.recipe, served.left)
 }
 
 // Nothing is replaced or left off while it's available, and no substitute has run out.
@@ -59,7 +70,7 @@ pub spec fn substitute_breaks(items: [Item], change: Change, label: Name) -> Boo
 }
 
 // An ingredient, a sauce or a dish as it's made now, counting all that goes into it.
-data Portion { breaks: Set<Name> = Set(), changes: Set<Change> = Set() }
+data Portion { breaks: Set<Name> = Set(), changes: Set<Change> = Set(), counted: Set<Text> = Set() }
 
 spec fn has_right_changes(items: [Item], out: Set<Text>, portion: Portion) -> Bool {
   every change in portion.changes {
@@ -69,7 +80,13 @@ spec fn has_right_changes(items: [Item], out: Set<Text>, portion: Portion) -> Bo
   }
 }
 
-spec fn is_right_portion(items: [Item], out: Set<Text>, id: Int, portion: Portion?) -> Bool {
+spec fn is_right_portion(
+  items: [Item],
+  out: Set<Text>,
+  counts: Counts,
+  id: Int,
+  portion: Portion?,
+) -> Bool {
   made = portion else return not is_available(items, out, id) and not is_as_usual(items, out, id)
   is_available(items, out, id)
     and has_right_changes(items, out, made)
@@ -78,11 +95,14 @@ spec fn is_right_portion(items: [Item], out: Set<Text>, id: Int, portion: Portio
       made.changes.has(change) == item_has_change(items, out, id, change)
     }
     and made.changes.is_empty() == is_as_usual(items, out, id)
+    and every name: Text {
+      made.counted.has(name) == (counts.has(name) and item_has(items, out, id, name))
+    }
 }
 
 // `portions` has one for each item that's been prepared so far, or none if it isn't available.
-type Kitchen { items: [Item], out: read Set<Text>, portions: List<Portion?> }
-  claim every id, portion in @portions { is_right_portion(@items, @out, id, portion) }
+type Kitchen { items: [Item], out: read Set<Text>, counts: read Counts, portions: List<Portion?> }
+  claim every id, portion in @portions { is_right_portion(@items, @out, @counts, id, portion) }
 
 spec fn Kitchen.is_ready_for(self, recipe: [Part]) -> Bool {
   every part in recipe {
@@ -92,23 +112,25 @@ spec fn Kitchen.is_ready_for(self, recipe: [Part]) -> Bool {
 
 fn Kitchen.prepare(self, id: ItemId) -> Portion? {
   proved require id == @portions.size and id < @items.size and @is_ready_for(@items[id].recipe)
-  claim is_right_portion(@items, @out, id, result)
+  claim is_right_portion(@items, @out, @counts, id, result)
 
   item = @items[id]
   if @out.has(item.name) { return none }
   var portion = try @follow(item.recipe)
   portion.breaks.extend(item.breaks)
+  if @counts.has(item.name) { portion.counted.add(item.name) }
   portion
 }
 
 fn Kitchen.offer(self, dish: Dish) -> Offer? {
   proved require @is_ready_for(dish.recipe)
-  claim is_right_offer(@items, @out, dish, result)
+  claim is_right_offer(@items, @out, @counts, dish, result)
 
   plate = try @follow(dish.recipe)
   Offer {
     labels: dish.labels.filter(label => not plate.breaks.has(label)),
     changes: plate.changes.keys(),
+    left: plate.counted.keys().map(name => @counts[name]).min(),
   }
 }
 
@@ -131,6 +153,12 @@ fn Kitchen.follow(self, recipe: [Part]) -> Portion? {
   claim (result is some(whole) and whole.changes.is_empty())
     == plate_is_as_usual(@items, @out, recipe)
 
+  claim if result is some(whole) {
+    every name: Text {
+      whole.counted.has(name) == (@counts.has(name) and plate_has(@items, @out, recipe, name))
+    }
+  }
+
   var made = Portion {}
   for at, part in recipe {
     invariant can_make(@items, @out, recipe[..at])
@@ -144,6 +172,9 @@ fn Kitchen.follow(self, recipe: [Part]) -> Portion? {
     }
 
     invariant made.changes.is_empty() == plate_is_as_usual(@items, @out, recipe[..at])
+    invariant every name: Text {
+      made.counted.has(name) == (@counts.has(name) and plate_has(@items, @out, recipe[..at], name))
+    }
 
     usual = part.choices[0]
     chosen = @choose(part) else {
@@ -156,6 +187,7 @@ fn Kitchen.follow(self, recipe: [Part]) -> Portion? {
     portion = @portions[chosen] else panic("it was chosen because it's available")
     made.breaks.add_all(portion.breaks)
     made.changes.add_all(portion.changes)
+    made.counted.add_all(portion.counted)
   }
 
   made

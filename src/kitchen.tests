@@ -5,7 +5,7 @@ import ./samples { sample_menu }
 fn describe(dish: Str, out: [Text]) -> Text {
   menu = sample_menu()
   index = menu.dishes.find_where(each => each.name == dish) else panic("no such dish")
-  served = offers(menu, Set.of(out))[index] else return "off"
+  served = offers(menu, Set.of(out), Map())[index] else return "off"
   changes = served.changes.map(change => match change.substitute {
     some(id) => "{menu.items[id].name} for {menu.items[change.usual].name}"
     none => "no {menu.items[change.usual].name}"
@@ -99,19 +99,22 @@ fn random_menu(edit rng: random.Rng) -> Menu {
 test "on a random menu, every set of shortages gives what the plain model does" (seed: u16) {
   var rng = random.new(seed)
   menu = random_menu(edit rng)
+  counted = menu.items.filter(_ => rng.below(3) == 0)
+  counts: Counts = Map.of(counted, item => (item.name, 1 + rng.below(9)))
   for mask in 0..1 << menu.items.size {
     var out = List<Text>()
     for id, item in menu.items {
       if ((mask >> id) & 1) == 1 { out.push(item.name) }
     }
 
-    for index, served in offers(menu, Set.of(out)) {
+    for index, served in offers(menu, Set.of(out), counts) {
       dish = menu.dishes[index]
       expect served == plate_plainly(menu, out, dish.recipe).map(plating => Offer {
         labels: dish.labels.filter(label => {
           plating.items.all(id => not menu.items[id].breaks.has(label))
         }),
         changes: Set.of(plating.changes).into_list(),
+        left: plating.items.filter_map(id => counts.get(menu.items[id].name)).min(),
       })
     }
   }

@@ -1,5 +1,5 @@
-// The board for the saved shortages. It's worked out once after each change, and all the screens
-// share it.
+// The board for the saved shortages and counts. It's worked out once after each change, and all the
+// screens share it.
 import tasks
 import server/saved_state
 import ./board { Board }
@@ -31,20 +31,22 @@ pub fn current_board(menu: Menu) -> Frozen<Board> {
     result.revision == state.revision
   }
 
-  // A board is only made from the shortages that were saved under its revision. State.rules keeps
-  // a revision from being used twice, so a cached board is as good as a fresh one.
-  claim before Board.new(for_menu, revision, out) {
+  // A board is only made from the shortages and counts that were saved under its revision.
+  // State.rules keeps a revision from being used twice, so a cached board is as good as a fresh
+  // one.
+  claim before Board.new(for_menu, revision, out, counts) {
     last saved_state.Database<State>.state(_) returned state
       and identical(for_menu, menu)
       and revision == state.revision
       and every name: Text { out.has(name) == state.is_out(name) }
+      and every name: Text { counts.get(name) == state.counts.row(name) }
   }
 
   state = database.state()
   if Latest.get() is some(cached) and cached.revision == state.revision { return cached }
 
   // This is done outside the port, where a panic would end the whole broker.
-  fresh = Frozen.of(Board(menu, state.revision, Set.of(state.shortages.all().keys())))
+  fresh = Frozen.of(Board(menu, state.revision, state.out_names(), state.counts_by_name()))
   Latest.put(fresh)
   fresh
 }

@@ -38,7 +38,7 @@ claim never uses cooks.Cook.publish_count except [talk.Client.respond]
 claim before run_listener(_, menu, _) { check_saved_names(menu) returned _ }
 claim never uses listener.serve except [run_listener]
 
-// Every board is made from the saved shortages.
+// Every board is made from the saved shortages and counts.
 claim never uses board.Board.new except [latest.current_board]
 
 data Options is cli.Cli {

@@ -668,6 +668,49 @@ test "a screen hears nothing when its own dishes are unaffected" {
   })
 }
 
+const all_labels = "vegan,vegetarian,gluten-free,nut-free"
+
+test "a screen hears when the number left changes or goes away, and only then" {
+  with_server(() => {
+    subscribe("screen", "section:starters")
+    soup = "AVAILABLE section:starters tomato-soup labels={all_labels}"
+    publish("COUNT tomato 5")
+    expect receive("screen") == ["{soup} left=5"]
+
+    for request in ["COUNT tomato 5", "COUNT basil 7", "COUNT chicken-stock 1", "COUNT lemon 1"] {
+      publish(request)
+      expect receive("screen") == []
+    }
+
+    publish("BACK tomato")
+    expect receive("screen") == ["{soup} left=7"]
+    publish("BACK basil")
+    expect receive("screen") == [soup]
+    publish("OUT vegetable-stock")
+    expect receive("screen") == [
+      "ALTERED section:starters tomato-soup labels=gluten-free,nut-free swapped=vegetable-stock:chicken-stock without= left=1",
+    ]
+  })
+}
+
+test "a counted sauce still needs its ingredients, and keeps its count without them" {
+  with_server(() => {
+    publish("COUNT pesto 3")
+    publish("OUT olive-oil")
+    expect send("screen", "SUB section:mains") == [
+      "OFF section:mains green-pasta",
+      "ALTERED section:mains risotto labels=vegan,vegetarian,gluten-free swapped= without=pesto",
+      "OK",
+    ]
+
+    publish("BACK olive-oil")
+    expect receive("screen") == [
+      "AVAILABLE section:mains green-pasta labels=vegan,vegetarian left=3",
+      "AVAILABLE section:mains risotto labels=vegan,vegetarian,gluten-free left=3",
+    ]
+  })
+}
+
 test "a topic is heard once however often it's asked for, and not after UNSUB" {
   with_server(() => {
     for topic in ["section:desserts", "label:vegan", "section:desserts"] {

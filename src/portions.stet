@@ -6,3 +6,6 @@ pub type Portions = Int where 0 <= it <= max_portions
 
 // What's kept, since something that has none left is out and no longer counted.
 pub type Count = Int where 1 <= it <= max_portions
+
+// The count for each name that has one.
+pub type Counts = Map<Text, Count>

@@ -90,7 +90,8 @@ pub fn notice_line(menu: Menu, topic: Topic, notice: Notice) -> Text {
   subject = "{topic_word(topic)} {menu.dishes[notice.dish].name}"
   offer = notice.offer else return "OFF {subject}\n"
   labels = offer.labels.join(",")
-  if offer.changes.is_empty() { return "AVAILABLE {subject} labels={labels}\n" }
+  left = if offer.left is some(count) { " left={count}" } else { "" }
+  if offer.changes.is_empty() { return "AVAILABLE {subject} labels={labels}{left}\n" }
 
   var swapped = List<Text>(), without = List<Text>()
   for at, change in offer.changes {
@@ -104,7 +105,7 @@ pub fn notice_line(menu: Menu, topic: Topic, notice: Notice) -> Text {
     }
   }
 
-  "ALTERED {subject} labels={labels} swapped={swapped.join(",")} without={without.join(",")}\n"
+  "ALTERED {subject} labels={labels} swapped={swapped.join(",")} without={without.join(",")}{left}\n"
 }
 
 pub fn Refusal.line(self) -> Text {
@@ -130,10 +131,15 @@ pub spec fn is_line_for(menu: Menu, topic: Topic, notice: Notice, line: [u8]) ->
 
   offer = notice.offer else return line == "OFF {subject}\n"
   labels = offer.labels.join(",")
-  if offer.changes.is_empty() { return line == "AVAILABLE {subject} labels={labels}\n" }
+  ending = match offer.left {
+    some(count) => " left={count}\n"
+    none => "\n"
+  }
+
+  if offer.changes.is_empty() { return line == "AVAILABLE {subject} labels={labels}{ending}" }
   swapped = swapped_words(menu, offer.changes).join(",")
   without = without_words(menu, offer.changes).join(",")
-  line == "ALTERED {subject} labels={labels} swapped={swapped} without={without}\n"
+  line == "ALTERED {subject} labels={labels} swapped={swapped} without={without}{ending}"
 }
 
 spec fn swapped_words(menu: Menu, changes: [Change]) -> List<List<u8>> {

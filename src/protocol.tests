@@ -11,6 +11,7 @@ test "a notice's lists have commas, and keep the order of the changes" {
       Change { usual: 9, substitute: 8 },
       Change { usual: 2, substitute: none },
     ],
+    left: none,
   }
 
   expect notice_line(menu, :section("mains"), Notice { dish: 2, offer })
@@ -18,7 +19,7 @@ test "a notice's lists have commas, and keep the order of the changes" {
 }
 
 test "a dish with no labels left has an empty list of them" {
-  offer = Offer { labels: [], changes: [] }
+  offer = Offer { labels: [], changes: [], left: none }
   expect notice_line(sample_menu(), :section("desserts"), Notice { dish: 3, offer })
     == "AVAILABLE section:desserts sorbet labels=\n"
 }

@@ -1,8 +1,10 @@
-// What the claims mean by "available", "breaks a label" and "changed". These functions read the
-// recipes from the top down, share no logic with the code that they judge, and never run.
+// What the claims mean by "available", "breaks a label", "changed" and "on the plate". These
+// functions read the recipes from the top down, share no logic with the code that they judge, and
+// never run.
 import ./kitchen { Change }
 import ./menu { Item, Part }
 import ./name { Name }
+import ./portions { Count, Counts }
 
 // An item is available if it hasn't run out, and each required part has an available choice.
 pub spec fn is_available(items: [Item], out: Set<Text>, id: Int) -> Bool {
@@ -87,4 +89,38 @@ pub spec fn is_as_usual(items: [Item], out: Set<Text>, id: Int) -> Bool {
 
 pub spec fn plate_is_as_usual(items: [Item], out: Set<Text>, recipe: [Part]) -> Bool {
   every part in recipe { is_as_usual(items, out, part.choices[0]) }
+}
+
+// An item has itself in it, and all that now goes into it.
+pub spec fn item_has(items: [Item], out: Set<Text>, id: Int, name: Text) -> Bool {
+  decreases id
+
+  0 <= id < items.size
+    and (items[id].name == name or any part in items[id].recipe {
+      choice_in_use(items, out, part) is some(choice)
+        and choice < id
+        and item_has(items, out, choice, name)
+    })
+}
+
+pub spec fn plate_has(items: [Item], out: Set<Text>, recipe: [Part], name: Text) -> Bool {
+  any part in recipe {
+    choice_in_use(items, out, part) is some(choice) and item_has(items, out, choice, name)
+  }
+}
+
+// Whether `left` is the smallest count of anything on the plate, or none if nothing there has one.
+pub spec fn is_smallest_count(
+  items: [Item],
+  out: Set<Text>,
+  counts: Counts,
+  recipe: [Part],
+  left: Count?,
+) -> Bool {
+  every name, count in counts {
+    if plate_has(items, out, recipe, name) { left is some(smallest) and smallest <= count }
+  }
+    and if left is some(smallest) {
+      any name, count in counts { plate_has(items, out, recipe, name) and count == smallest }
+    }
 }

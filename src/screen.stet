@@ -12,7 +12,7 @@ pub type Screen { topics: List<Topic> = [], told: Frozen<Board> }
 
 pub fn Screen.new(menu: Menu) -> Screen { Screen { told: current_board(menu) } }
 
-// The revision of the shortages that this screen knows about.
+// The revision of the shortages and counts that this screen knows about.
 pub fn Screen.revision(self) -> Int { @told.revision }
 
 pub fn Screen.is_subscribed(self) -> Bool { not @topics.is_empty() }

@@ -3,7 +3,7 @@ import server/saved_state
 import server/store
 import ./menu { Menu }
 import ./name { Name }
-import ./portions { Count, Portions }
+import ./portions { Count, Counts, Portions }
 
 pub data Shortage { since: Moment }
 
@@ -48,6 +48,18 @@ pub State is saved_state.Stored {
 pub const database = saved_state.Database<State>.new()
 
 fn State.has_both(self, name: Text) -> Bool { @shortages.has(name) and @counts.has(name) }
+
+pub fn State.out_names(self) -> Set<Text> {
+  claim every name: Text { result.has(name) == @is_out(name) }
+
+  Set.of(@shortages.all().keys())
+}
+
+pub fn State.counts_by_name(self) -> Counts {
+  claim every name: Text { result.get(name) == @counts.row(name) }
+
+  @counts.all().to_map()
+}
 
 // A name that's already out keeps its first report.
 pub fn State.run_out(edit self, names: [Name], shortage: Shortage) {
