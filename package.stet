@@ -5,6 +5,6 @@ limits src/main.stet
   may listen on $--listen
   may read $BACKUP_SENT, $--menu
   may edit $--data, data
-  only src/cook_tokens may use settings.Secret.expose, config.tokens_from_env
+  only src/tokens may use settings.Secret.expose, config.tokens_from_env
   nobody may use saved_state.Tx.skip_proof
   nobody may use saved_state.Tx.rollback, saved_state.Tx.dry_run

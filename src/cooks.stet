@@ -1,7 +1,6 @@
-// What cooks may do and screens may not. Only `sign_in` can make a Cook.
+// What cooks may do and screens and tills may not. Only `sign_in` can make a Cook.
 import net
 import server/auth_throttle
-import server/config
 import server/rules
 import server/saved_state
 import ./menu { Menu }
@@ -9,13 +8,15 @@ import ./name { Name }
 import ./portions { Portions }
 import ./protocol { Refusal }
 import ./state { database, Shortage }
+import ./tokens { Tokens }
 
 pub type Cook { name: Text }
 
-pub fn sign_in(socket: net.Conn, token: Str, tokens: config.Tokens) -> Cook {
-  claim succeeds == auth_throttle.verify_token_text(token: token, tokens: tokens) returned :valid(_)
+pub fn sign_in(socket: net.Conn, token: Str, tokens: Tokens) -> Cook {
+  claim succeeds
+    == auth_throttle.verify_token_text(token: token, tokens: tokens.cooks) returned :valid(_)
 
-  match auth_throttle.verify_token_text(socket, token, tokens) {
+  match auth_throttle.verify_token_text(socket, token, tokens.cooks) {
     :valid(name) => Cook { name }
     :invalid => fail Refusal.denied
     :try_later => fail Refusal.try_later

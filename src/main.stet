@@ -1,4 +1,4 @@
-// COOKS=name:token,… soldout --listen HOST:PORT --menu FILE [--data DIR]
+// COOKS=name:token,… [TILLS=name:token,…] soldout --listen HOST:PORT --menu FILE [--data DIR]
 //
 // A broker that turns a kitchen's shortages into notices for menu screens. README.md has the
 // protocol.
@@ -7,17 +7,16 @@ import net
 import settings
 import system
 import tasks
-import server/config
 import server/listener
 import server/saved_state
 import ./board
-import ./cook_tokens
 import ./cooks
 import ./latest { Latest }
 import ./menu { Menu }
 import ./menu_file { MenuFile }
 import ./state { database, State }
 import ./talk
+import ./tokens { Tokens }
 
 // The shortages and counts are only changed for a connection that has signed in as a cook.
 claim before saved_state.Database.change inside talk.handle_connection { cooks.sign_in returned _ }
@@ -42,7 +41,7 @@ claim never uses listener.serve except [run_listener]
 claim never uses board.Board.new except [latest.current_board]
 
 data Options is cli.Cli {
-  listen: net.Address,  // where cooks and screens connect
+  listen: net.Address,  // where cooks, tills and screens connect
   menu: cli.File,       // the recipes, in JSON
   data: cli.File?,      // the folder that holds the shortages (data by default)
 }
@@ -79,7 +78,7 @@ fn check_saved_names(menu: Menu) {
   )
 }
 
-fn run_listener(address: net.Address, menu: Menu, tokens: config.Tokens) {
+fn run_listener(address: net.Address, menu: Menu, tokens: Tokens) {
   has_listened = listener.serve(
     address.host,
     address.port,
@@ -97,7 +96,7 @@ fn main() {
   system.private_file_modes()  // so that this machine's other users can't read what it saves
   options = cli.read<Options>("soldout")
   menu = read_menu(options.menu.path())
-  tokens = cook_tokens.from_env()
+  tokens = tokens.from_env()
   data: Path = options.data?.path() else "data"
   with saved_state.Store = database.open_in(data), Latest = latest.Cache() {
     check_saved_names(menu)

@@ -13,6 +13,8 @@ with scenarios
 
 const ann_token = "5d1f0c8e7a3b49e6"
 const bo_token = "c42a9be07f6d1835"
+const web_token = "9c2e41b7d0a85f36"
+const bar_token = "47a0e3c9b1d6285f"
 
 // Starts the broker, and signs Ann in on the connection named "ann".
 fn with_server(scenario: fn()) {
@@ -24,6 +26,7 @@ fn with_server(scenario: fn()) {
       "--menu",
       "menu.json",
       "COOKS=ann:{ann_token},bo:{bo_token}",
+      "TILLS=web:{web_token},bar:{bar_token}",
     ],
     files: [("menu.json", menu_json)],
     () => {
@@ -47,6 +50,8 @@ fn lines_of(reply: scenarios.Reply) -> List<Text> {
 
 fn sign_in(connection: Str, token: Str) { expect send(connection, "COOK {token}") == ["OK"] }
 
+fn open_till(connection: Str, token: Str) { expect send(connection, "TILL {token}") == ["OK"] }
+
 fn publish(request: Str) { expect send("ann", request) == ["OK"] }
 
 fn subscribe(connection: Str, topic: Str) { expect send(connection, "SUB {topic}").last() == "OK" }
@@ -68,10 +73,10 @@ fn counts() -> List<Text> {
 }
 
 // Stops the broker, and expects it to refuse to start again. Returns its error.
-fn refused_start(cooks: Str = "ann:{ann_token}") -> Text {
+fn refused_start(cooks: Str = "ann:{ann_token}", tills: Str = "web:{web_token}") -> Text {
   scenarios.send_sigterm()
-  broker =
-    scenarios.start_command("COOKS={shlex.quote(cooks)} --listen 127.0.0.1:8090 --menu menu.json")
+  tokens = "COOKS={shlex.quote(cooks)} TILLS={shlex.quote(tills)}"
+  broker = scenarios.start_command("{tokens} --listen 127.0.0.1:8090 --menu menu.json")
   expect broker.wait_for_exit(10s) == 2
   expect broker.stdout() == ""
   broker.stderr()
@@ -406,6 +411,68 @@ test "the broker starts just when every token is long enough and signs its cook 
       expect send(name, "COOK {token}\nOUT basil") == ["OK", "OK"]
       expect since.was_logged(name)
     }
+  })
+}
+
+// ## Tills
+
+test "a till may subscribe or stay silent, but can't publish" {
+  with_server(() => {
+    open_till("web", web_token)
+    open_till("bar", bar_token)
+    subscribe("bar", "section:desserts")
+    wait(12h)
+    expect send("web", "COUNT lemon 1\nOUT lemon\nBACK lemon") == List.filled(3, "ERR cooks-only")
+    expect counts() == [] and shortages() == []
+
+    publish("OUT lemon")
+    expect receive("bar") == ["OFF section:desserts sorbet"]
+  })
+}
+
+test "a cook's token doesn't sign a till in, nor a till's a cook" {
+  with_server(() => {
+    expect send("stranger", "TILL\nTILL web {web_token}") == ["ERR bad", "ERR bad"]
+    reply =
+      write_bytes("stranger", each("TILL {ann_token}\nPING\n", "COOK {web_token}\nPING\n"), 1s)
+    expect reply.bytes() == "ERR denied\n" and reply.is_closed()
+  })
+}
+
+test "there are no tills if TILLS is unset or empty" {
+  settings = ["--listen", "127.0.0.1:8090", "--menu", "menu.json", "COOKS=ann:{ann_token}"]
+  tills = each<List<Text>>([], ["TILLS="], [`TILLS={}`])
+  scenarios.run(main, settings: settings + tills, files: [("menu.json", menu_json)], () => {
+    expect send("web", "TILL {web_token}") == ["ERR denied"]
+  })
+}
+
+test "the broker doesn't start with a till's token that's short, malformed, repeated or a cook's" {
+  with_server(() => {
+    short = "0123456789abcde"
+    tills = each("web:{short}", web_token, "web:{web_token},bar:{web_token}", "web:{ann_token}")
+    message = refused_start(tills: tills)
+    expect message.contains("TILLS")
+    expect [short, web_token, ann_token].filter(token => message.contains(token)) == []
+  })
+}
+
+test "the broker starts just when every till's token is long enough and signs it in" (
+  form: CooksForm,
+  count: CookCount,
+) {
+  tills = Map.of_pairs(List.filled_by(count, at => (draw_token(at), "the-till-at-table-{at}")))
+  setting = cooks_setting(form, tills)
+  with_server(() => {
+    if tills.any((token, _) => not is_good_token(token)) {
+      message = refused_start(tills: setting)
+      expect message.contains("TILLS: each token must have at least 16 bytes and at most 4091")
+      expect (tills.keys() + tills.values()).filter(secret => message.contains(secret)) == []
+      return
+    }
+
+    start(["TILLS={setting}"])
+    for token, name in tills { open_till(name, token) }
   })
 }
 

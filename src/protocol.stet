@@ -9,7 +9,8 @@ pub const max_line_size = 4_096
 pub const max_token_size = max_line_size - "COOK ".size
 
 pub type Request =
-  | sign_in(token: Text)
+  | sign_in_cook(token: Text)
+  | sign_in_till(token: Text)
   | out(List<Name>)
   | back(List<Name>)
   | count(Name, Portions)
@@ -24,8 +25,8 @@ pub type Refusal =
   | unknown        // There's no such command.
   | bad            // Its arguments are malformed, or there are too many or too few.
   | missing(Text)  // The menu has nothing by that name.
-  | cooks_only     // The client hasn't signed in.
-  | denied         // The token isn't a cook's.
+  | cooks_only     // No cook has signed in on this connection.
+  | denied         // The token isn't a cook's after COOK, or a till's after TILL.
   | try_later      // The client's address has tried too many wrong tokens.
 
 // After a line that isn't a command, the client may be speaking another protocol, so its later
@@ -36,7 +37,8 @@ pub fn parse(line: [u8]) -> Request {
   text = line.utf8() else fail Refusal.unknown
   words = text.words().list()
   match words[..] {
-    ["COOK", token] => :sign_in(token)
+    ["COOK", token] => :sign_in_cook(token)
+    ["TILL", token] => :sign_in_till(token)
     ["OUT", _, ..] => :out(words[1..].map(parse_name))
     ["BACK", _, ..] => :back(words[1..].map(parse_name))
     ["COUNT", name, portions] => :count(parse_name(name), parse_portions(portions))
@@ -45,17 +47,17 @@ pub fn parse(line: [u8]) -> Request {
     ["SUB", topic] => :subscribe(parse_topic(topic))
     ["UNSUB", topic] => :unsubscribe(parse_topic(topic))
     ["PING"] => :ping
-    ["COOK" | "OUT" | "BACK" | "COUNT", ..] => fail Refusal.bad
+    ["COOK" | "TILL" | "OUT" | "BACK" | "COUNT", ..] => fail Refusal.bad
     ["SHORTAGES" | "COUNTS" | "SUB" | "UNSUB" | "PING", ..] => fail Refusal.bad
     else => fail Refusal.unknown
   }
 }
 
-// Whether the token fits in a COOK line, and is read back from it unchanged.
+// Whether the token fits in a COOK or a TILL line, and is read back from each unchanged.
 pub fn can_send_token(token: Str) -> Bool {
   if token.size > max_token_size { return false }
-  request = parse("COOK {token}") catch _ { return false }
-  request is :sign_in(received) and received == token
+  requests = (parse("COOK {token}"), parse("TILL {token}")) catch _ { return false }
+  requests == (Request.sign_in_cook(token), Request.sign_in_till(token))
 }
 
 fn parse_name(word: Str) -> Name { Name.of(word) else fail Refusal.bad }

@@ -2,7 +2,6 @@
 import error
 import net
 import tasks
-import server/config
 import server/listener
 import ./backlog { Backlog }
 import ./board { Topic }
@@ -11,6 +10,8 @@ import ./menu { Menu }
 import ./protocol { max_line_size, Refusal, Request }
 import ./screen { Screen }
 import ./state { database }
+import ./tills { Till }
+import ./tokens { Tokens }
 
 const base_options: listener.Options = listener.Options {
   read_timeout: 30s,
@@ -30,9 +31,9 @@ pub fn options() -> listener.Options {
 }
 
 // What a client has set up on its connection. One that has signed in may subscribe too.
-type Client { screen: Screen, cook: Cook? = none }
+type Client { screen: Screen, cook: Cook? = none, till: Till? = none }
 
-pub fn handle_connection(edit connection: listener.Connection, menu: Menu, tokens: config.Tokens) {
+pub fn handle_connection(edit connection: listener.Connection, menu: Menu, tokens: Tokens) {
   with Backlog = backlog.Mark() {
     tasks.cancel_when(
       () => answer_requests(edit connection, menu, tokens),
@@ -41,7 +42,7 @@ pub fn handle_connection(edit connection: listener.Connection, menu: Menu, token
   }
 }
 
-fn answer_requests(edit connection: listener.Connection, menu: Menu, tokens: config.Tokens) {
+fn answer_requests(edit connection: listener.Connection, menu: Menu, tokens: Tokens) {
   var client = Client { screen: Screen(menu) }
   loop {
     line = client.wait_for_line(edit connection, menu)
@@ -65,8 +66,8 @@ fn answer_requests(edit connection: listener.Connection, menu: Menu, tokens: con
 
 // Sends the screen its notices until a request arrives.
 fn Client.wait_for_line(edit self, edit connection: listener.Connection, menu: Menu) -> List<u8> {
-  // A screen or a cook may be silent all evening. TCP keepalive drops one that has died.
-  may_be_silent = @screen.is_subscribed() or @cook is not none
+  // A screen, a cook or a till may be silent all evening. TCP keepalive drops one that has died.
+  may_be_silent = @screen.is_subscribed() or @cook is not none or @till is not none
   connection.idle_timeout = if may_be_silent { forever } else { base_options.idle_timeout }
   loop {
     Backlog.clear()  // It isn't stuck, since the screen catches up each time before it gets here.
@@ -89,7 +90,7 @@ fn Client.respond(
   edit self,
   edit connection: listener.Connection,
   menu: Menu,
-  tokens: config.Tokens,
+  tokens: Tokens,
   request: Request,
 ) -> Text {
   // A shortage, a return or a count only gets OK once it has been saved, under the names that were
@@ -106,7 +107,8 @@ fn Client.respond(
   claim before Cook.publish_count(_, _, name, portions) { request == :count(name, portions) }
 
   match request {
-    :sign_in(token) => @cook = cooks.sign_in(connection.socket, token, tokens)
+    :sign_in_cook(token) => @cook = cooks.sign_in(connection.socket, token, tokens)
+    :sign_in_till(token) => @till = tills.sign_in(connection.socket, token, tokens)
     :out(names) => @as_cook().publish_shortage(menu, names)
     :back(names) => @as_cook().publish_return(menu, names)
     :count(name, portions) => @as_cook().publish_count(menu, name, portions)
