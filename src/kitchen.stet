@@ -14,6 +14,9 @@ pub data Change { usual: ItemId, substitute: ItemId? }
 // made just this way, if anything on its plate is counted.
 pub data Offer { labels: List<Name>, changes: List<Change>, left: Count? }
 
+// Each plate of a dish takes one portion of each of the names in `counted`.
+pub data Plate { offer: Offer, counted: Set<Text> }
+
 // Returns an offer for each of the menu's dishes, or none for one that's off.
 pub fn offers(menu: Menu, out: Set<Text>, counts: Counts) -> List<Offer?> {
   claim result.size == menu.dishes.size
@@ -21,13 +24,29 @@ pub fn offers(menu: Menu, out: Set<Text>, counts: Counts) -> List<Offer?> {
     is_right_offer(menu.items, out, counts, dish, result[index])
   }
 
-  var kitchen = Kitchen { items: menu.items, out, counts, portions: [] }
-  for at in 0..menu.items.size {
-    portion = kitchen.prepare(at)
-    kitchen.portions.push(portion)
-  }
+  kitchen = Kitchen(menu, out, counts)
+  menu.dishes.map(dish => kitchen.plate(dish)?.offer)
+}
 
-  menu.dishes.map(dish => kitchen.offer(dish))
+// How the dish at this position in the menu is made now, or none if it's off.
+pub fn plate(menu: Menu, out: Set<Text>, counts: Counts, dish: Size) -> Plate? {
+  require dish < menu.dishes.size
+  claim is_right_plate(menu.items, out, counts, menu.dishes[dish], result)
+
+  Kitchen(menu, out, counts).plate(menu.dishes[dish])
+}
+
+pub spec fn is_right_plate(
+  items: [Item],
+  out: Set<Text>,
+  counts: Counts,
+  dish: Dish,
+  plate: Plate?,
+) -> Bool {
+  made = plate else return is_right_offer(items, out, counts, dish, none)
+  is_right_offer(items, out, counts, dish, made.offer) and every name: Text {
+    made.counted.has(name) == (counts.has(name) and plate_has(items, out, dish.recipe, name))
+  }
 }
 
 pub spec fn is_right_offer(
@@ -104,6 +123,16 @@ spec fn is_right_portion(
 type Kitchen { items: [Item], out: read Set<Text>, counts: read Counts, portions: List<Portion?> }
   claim every id, portion in @portions { is_right_portion(@items, @out, @counts, id, portion) }
 
+fn Kitchen.new(menu: Menu, out: Set<Text>, counts: Counts) -> Kitchen {
+  var kitchen = Kitchen { items: menu.items, out, counts, portions: [] }
+  for at in 0..menu.items.size {
+    portion = kitchen.prepare(at)
+    kitchen.portions.push(portion)
+  }
+
+  kitchen
+}
+
 spec fn Kitchen.is_ready_for(self, recipe: [Part]) -> Bool {
   every part in recipe {
     every id in part.choices { id < @portions.size }
@@ -122,16 +151,18 @@ fn Kitchen.prepare(self, id: ItemId) -> Portion? {
   portion
 }
 
-fn Kitchen.offer(self, dish: Dish) -> Offer? {
+fn Kitchen.plate(self, dish: Dish) -> Plate? {
   proved require @is_ready_for(dish.recipe)
-  claim is_right_offer(@items, @out, @counts, dish, result)
+  claim is_right_plate(@items, @out, @counts, dish, result)
 
-  plate = try @follow(dish.recipe)
-  Offer {
-    labels: dish.labels.filter(label => not plate.breaks.has(label)),
-    changes: plate.changes.keys(),
-    left: plate.counted.keys().map(name => @counts[name]).min(),
+  whole = try @follow(dish.recipe)
+  offer = Offer {
+    labels: dish.labels.filter(label => not whole.breaks.has(label)),
+    changes: whole.changes.keys(),
+    left: whole.counted.keys().map(name => @counts[name]).min(),
   }
+
+  Plate { offer, counted: whole.counted }
 }
 
 // Makes each part with its first available choice. Returns none if a required part has none.

@@ -16,21 +16,28 @@ import ./menu { Menu }
 import ./menu_file { MenuFile }
 import ./state { database, State }
 import ./talk
+import ./tills
 import ./tokens { Tokens }
 
-// The shortages and counts are only changed for a connection that has signed in as a cook.
-claim before saved_state.Database.change inside talk.handle_connection { cooks.sign_in returned _ }
+// The saved data is only changed for a connection that has signed in, as a till for an order and
+// as a cook for anything else.
+claim before cooks.Cook.publish_shortage inside talk.handle_connection { cooks.sign_in returned _ }
+claim before cooks.Cook.publish_return inside talk.handle_connection { cooks.sign_in returned _ }
+claim before cooks.Cook.publish_count inside talk.handle_connection { cooks.sign_in returned _ }
+claim before tills.Till.place_order inside talk.handle_connection { tills.sign_in returned _ }
 
 claim never uses saved_state.Database.change except [
   cooks.Cook.publish_shortage,
   cooks.Cook.publish_return,
   cooks.Cook.publish_count,
+  tills.Till.place_order,
 ]
 
-// Client.respond's claims tie a shortage, a return or a count to the request for it.
+// Client.respond's claims tie a shortage, a return, a count or an order to the request for it.
 claim never uses cooks.Cook.publish_shortage except [talk.Client.respond]
 claim never uses cooks.Cook.publish_return except [talk.Client.respond]
 claim never uses cooks.Cook.publish_count except [talk.Client.respond]
+claim never uses tills.Till.place_order except [talk.Client.respond]
 
 // Everything that's out or counted is on the menu that's being served. These claims cover what was
 // saved before the start, and Cook's cover what's added afterward.

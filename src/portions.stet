@@ -9,3 +9,6 @@ pub type Count = Int where 1 <= it <= max_portions
 
 // The count for each name that has one.
 pub type Counts = Map<Text, Count>
+
+// How many plates one order may ask for.
+pub type Plates = Int where 1 <= it <= 99

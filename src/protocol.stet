@@ -1,12 +1,15 @@
 // The lines that clients send and receive. README.md lists them.
 import ./board { Notice, Topic }
-import ./kitchen { Change }
+import ./kitchen { Change, Offer }
 import ./menu { Menu }
 import ./name { Name }
-import ./portions { Portions }
+import ./portions { Count, Plates, Portions }
 
 pub const max_line_size = 4_096
 pub const max_token_size = max_line_size - "COOK ".size
+
+// `labels` are the ones that the guest needs.
+pub data Order { id: Name, dish: Name, plates: Plates, labels: List<Name> }
 
 pub type Request =
   | sign_in_cook(token: Text)
@@ -14,6 +17,7 @@ pub type Request =
   | out(List<Name>)
   | back(List<Name>)
   | count(Name, Portions)
+  | order(Order)
   | shortages
   | counts
   | subscribe(Topic)
@@ -26,6 +30,10 @@ pub type Refusal =
   | bad            // Its arguments are malformed, or there are too many or too few.
   | missing(Text)  // The menu has nothing by that name.
   | cooks_only     // No cook has signed in on this connection.
+  | tills_only     // No till has signed in on this connection.
+  | off            // The dish can't be made.
+  | lacks(Name)    // The dish doesn't have this label now.
+  | only(Count)    // The order wants more plates than are left.
   | denied         // The token isn't a cook's after COOK, or a till's after TILL.
   | try_later      // The client's address has tried too many wrong tokens.
 
@@ -42,12 +50,18 @@ pub fn parse(line: [u8]) -> Request {
     ["OUT", _, ..] => :out(words[1..].map(parse_name))
     ["BACK", _, ..] => :back(words[1..].map(parse_name))
     ["COUNT", name, portions] => :count(parse_name(name), parse_portions(portions))
+    ["ORDER", id, dish, plates, ..] => :order(Order {
+      id: parse_name(id),
+      dish: parse_name(dish),
+      plates: parse_plates(plates),
+      labels: words[4..].map(parse_name),
+    })
     ["SHORTAGES"] => :shortages
     ["COUNTS"] => :counts
     ["SUB", topic] => :subscribe(parse_topic(topic))
     ["UNSUB", topic] => :unsubscribe(parse_topic(topic))
     ["PING"] => :ping
-    ["COOK" | "TILL" | "OUT" | "BACK" | "COUNT", ..] => fail Refusal.bad
+    ["COOK" | "TILL" | "OUT" | "BACK" | "COUNT" | "ORDER", ..] => fail Refusal.bad
     ["SHORTAGES" | "COUNTS" | "SUB" | "UNSUB" | "PING", ..] => fail Refusal.bad
     else => fail Refusal.unknown
   }
@@ -65,6 +79,8 @@ fn parse_name(word: Str) -> Name { Name.of(word) else fail Refusal.bad }
 fn parse_number(word: Str) -> u64 { word.to_u64() else fail Refusal.bad }
 
 fn parse_portions(word: Str) -> Portions { Portions.of(parse_number(word)) else fail Refusal.bad }
+
+fn parse_plates(word: Str) -> Plates { Plates.of(parse_number(word)) else fail Refusal.bad }
 
 fn parse_topic(word: Str) -> Topic {
   match word.cut(':') {
@@ -94,11 +110,20 @@ pub fn notice_line(menu: Menu, topic: Topic, notice: Notice) -> Text {
   labels = offer.labels.join(",")
   left = if offer.left is some(count) { " left={count}" } else { "" }
   if offer.changes.is_empty() { return "AVAILABLE {subject} labels={labels}{left}\n" }
+  "ALTERED {subject} labels={labels} {change_lists(menu, offer.changes)}{left}\n"
+}
 
+pub fn taken_line(menu: Menu, id: Name, offer: Offer) -> Text {
+  claim is_taken_line(menu, id, offer, result)
+
+  "TAKEN {id} labels={offer.labels.join(",")} {change_lists(menu, offer.changes)}\n"
+}
+
+fn change_lists(menu: Menu, changes: [Change]) -> Text {
   var swapped = List<Text>(), without = List<Text>()
-  for at, change in offer.changes {
-    invariant swapped == swapped_words(menu, offer.changes[..at])
-    invariant without == without_words(menu, offer.changes[..at])
+  for at, change in changes {
+    invariant swapped == swapped_words(menu, changes[..at])
+    invariant without == without_words(menu, changes[..at])
 
     usual = menu.items[change.usual].name
     match change.substitute {
@@ -107,7 +132,7 @@ pub fn notice_line(menu: Menu, topic: Topic, notice: Notice) -> Text {
     }
   }
 
-  "ALTERED {subject} labels={labels} swapped={swapped.join(",")} without={without.join(",")}{left}\n"
+  "swapped={swapped.join(",")} without={without.join(",")}"
 }
 
 pub fn Refusal.line(self) -> Text {
@@ -116,6 +141,10 @@ pub fn Refusal.line(self) -> Text {
     :bad => "ERR bad\n"
     :missing(name) => "ERR missing {name}\n"
     :cooks_only => "ERR cooks-only\n"
+    :tills_only => "ERR tills-only\n"
+    :off => "ERR off\n"
+    :lacks(label) => "ERR not {label}\n"
+    :only(left) => "ERR only {left}\n"
     :denied => "ERR denied\n"
     :try_later => "ERR try-later\n"
   }
@@ -142,6 +171,12 @@ pub spec fn is_line_for(menu: Menu, topic: Topic, notice: Notice, line: [u8]) ->
   swapped = swapped_words(menu, offer.changes).join(",")
   without = without_words(menu, offer.changes).join(",")
   line == "ALTERED {subject} labels={labels} swapped={swapped} without={without}{ending}"
+}
+
+pub spec fn is_taken_line(menu: Menu, id: Name, offer: Offer, line: [u8]) -> Bool {
+  swapped = swapped_words(menu, offer.changes).join(",")
+  without = without_words(menu, offer.changes).join(",")
+  line == "TAKEN {id} labels={offer.labels.join(",")} swapped={swapped} without={without}\n"
 }
 
 spec fn swapped_words(menu: Menu, changes: [Change]) -> List<List<u8>> {

@@ -3,7 +3,7 @@ import server/saved_state
 import server/store
 import ./menu { Menu }
 import ./name { Name }
-import ./portions { Count, Counts, Portions }
+import ./portions { Count, Counts, Plates, Portions }
 
 pub data Shortage { since: Moment }
 
@@ -61,7 +61,6 @@ pub fn State.counts_by_name(self) -> Counts {
   @counts.all().to_map()
 }
 
-// A name that's already out keeps its first report.
 pub fn State.run_out(edit self, names: [Name], shortage: Shortage) {
   claim every name in names { @is_out(name) }
   claim every other: Text {
@@ -72,12 +71,15 @@ pub fn State.run_out(edit self, names: [Name], shortage: Shortage) {
 
   claim @has_ended_counts(old self, names)
 
-  for name in names {
-    @end_count(name)
-    if @shortages.has(name) { continue }
-    @shortages.insert(name, shortage)
-    @revision += 1
-  }
+  for name in names { @mark_out(name, shortage) }
+}
+
+// A name that's already out keeps its first report.
+fn State.mark_out(edit self, name: Text, shortage: Shortage) {
+  @end_count(name)
+  if @shortages.has(name) { return }
+  @shortages.insert(name, shortage)
+  @revision += 1
 }
 
 pub fn State.bring_back(edit self, names: [Name]) {
@@ -96,23 +98,40 @@ pub fn State.bring_back(edit self, names: [Name]) {
   }
 }
 
-fn State.end_count(edit self, name: Name) {
+fn State.end_count(edit self, name: Text) {
   if not @counts.has(name) { return }
   @counts.remove(name)
   @revision += 1
 }
 
 // Replaces any earlier count or shortage. With no portions, the name is out.
-pub fn State.set_portions(edit self, name: Name, portions: Portions, shortage: Shortage) {
+pub fn State.set_portions(edit self, name: Text, portions: Portions, shortage: Shortage) {
   claim @has_portions(name, portions)
   claim every other: Text {
     if other != name { @has_same_stock(old self, other) }
   }
 
-  count = Count.of(portions) else return @run_out([name], shortage)
+  count = Count.of(portions) else return @mark_out(name, shortage)
   @shortages.remove(name)
   @counts.put(name, count)
   @revision += 1
+}
+
+// Takes one portion of each name for each plate.
+pub fn State.take_portions(edit self, names: Set<Text>, plates: Plates, shortage: Shortage) {
+  proved require every name in names { @counts.row(name) is some(count) and count >= plates }
+  claim every name: Text {
+    if names.has(name) {
+      (old @counts).row(name) is some(count) and @has_portions(name, count - plates)
+    } else {
+      @has_same_stock(old self, name)
+    }
+  }
+
+  for name in names {
+    count = @counts.get(name) else panic("each of the names is counted")
+    @set_portions(name, count - plates, shortage)
+  }
 }
 
 // The names that are out, but aren't among the menu's ingredients and sauces.

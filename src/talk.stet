@@ -93,18 +93,20 @@ fn Client.respond(
   tokens: Tokens,
   request: Request,
 ) -> Text {
-  // A shortage, a return or a count only gets OK once it has been saved, under the names that were
-  // sent.
+  // A shortage, a return, a count or an order only gets OK once it has been saved as it was sent.
   claim if succeeds and request is :out(names) { Cook.publish_shortage(names: names) returned _ }
   claim if succeeds and request is :back(names) { Cook.publish_return(names: names) returned _ }
   claim if succeeds and request is :count(name, portions) {
     Cook.publish_count(name: name, portions: portions) returned _
   }
 
-  // No dish goes off or comes back unless a cook asked for that.
+  claim if succeeds and request is :order(order) { Till.place_order(order: order) returned _ }
+
+  // No dish goes off or comes back unless a cook or a till asked for that.
   claim before Cook.publish_shortage(_, _, names) { request == :out(names) }
   claim before Cook.publish_return(_, _, names) { request == :back(names) }
   claim before Cook.publish_count(_, _, name, portions) { request == :count(name, portions) }
+  claim before Till.place_order(_, _, order) { request == :order(order) }
 
   match request {
     :sign_in_cook(token) => @cook = cooks.sign_in(connection.socket, token, tokens)
@@ -112,6 +114,7 @@ fn Client.respond(
     :out(names) => @as_cook().publish_shortage(menu, names)
     :back(names) => @as_cook().publish_return(menu, names)
     :count(name, portions) => @as_cook().publish_count(menu, name, portions)
+    :order(order) => return @as_till().place_order(menu, order) + "OK\n"
     :shortages => return list_shortages() + "OK\n"
     :counts => return list_counts() + "OK\n"
     :subscribe(topic) => {
@@ -129,6 +132,8 @@ fn Client.respond(
 }
 
 fn Client.as_cook(self) -> Cook { @cook else fail Refusal.cooks_only }
+
+fn Client.as_till(self) -> Till { @till else fail Refusal.tills_only }
 
 fn check_topic(menu: Menu, topic: Topic) {
   if not topic.is_on(menu) { fail Refusal.missing(protocol.topic_word(topic)) }

@@ -1,7 +1,12 @@
 // What ordering pages may do. Only `sign_in` can make a Till.
 import net
 import server/auth_throttle
-import ./protocol { Refusal }
+import server/rules
+import server/saved_state
+import ./menu { Menu }
+import ./orders
+import ./protocol { Order, Refusal }
+import ./state { database }
 import ./tokens { Tokens }
 
 pub type Till { name: Text }
@@ -15,4 +20,21 @@ pub fn sign_in(socket: net.Conn, token: Str, tokens: Tokens) -> Till {
     :invalid => fail Refusal.denied
     :try_later => fail Refusal.try_later
   }
+}
+
+// Returns the order's TAKEN line once it's on disk.
+pub fn Till.place_order(self, menu: Menu, order: Order) -> Text {
+  claim if succeeds { saved_state.Database.change returned _ }
+  claim saved_state.Database.change.calls.size <= 1
+
+  // The order is decided inside the change, and not from the screens' board, which lacks the
+  // orders that are still on their way to the disk.
+  database.change(rules.no_caller(), (state, tx) => {
+    confirmation = orders.place(edit state, menu, order, tx.now)
+    for name in confirmation.sold_out {
+      tx.log_after_commit("{@name} took the last in order {order.id}: {name}")
+    }
+
+    confirmation.reply
+  })
 }

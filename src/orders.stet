@@ -1,0 +1,35 @@
+// Decides whether an order is taken, and takes its portions.
+import ./kitchen { Plate }
+import ./menu { Menu }
+import ./portions { Counts }
+import ./protocol { Order, Refusal }
+import ./state { Shortage, State }
+
+// `sold_out` has the names whose last portions the order took.
+pub data Confirmation { reply: Text, sold_out: Set<Text> }
+
+pub fn place(edit state: State, menu: Menu, order: Order, now: Moment) -> Confirmation {
+  plate = plate_for(menu, state.out_names(), state.counts_by_name(), order)
+  state.take_portions(plate.counted, order.plates, Shortage { since: now })
+  Confirmation {
+    reply: protocol.taken_line(menu, order.id, plate.offer),
+    sold_out: plate.counted.filter(name => state.shortages.has(name)),
+  }
+}
+
+// How each of the order's plates is to be made. It fails with the first reason to refuse the order.
+fn plate_for(menu: Menu, out: Set<Text>, counts: Counts, order: Order) -> Plate {
+  dish =
+    menu.dishes.find_where(each => each.name == order.dish) else fail Refusal.missing(order.dish)
+  if order.labels.first_where(label => not menu.labels.has(label)) is some(label) {
+    fail Refusal.missing(label)
+  }
+
+  plate = kitchen.plate(menu, out, counts, dish) else fail Refusal.off
+  if order.labels.first_where(label => not plate.offer.labels.has(label)) is some(label) {
+    fail Refusal.lacks(label)
+  }
+
+  if plate.offer.left is some(left) and left < order.plates { fail Refusal.only(left) }
+  plate
+}
