@@ -41,6 +41,15 @@ fn send(connection: Str, request: Str) -> List<Text> {
   lines_of(write_bytes(connection, "{request}\n", 10s))
 }
 
+// Sends the requests together, and reads on through any pauses until each has its reply.
+fn send_all(connection: Str, requests: [Text]) -> List<Text> {
+  lines_of(scenarios.write_bytes_until(connection, requests.join("\n") + "\n", 60s, reply => {
+    reply.bytes().ends_with("\n") and lines_of(reply).count(ends_reply) == requests.size
+  }))
+}
+
+fn ends_reply(line: Text) -> Bool { line == "OK" or line.starts_with("ERR ") }
+
 // Returns the lines that arrive without a request.
 fn receive(connection: Str) -> List<Text> { lines_of(write_bytes(connection, "", 1s)) }
 
@@ -971,6 +980,91 @@ test "a connection that has signed in both ways can publish and order" {
     open_till("ann", bar_token)
     connection = each("web", "ann")
     expect send(connection, "COUNT lemon 1\nORDER a1 sorbet 1") == ["OK"] + taken("a1")
+  })
+}
+
+// ## Retries
+
+fn restart_till() {
+  scenarios.close("web")
+  open_till("web", web_token)
+}
+
+test "a retry gets the first reply whatever has changed, until 10,000 later orders are taken" {
+  with_till(() => {
+    publish("COUNT lemon 5")
+    expect order("a1 sorbet 2") == taken("a1")
+    scenarios.kill()
+    start([])
+    restart_till()
+    expect order("a1 sorbet 2") == taken("a1") and counts() == ["LEFT lemon 3"]
+    expect order("a1 sorbet 1") == ["ERR reused"]
+
+    open_till("bar", bar_token)
+    expect send("bar", "ORDER a1 sorbet 2") == taken("a1") and counts() == ["LEFT lemon 1"]
+
+    var file = json.decode<MenuFile>(menu_json)
+    file.dishes.retain(dish => dish.name != "sorbet")
+    restart_with_menu(json.encode(file))
+    restart_till()
+    expect order("a1 sorbet 2") == taken("a1")
+    expect order("a2 sorbet 1") == ["ERR missing sorbet"]
+
+    for ids in List.filled_by(9_998, at => "soup-{at}").chunks(500) {
+      requests = ids.map(id => "ORDER {id} tomato-soup 1")
+      expect send_all("web", requests) == ids.flat_map(id => taken(id))
+    }
+
+    expect order("a1 sorbet 2") == taken("a1")
+    start([])
+    restart_till()
+    expect order("one-more tomato-soup 1") == taken("one-more")
+    expect order("a1 sorbet 2") == ["ERR missing sorbet"]
+
+    open_till("bar again", bar_token)
+    expect send("bar again", "ORDER a1 sorbet 2") == taken("a1")
+  })
+}
+
+test "an id that's used again for anything else gets ERR reused, before any other reason" {
+  with_till(() => {
+    publish("COUNT lemon 5")
+    expect order("a1 sorbet 2 vegan nut-free") == taken("a1")
+    for other in [
+      "tomato-soup 2 vegan nut-free",
+      "sorbet 99 vegan nut-free",
+      "sorbet 2",
+      "sorbet 2 vegan",
+      "sorbet 2 nut-free vegan",
+      "sorbet 2 vegan nut-free nut-free",
+      "lemon 2 halal",
+    ] {
+      expect order("a1 {other}") == ["ERR reused"]
+    }
+
+    expect order("a1  sorbet 02 vegan nut-free ") == taken("a1") and counts() == ["LEFT lemon 3"]
+  })
+}
+
+test "a retry takes nothing from a later count, and is answered after the dish has changed" {
+  with_till(() => {
+    publish("COUNT oat-cream 1")
+    first = taken("a1", "vegan,vegetarian")
+    expect order("a1 green-pasta 1 vegan") == first
+    expect order("a1 green-pasta 1 vegan") == first and shortages() == ["oat-cream"]
+    publish("COUNT oat-cream 1")
+    expect order("a1 green-pasta 1 vegan") == first and counts() == ["LEFT oat-cream 1"]
+  })
+}
+
+test "ids go by the till's name, whichever of its tokens it signs in with" {
+  with_till(() => {
+    expect order("a1 sorbet 2") == taken("a1")
+    start(["TILLS=web:{bar_token},bar:{web_token}"])
+    open_till("new web", bar_token)
+    expect send("new web", "ORDER a1 sorbet 1") == ["ERR reused"]
+    open_till("new web", web_token)
+    expect send("new web", "ORDER a1 sorbet 1") == taken("a1")
   })
 }
 

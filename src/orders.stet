@@ -1,20 +1,32 @@
-// Decides whether an order is taken, and takes its portions.
+// Decides whether an order is taken, and takes its portions once however often it's sent.
 import ./kitchen { Plate }
 import ./menu { Menu }
 import ./portions { Counts }
 import ./protocol { Order, Refusal }
-import ./state { Shortage, State }
+import ./state { Receipt, Shortage, State }
 
 // `sold_out` has the names whose last portions the order took.
 pub data Confirmation { reply: Text, sold_out: Set<Text> }
 
-pub fn place(edit state: State, menu: Menu, order: Order, now: Moment) -> Confirmation {
+pub fn place(edit state: State, menu: Menu, till: Text, order: Order, now: Moment) -> Confirmation {
+  labels = order.labels.join(",")
+  if state.orders.get((till, order.id))?.receipt is some(first) {
+    is_repeat = first.dish == order.dish and first.plates == order.plates and first.labels == labels
+    if not is_repeat { fail Refusal.reused }
+    return Confirmation { reply: first.reply, sold_out: Set() }
+  }
+
   plate = plate_for(menu, state.out_names(), state.counts_by_name(), order)
   state.take_portions(plate.counted, order.plates, Shortage { since: now })
-  Confirmation {
-    reply: protocol.taken_line(menu, order.id, plate.offer),
-    sold_out: plate.counted.filter(name => state.shortages.has(name)),
-  }
+  reply = protocol.taken_line(menu, order.id, plate.offer)
+  state.remember((till, order.id), Receipt {
+    dish: order.dish,
+    plates: order.plates,
+    labels,
+    reply,
+  })
+
+  Confirmation { reply, sold_out: plate.counted.filter(name => state.shortages.has(name)) }
 }
 
 // How each of the order's plates is to be made. It fails with the first reason to refuse the order.

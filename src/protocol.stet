@@ -31,6 +31,7 @@ pub type Refusal =
   | missing(Text)  // The menu has nothing by that name.
   | cooks_only     // No cook has signed in on this connection.
   | tills_only     // No till has signed in on this connection.
+  | reused         // The till has already given this id to a different order.
   | off            // The dish can't be made.
   | lacks(Name)    // The dish doesn't have this label now.
   | only(Count)    // The order wants more plates than are left.
@@ -142,6 +143,7 @@ pub fn Refusal.line(self) -> Text {
     :missing(name) => "ERR missing {name}\n"
     :cooks_only => "ERR cooks-only\n"
     :tills_only => "ERR tills-only\n"
+    :reused => "ERR reused\n"
     :off => "ERR off\n"
     :lacks(label) => "ERR not {label}\n"
     :only(left) => "ERR only {left}\n"

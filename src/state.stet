@@ -1,4 +1,4 @@
-// The saved data: what the kitchen has run out of, and what it has counted.
+// The saved data: what the kitchen has run out of, what it has counted, and the latest orders.
 import server/saved_state
 import server/store
 import ./menu { Menu }
@@ -7,10 +7,31 @@ import ./portions { Count, Counts, Plates, Portions }
 
 pub data Shortage { since: Moment }
 
+pub const max_receipts = 10_000
+
+// A till's name, and the id that it gave an order.
+pub type OrderKey = (Text, Text)
+
+// What a confirmed order asked for, and its TAKEN line. Its labels are joined with commas, since a
+// request can repeat one 2,000 times, and a list of those would take 20 times the memory.
+pub data Receipt { dish: Text, plates: Plates, labels: Text, reply: Text }
+
+// Orders are numbered from 1 as they're confirmed.
+pub data Numbered { number: Int, receipt: Receipt }
+
+pub data OrderIndexes { number: store.Index<Int> }
+
+pub OrderIndexes is store.Indexes<OrderKey, Numbered> {
+  fn add_keys(edit self, _key: OrderKey, order: Numbered) { @number.add_unique(order.number) }
+}
+
 pub type State {
   pub readonly shortages: store.Table<Text, Shortage> = store.Table(),
   pub readonly counts: store.Table<Text, Count> = store.Table(),
   pub readonly revision: Int = 0,  // This goes up whenever the shortages or the counts change.
+  pub readonly orders: store.Table<OrderKey, Numbered, store.InMemory, OrderIndexes> =
+    store.Table(),
+  pub readonly orders_taken: Int = 0,
 }
 
 pub State is store.Tables
@@ -42,6 +63,15 @@ pub State is saved_state.Stored {
         and after.shortages.all_changes(before.shortages, (name, _, _) => not after.has_both(name)),
     )
     proved require kept_apart
+
+    kept_orders = tx.keeps_rule(
+      "an order is kept as it is until 10,000 more are taken",
+      after.orders.all_old_rows(
+        before.orders,
+        order => order.number + max_receipts <= after.orders_taken,
+      ),
+    )
+    proved require kept_orders
   }
 }
 
@@ -131,6 +161,17 @@ pub fn State.take_portions(edit self, names: Set<Text>, plates: Plates, shortage
   for name in names {
     count = @counts.get(name) else panic("each of the names is counted")
     @set_portions(name, count - plates, shortage)
+  }
+}
+
+// Remembers a new order, and forgets the one that's no longer among the latest.
+pub fn State.remember(edit self, key: OrderKey, take receipt: Receipt) {
+  proved require @orders.row(key) is none
+
+  @orders_taken += 1
+  @orders.insert(key, Numbered { number: @orders_taken, receipt })
+  if @orders.find(it => it.number, @orders_taken - max_receipts) is some((oldest, _)) {
+    @orders.remove(oldest)
   }
 }
 

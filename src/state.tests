@@ -2,10 +2,13 @@ import server/saved_state { fake_tx, run_rules }
 
 const report = Shortage { since: Moment.epoch() }
 
-// The name of the rule that refuses this change to a state in which basil is out.
+const receipt = Receipt { dish: "sorbet", plates: 1, labels: "", reply: "TAKEN" }
+
+// The name of the rule that refuses this change to a state with basil out and one order taken.
 fn broken_rule(change: fn(edit State)) -> Text? {
   var before = State {}
   before.run_out(["basil"], report)
+  before.remember(("web", "a1"), receipt)
   var after = copy before, tx = fake_tx("", Moment.epoch())
   change(edit after)
   run_rules(before, after, edit tx)
@@ -37,4 +40,13 @@ test "the rules refuse a count that the screens would miss, or one of something 
     state.counts.put("basil", 3)
     state.revision += 1
   }) == "nothing is both out and counted"
+}
+
+test "the rules allow a new order, but not forgetting or rewriting a recent one" {
+  expect broken_rule((edit state) => state.remember(("bar", "a1"), receipt)) is none
+
+  must_keep = "an order is kept as it is until 10,000 more are taken"
+  expect broken_rule((edit state) => state.orders.remove(("web", "a1"))) == must_keep
+  rewritten = Numbered { number: 1, receipt: Receipt { ..receipt, plates: 2 } }
+  expect broken_rule((edit state) => state.orders.put(("web", "a1"), rewritten)) == must_keep
 }

@@ -30,7 +30,7 @@ pub fn Till.place_order(self, menu: Menu, order: Order) -> Text {
   // The order is decided inside the change, and not from the screens' board, which lacks the
   // orders that are still on their way to the disk.
   database.change(rules.no_caller(), (state, tx) => {
-    confirmation = orders.place(edit state, menu, order, tx.now)
+    confirmation = orders.place(edit state, menu, @name, order, tx.now)
     for name in confirmation.sold_out {
       tx.log_after_commit("{@name} took the last in order {order.id}: {name}")
     }
