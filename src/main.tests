@@ -1070,31 +1070,34 @@ test "ids go by the till's name, whichever of its tokens it signs in with" {
 
 // ## Against a plain version
 
-test "on a random menu, a screen hears just what the plain version says" (seed: u16) {
+test "on a random menu, screens and tills hear just what the plain version says" (seed: u16) {
   var rng = random.new(seed)
   file = plain_broker.random_file(edit rng)
-  with_server(() => {
+  with_till(() => {
+    open_till("bar", bar_token)
     scenarios.write_file("menu.json", json.encode(file))
-    var out = Set<Text>(), topics = List<Text>()
-    for step in 0..40 {
-      if step % 20 == 0 {
+    var stock = plain_broker.Stock {}, topics = List<Text>()
+    for step in 0..80 {
+      if step % 40 == 0 {
         power_loss()
         start([])
-        scenarios.close("ann")
+        for connection in ["ann", "web", "bar"] { scenarios.close(connection) }
         sign_in("ann", ann_token)
+        open_till("web", web_token)
+        open_till("bar", bar_token)
         topics.clear()
       }
 
-      screen = "screen {step / 20}"  // A new one connects after each restart.
+      screen = "screen {step / 40}"  // A new one connects after each restart.
       topic = plain_broker.topics[rng.below(plain_broker.topics.size)]
       names = List.filled_by(
         1 + rng.below(2),
         _ => plain_broker.item_names[rng.below(plain_broker.item_names.size)],
       )
-      shown = topics.flat_map(each => plain_broker.notices(file, out, each))
-      match rng.below(8) {
+      shown = topics.flat_map(each => plain_broker.notices(file, stock, each))
+      match rng.below(16) {
         0 | 1 => {
-          expect send(screen, "SUB {topic}") == plain_broker.notices(file, out, topic) + ["OK"]
+          expect send(screen, "SUB {topic}") == plain_broker.notices(file, stock, topic) + ["OK"]
           topics.push_unique(topic)
           continue
         }
@@ -1105,16 +1108,34 @@ test "on a random menu, a screen hears just what the plain version says" (seed: 
         }
         3 | 4 => {
           publish("OUT {names.join(" ")}")
-          for name in names { out.add(name) }
+          for name in names { stock.count(name, 0) }
+        }
+        5..=7 => {
+          publish("BACK {names.join(" ")}")
+          for name in names { stock.bring_back(name) }
+        }
+        8..=10 => {
+          portions = rng.below(6)
+          publish("COUNT {names[0]} {portions}")
+          stock.count(names[0], portions)
         }
         else => {
-          publish("BACK {names.join(" ")}")
-          for name in names { out.swap_remove(name) }
+          (till, id) = (if rng.below(2) == 0 { "web" } else { "bar" }, "a{rng.below(12)}")
+          wanted = match stock.orders.get((till, id)) {
+            some((first, _)) if rng.below(2) == 0 => copy first
+            else => plain_broker.random_order(edit rng)
+          }
+
+          request = "ORDER {id} {wanted.dish} {wanted.plates} {wanted.labels.join(" ")}"
+          expect send(till, request) == stock.order(file, till, id, wanted)
         }
       }
 
-      due = topics.flat_map(each => plain_broker.notices(file, out, each))
+      due = topics.flat_map(each => plain_broker.notices(file, stock, each))
       expect receive(screen) == due.filter(line => not shown.has(line))
+      expect counts()
+        == stock.counts.keys().sorted().map(name => "LEFT {name} {stock.counts[name]}")
+      expect shortages() == stock.out.keys().sorted()
     }
   })
 }

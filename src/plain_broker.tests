@@ -5,12 +5,19 @@ import ./menu_file { Choices, DishEntry, MenuFile, SauceEntry }
 import ./name { Name }
 
 // Everything that goes on a plate, and the words for how it differs from the usual one.
-type Plate { names: List<Text> = [], swapped: List<Text> = [], without: List<Text> = [] }
+type Plate {
+  names: List<Text> = [],
+  sauces: List<Text> = [],
+  swapped: List<Text> = [],
+  without: List<Text> = [],
+}
 
 fn make_item(file: MenuFile, out: Set<Text>, name: Name) -> Plate? {
   if out.has(name) { return none }
   sauce = file.sauces.first_where(each => each.name == name) else return Plate { names: [name] }
-  make_recipe(file, out, sauce.needs, sauce.garnishes)
+  var plate = try make_recipe(file, out, sauce.needs, sauce.garnishes)
+  plate.sauces.push(name)
+  plate
 }
 
 fn make_recipe(file: MenuFile, out: Set<Text>, needs: [Choices], garnishes: [Choices]) -> Plate? {
@@ -25,6 +32,7 @@ fn make_recipe(file: MenuFile, out: Set<Text>, needs: [Choices], garnishes: [Cho
     if chosen != choices[0] { plate.swapped.push("{choices[0]}:{chosen}") }
     inner = try make_item(file, out, chosen)
     plate.names += inner.names
+    plate.sauces += inner.sauces
     plate.swapped += inner.swapped
     plate.without += inner.without
   }
@@ -38,27 +46,78 @@ fn labels_kept(file: MenuFile, plate: Plate, labels: [Name]) -> List<Name> {
 
 fn listed(words: [Text]) -> Text { Set.of(words).into_list().join(",") }
 
-fn notice(file: MenuFile, out: Set<Text>, topic: Str, dish: DishEntry) -> Text {
+// `orders` has each confirmed order, under its till and id. No test takes 10,000 of them.
+pub data Stock {
+  out: Set<Text> = Set(),
+  counts: Map<Text, Int> = Map(),
+  orders: Map<(Text, Text), (Order, Text)> = Map(),
+}
+
+pub data Order { dish: Text, plates: Int, labels: List<Name> }
+
+fn Stock.counted_on(self, plate: Plate) -> List<Text> {
+  @counts.keys().filter(name => plate.names.has(name) or plate.sauces.has(name))
+}
+
+fn Stock.left_of(self, plate: Plate) -> Int? { @counted_on(plate).map(name => @counts[name]).min() }
+
+pub fn Stock.bring_back(edit self, name: Text) {
+  @out.swap_remove(name)
+  @counts.swap_remove(name)
+}
+
+pub fn Stock.count(edit self, name: Text, portions: Int) {
+  @bring_back(name)
+  if portions == 0 { @out.add(name) } else { @counts[name] = portions }
+}
+
+// Returns the lines of the reply.
+pub fn Stock.order(edit self, file: MenuFile, till: Text, id: Text, order: Order) -> List<Text> {
+  if @orders.get((till, id)) is some((first, reply)) {
+    return if first == order { [reply, "OK"] } else { ["ERR reused"] }
+  }
+
+  dish = file.dishes.first_where(each => each.name == order.dish)
+    else return ["ERR missing {order.dish}"]
+  for label in order.labels {
+    if not file.labels.has(label) { return ["ERR missing {label}"] }
+  }
+
+  plate = make_recipe(file, @out, dish.needs, dish.garnishes) else return ["ERR off"]
+  labels = labels_kept(file, plate, dish.labels)
+  for label in order.labels {
+    if not labels.has(label) { return ["ERR not {label}"] }
+  }
+
+  if @left_of(plate) is some(left) and order.plates > left { return ["ERR only {left}"] }
+  for name in @counted_on(plate) { @count(name, @counts[name] - order.plates) }
+  reply = "TAKEN {id} labels={labels.join(",")} swapped={listed(plate.swapped)} without={listed(plate.without)}"
+  @orders[(till, id)] = (order, reply)
+  [reply, "OK"]
+}
+
+fn notice(file: MenuFile, stock: Stock, topic: Str, dish: DishEntry) -> Text {
   off = "OFF {topic} {dish.name}"
-  plate = make_recipe(file, out, dish.needs, dish.garnishes) else return off
+  plate = make_recipe(file, stock.out, dish.needs, dish.garnishes) else return off
   labels = labels_kept(file, plate, dish.labels)
   if topic.strip_prefix("label:") is some(label) and not labels.any(each => each == label) {
     return off
   }
 
   offer = "{topic} {dish.name} labels={labels.join(",")}"
-  if plate.swapped.is_empty() and plate.without.is_empty() { return "AVAILABLE {offer}" }
-  "ALTERED {offer} swapped={listed(plate.swapped)} without={listed(plate.without)}"
+  left = stock.left_of(plate).map(count => " left={count}") else ""
+  if plate.swapped.is_empty() and plate.without.is_empty() { return "AVAILABLE {offer}{left}" }
+  "ALTERED {offer} swapped={listed(plate.swapped)} without={listed(plate.without)}{left}"
 }
 
 // The notice for each of the topic's dishes.
-pub fn notices(file: MenuFile, out: Set<Text>, topic: Str) -> List<Text> {
+pub fn notices(file: MenuFile, stock: Stock, topic: Str) -> List<Text> {
   file.dishes
     .filter(
       dish => topic == "section:{dish.section}"
         or dish.labels.any(label => topic == "label:{label}")
     )
-    .map(dish => notice(file, out, topic, dish))
+    .map(dish => notice(file, stock, topic, dish))
 }
 
 // ## Random menus
@@ -103,4 +162,14 @@ pub fn random_file(edit rng: random.Rng) -> MenuFile {
   }
 
   file
+}
+
+// Now and then it names a dish or a label that the menu doesn't have.
+pub fn random_order(edit rng: random.Rng) -> Order {
+  labels: List<Name> = ["x", "y", "z", "x", "y", "z", "halal"]
+  Order {
+    dish: "dish-{rng.below(17) / 4}",
+    plates: 1 + rng.below(3),
+    labels: List.filled_by(rng.below(5) / 2, _ => labels[rng.below(labels.size)]),
+  }
 }
