@@ -1179,6 +1179,55 @@ test "a screen that subscribes while two cooks publish misses nothing" {
   })
 }
 
+test "in a rush, just the counted portions are taken, and each retry gets the same reply" {
+  with_server(() => {
+    publish("COUNT oat-cream 50")
+    for page in 0..20 { open_till("page {page}", web_token) }
+    ids = List.filled_by(20, page => List.filled_by(10, at => "a{page}-{at}"))
+    requests = ids.map(own => own.map(id => "ORDER {id} green-pasta 1 vegan"))
+    replies = tasks.map_index(20, page => send_all("page {page}", requests[page]))
+
+    lines = replies.flat_map(own => own)
+    expect ids.flat_map(own => own).count(id => lines.has(taken(id, "vegan,vegetarian")[0])) == 50
+    expect lines.count(line => line == "ERR not vegan") == 150 and lines.size == 250
+    expect tasks.map_index(20, page => send_all("page {page}", requests[page])) == replies
+    expect counts() == [] and shortages() == ["oat-cream"]
+  })
+}
+
+test "an order that races its own retry, and another till's order, is taken once" {
+  with_till(() => {
+    publish("COUNT lemon 3")
+    open_till("retry", web_token)
+    open_till("bar", bar_token)
+    (first, again, other) = simulate(
+      only: [],
+      () => tasks.all(
+        () => order("a1 sorbet 2"),
+        () => send("retry", "ORDER a1 sorbet 2"),
+        () => send("bar", "ORDER a1 sorbet 2"),
+      ),
+    )
+
+    expect again == first and [first, other].sorted() == [["ERR only 1"], taken("a1")]
+    expect counts() == ["LEFT lemon 1"]
+  })
+}
+
+test "an order that races a cook's shortage is either made before it or refused" {
+  with_till(() => {
+    for count in ["oat-cream 5", "pasta 5"] { publish("COUNT {count}") }
+    (reply, _) = simulate(
+      only: [],
+      () => tasks.all(() => order("a1 green-pasta 2 vegan"), () => publish("OUT oat-cream")),
+    )
+
+    expect shortages() == ["oat-cream"]
+    expect (reply, counts()) == (taken("a1", "vegan,vegetarian"), ["LEFT pasta 3"])
+      or (reply, counts()) == (["ERR not vegan"], ["LEFT pasta 5"])
+  })
+}
+
 test "a screen that stops reading holds up nobody, and then skips ahead" {
   with_server(() => {
     requests = "SUB label:vegan\nSUB label:vegetarian\nSUB section:mains\nSUB section:starters"
@@ -1326,6 +1375,54 @@ test "whatever fails, a screen isn't told that a dish is back unless that was sa
     })
 
     expect heard.is_empty() or shortages() == []
+  })
+}
+
+test "whatever fails, a confirmed order is kept, and a retry leaves it taken exactly once" {
+  with_till(() => {
+    for count in ["tomato 5", "basil 2"] { publish("COUNT {count}") }
+    reply = simulate(() => order("a1 tomato-soup 2"))
+    if each(true, false) { scenarios.kill() } else { power_loss() }
+    start([])
+    after: (List<Text>, List<Text>) = (["LEFT tomato 3"], ["basil"])
+    saved = (counts(), shortages())
+    expect saved == after
+      or (saved == (["LEFT basil 2", "LEFT tomato 5"], []) and reply != taken("a1"))
+
+    restart_till()
+    expect order("a1 tomato-soup 2") == taken("a1") and (counts(), shortages()) == after
+  })
+}
+
+test "an order that gets ERR down can be sent again" {
+  with_till(() => {
+    publish("COUNT lemon 5")
+    set_disk_fault(each(:full, :error))
+    expect order("a1 sorbet 2") == ["ERR down"]
+    expect order("a1 sorbet 2") == ["ERR down"]
+
+    set_disk_fault(:ok)
+    wait(30s)
+    expect order("a1 sorbet 2") == taken("a1") and counts() == ["LEFT lemon 3"]
+  })
+}
+
+test "while the disk is failing, a confirmed order still gets its first reply" {
+  with_till(() => {
+    expect order("a1 sorbet 2") == taken("a1")
+    set_disk_fault(each(:full, :error))
+    expect order("a2 sorbet 1") == ["ERR down"]
+    expect order("a1 sorbet 2") == taken("a1")
+    expect order("a1 sorbet 1") == ["ERR reused"]
+  })
+}
+
+test "orders leave a full disk's reserve to the cooks" {
+  with_till(() => {
+    scenarios.main_host().edit_disk((edit disk) => disk.free_bytes = 0)
+    replies = send_all("web", List.filled_by(2_000, at => "ORDER a{at} sorbet 1"))
+    expect replies.last() == "ERR down"
+    publish("OUT lemon")
   })
 }
 

@@ -9,24 +9,32 @@ import ./state { Receipt, Shortage, State }
 pub data Confirmation { reply: Text, sold_out: Set<Text> }
 
 pub fn place(edit state: State, menu: Menu, till: Text, order: Order, now: Moment) -> Confirmation {
-  labels = order.labels.join(",")
-  if state.orders.get((till, order.id))?.receipt is some(first) {
-    is_repeat = first.dish == order.dish and first.plates == order.plates and first.labels == labels
-    if not is_repeat { fail Refusal.reused }
-    return Confirmation { reply: first.reply, sold_out: Set() }
+  if first_reply(state, till, order) is some(reply) {
+    return Confirmation { reply, sold_out: Set() }
   }
 
   plate = plate_for(menu, state.out_names(), state.counts_by_name(), order)
   state.take_portions(plate.counted, order.plates, Shortage { since: now })
   reply = protocol.taken_line(menu, order.id, plate.offer)
-  state.remember((till, order.id), Receipt {
+  receipt = Receipt {
     dish: order.dish,
     plates: order.plates,
-    labels,
+    labels: order.labels.join(","),
     reply,
-  })
+  }
 
+  state.remember((till, order.id), receipt)
   Confirmation { reply, sold_out: plate.counted.filter(name => state.shortages.has(name)) }
+}
+
+// The reply that this order has already had, or none if its id is free.
+pub fn first_reply(state: State, till: Text, order: Order) -> Text? {
+  first = (try state.orders.get((till, order.id))).receipt
+  is_repeat = first.dish == order.dish
+    and first.plates == order.plates
+    and first.labels == order.labels.join(",")
+  if not is_repeat { fail Refusal.reused }
+  first.reply
 }
 
 // How each of the order's plates is to be made. It fails with the first reason to refuse the order.

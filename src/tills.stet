@@ -24,8 +24,14 @@ pub fn sign_in(socket: net.Conn, token: Str, tokens: Tokens) -> Till {
 
 // Returns the order's TAKEN line once it's on disk.
 pub fn Till.place_order(self, menu: Menu, order: Order) -> Text {
-  claim if succeeds { saved_state.Database.change returned _ }
+  claim if succeeds {
+    saved_state.Database.change returned _ or orders.first_reply returned some(_)
+  }
+
   claim saved_state.Database.change.calls.size <= 1
+
+  // An order that's already on disk gets its reply even while the store can't take changes.
+  if orders.first_reply(database.state(), @name, order) is some(reply) { return reply }
 
   // The order is decided inside the change, and not from the screens' board, which lacks the
   // orders that are still on their way to the disk.
