@@ -6,16 +6,26 @@ import ./latest { board_made, Latest }
 const max_bytes = 64 << 20
 
 // Each connection has its own.
-pub shared port Backlog = Mark { clear, bytes }
+pub shared port Backlog = Mark { clear, pause, resume, bytes }
 
-// `bytes_made` is how many bytes of boards had been made when the backlog was last cleared.
-pub type Mark { bytes_made: Int }
+// `bytes_made` is how many bytes of boards had been made when the backlog was last cleared. It's
+// none during a pause.
+pub type Mark { bytes_made: Int? }
 
 pub fn Mark.new() -> Mark { Mark { bytes_made: Latest.bytes_made() } }
 
 fn Mark.clear(edit self) { @bytes_made = Latest.bytes_made() }
 
-fn Mark.bytes(self) -> Int { Latest.bytes_made() - @bytes_made }
+// In a rush, a cook or a till can wait behind any number of other changes, and isn't stuck.
+fn Mark.pause(edit self) { @bytes_made = none }
+
+fn Mark.resume(edit self) {
+  if @bytes_made is none { @clear() }
+}
+
+fn Mark.bytes(self) -> Int {
+  if @bytes_made is some(earlier) { Latest.bytes_made() - earlier } else { 0 }
+}
 
 pub fn wait_until_too_large() {
   if board_made.wait_until(() => Backlog.bytes() > max_bytes) {

@@ -1284,6 +1284,22 @@ test "on a large menu, a screen that falls far behind is closed, and one that ke
   })
 }
 
+test "on a large menu, a till that stops reading after its order is saved is still closed" {
+  with_till(() => {
+    restart_with_menu(large_menu())
+    restart_till()
+    subscribe("web", "section:mains")
+
+    since = scenarios.checkpoint()
+    publish("COUNT rice 9")
+    expect send("web", "PING").last() == "OK"
+    _ = write_bytes("web", "ORDER a1 main-0 1\n", 0s)
+    for _ in 0..20 { expect send("ann", "OUT lemon\nBACK lemon") == ["OK", "OK"] }
+    expect since.log_lines().count(line => line.contains("too far behind")) == 1
+    expect write_bytes("web", "", 1s).is_closed() and counts() == ["LEFT rice 8"]
+  })
+}
+
 // ## Failures
 
 test "confirmed shortages and returns survive a power cut" {

@@ -24,6 +24,10 @@ pub type Request =
   | unsubscribe(Topic)
   | ping
 
+pub fn Request.waits_for_disk(self) -> Bool {
+  self is :out(_) | :back(_) | :count(_, _) | :order(_)
+}
+
 // Why a request was refused. A refused request changes nothing.
 pub type Refusal =
   | unknown        // There's no such command.

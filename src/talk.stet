@@ -58,6 +58,8 @@ fn answer_requests(edit connection: listener.Connection, menu: Menu, tokens: Tok
       }
     }
 
+    Backlog.resume()
+
     // A client that has a reply has also heard of all that was confirmed before its request.
     client.screen.catch_up(edit connection, menu)
     connection.send(reply)
@@ -108,6 +110,7 @@ fn Client.respond(
   claim before Cook.publish_count(_, _, name, portions) { request == :count(name, portions) }
   claim before Till.place_order(_, _, order) { request == :order(order) }
 
+  if request.waits_for_disk() { Backlog.pause() }
   match request {
     :sign_in_cook(token) => @cook = cooks.sign_in(connection.socket, token, tokens)
     :sign_in_till(token) => @till = tills.sign_in(connection.socket, token, tokens)

@@ -1,0 +1,108 @@
+#!/usr/bin/env python3
+"""Twenty tills race for the last portions of the largest menu, while a cook publishes."""
+import concurrent.futures
+import json
+import os
+import socket
+import subprocess
+import time
+
+PORT = int(os.environ["PORT"])
+COOK, TILL = os.urandom(16).hex(), os.urandom(16).hex()
+TILL_COUNT, ORDERS_EACH, PORTIONS = 20, 3, 40
+
+
+def names(kind, count):
+    return [f"{kind}-{number}-".ljust(40, "x") for number in range(count)]
+
+
+LABELS, USUALS, SUBSTITUTES = names("label", 32), names("usual", 2500), names("substitute", 2500)
+SAUCES, DISHES = names("sauce", 1000), names("dish", 1000)
+KEPT_LABELS = LABELS[:16]  # The substitutes break the others.
+
+
+def pairs(dish):
+    """The usual choice and the substitute for each part of this dish's sauce."""
+    return [(USUALS[at % 2500], SUBSTITUTES[at % 2500]) for at in range(dish * 2, dish * 2 + 249)]
+
+
+def write_menu():
+    menu = {
+        "labels": LABELS,
+        "ingredients": {name: LABELS for name in USUALS} | {name: KEPT_LABELS for name in SUBSTITUTES},
+        "sauces": [{"name": name, "needs": pairs(dish)} for dish, name in enumerate(SAUCES)],
+        "dishes": [
+            {"name": name, "section": name, "labels": LABELS, "needs": [[SAUCES[dish]]]}
+            for dish, name in enumerate(DISHES)
+        ],
+    }
+    with open("menu.json", "w") as file:
+        json.dump(menu, file)
+
+
+class Client:
+    def __init__(self, first_request):
+        self.socket = socket.create_connection(("127.0.0.1", PORT), timeout=120)
+        self.lines = self.socket.makefile()
+        assert self.ask(first_request)[-1] == "OK"
+
+    def ask(self, request):
+        """Returns the lines up to the request's OK or ERR."""
+        self.socket.sendall(f"{request}\n".encode())
+        lines = []
+        while not lines or not lines[-1].startswith(("OK", "ERR")):
+            lines.append(self.lines.readline().rstrip("\n"))
+            assert lines[-1], "the broker closed the connection"
+        return lines
+
+
+def order_all(number, till):
+    """Each order has as many labels as fit in its line."""
+    labels = " ".join((KEPT_LABELS * 7)[:98])
+    ids = [f"a{number}-{at}" for at in range(ORDERS_EACH)]
+    return [(id, till.ask(f"ORDER {id} {DISHES[0]} 1 {labels}")) for id in ids]
+
+
+def exercise():
+    cook = Client(f"COOK {COOK}")
+    for at in range(0, len(USUALS), 99):
+        assert cook.ask("OUT " + " ".join(USUALS[at : at + 99])) == ["OK"]
+    counts = {name: 9999 for name in SUBSTITUTES[:249:10]} | {SAUCES[0]: PORTIONS}
+    for name, portions in counts.items():
+        assert cook.ask(f"COUNT {name} {portions}") == ["OK"]
+
+    screen = Client(f"SUB section:{DISHES[0]}")
+    tills = [Client(f"TILL {TILL}") for _ in range(TILL_COUNT)]
+    with concurrent.futures.ThreadPoolExecutor(TILL_COUNT + 1) as pool:
+        off = f"OFF section:{DISHES[0]} {DISHES[0]}\n"
+        has_heard = pool.submit(lambda: off in screen.lines)  # This reads on until that line.
+        began = time.monotonic()
+        rush = pool.map(order_all, range(TILL_COUNT), tills)
+        assert cook.ask(f"OUT {SAUCES[1]}") == ["OK"]
+        replies = list(rush)
+        assert has_heard.result()
+        print(f"{TILL_COUNT * ORDERS_EACH} orders took {time.monotonic() - began:.2f} s")
+        assert list(pool.map(order_all, range(TILL_COUNT), tills)) == replies
+
+    swapped = ",".join(f"{usual}:{substitute}" for usual, substitute in pairs(0))
+    way = f"labels={','.join(KEPT_LABELS)} swapped={swapped} without="
+    answered = [(id, reply) for own in replies for id, reply in own if reply != ["ERR off"]]
+    assert len(answered) == PORTIONS
+    assert all(reply == [f"TAKEN {id} {way}", "OK"] for id, reply in answered)
+    left = [f"LEFT {name} {9999 - PORTIONS}" for name in sorted(counts) if name != SAUCES[0]]
+    assert cook.ask("COUNTS") == left + ["OK"]
+
+
+write_menu()
+server = subprocess.Popen(
+    [os.environ["PROGRAM"], "--listen", f"127.0.0.1:{PORT}", "--menu", "menu.json"],
+    env={**os.environ, "COOKS": f"ann:{COOK}", "TILLS": f"web:{TILL}"},
+    stdout=subprocess.PIPE,
+)
+try:
+    assert server.stdout.readline().startswith(b"listening on ")
+    exercise()
+    server.terminate()
+    assert server.wait(30) == 0
+finally:
+    server.kill()
