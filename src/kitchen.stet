@@ -24,7 +24,13 @@ pub fn offers(menu: Menu, out: Set<Text>, counts: Counts) -> List<Offer?> {
     is_right_offer(menu.items, out, counts, dish, result[index])
   }
 
-  kitchen = Kitchen(menu, out, counts)
+  var kitchen = Kitchen(menu, out, counts)
+  for at in 0..menu.items.size {
+    invariant every id in 0..at { kitchen.has_prepared(id) }
+
+    kitchen.keep(at, kitchen.prepare(at))
+  }
+
   menu.dishes.map(dish => kitchen.plate(dish)?.offer)
 }
 
@@ -33,7 +39,9 @@ pub fn plate(menu: Menu, out: Set<Text>, counts: Counts, dish: Size) -> Plate? {
   require dish < menu.dishes.size
   claim is_right_plate(menu.items, out, counts, menu.dishes[dish], result)
 
-  Kitchen(menu, out, counts).plate(menu.dishes[dish])
+  var kitchen = Kitchen(menu, out, counts)
+  kitchen.get_ready_for(menu.dishes[dish].recipe)
+  kitchen.plate(menu.dishes[dish])
 }
 
 pub spec fn is_right_plate(
@@ -120,27 +128,65 @@ spec fn is_right_portion(
 }
 
 // `portions` has one for each item that's been prepared so far, or none if it isn't available.
-type Kitchen { items: [Item], out: read Set<Text>, counts: read Counts, portions: List<Portion?> }
-  claim every id, portion in @portions { is_right_portion(@items, @out, @counts, id, portion) }
-
-fn Kitchen.new(menu: Menu, out: Set<Text>, counts: Counts) -> Kitchen {
-  var kitchen = Kitchen { items: menu.items, out, counts, portions: [] }
-  for at in 0..menu.items.size {
-    portion = kitchen.prepare(at)
-    kitchen.portions.push(portion)
+type Kitchen {
+  items: [Item],
+  out: read Set<Text>,
+  counts: read Counts,
+  is_prepared: List<Bool>,
+  portions: List<Portion?>,
+}
+  claim @is_prepared.size == @items.size and @portions.size == @items.size
+  claim every id, portion in @portions {
+    if @is_prepared[id] { is_right_portion(@items, @out, @counts, id, portion) }
   }
 
-  kitchen
+fn Kitchen.new(menu: Menu, out: Set<Text>, counts: Counts) -> Kitchen {
+  Kitchen {
+    items: menu.items,
+    out,
+    counts,
+    is_prepared: List.filled(menu.items.size, false),
+    portions: List.filled(menu.items.size, none),
+  }
 }
+
+spec fn Kitchen.has_prepared(self, id: Int) -> Bool { @is_prepared.get(id) == true }
 
 spec fn Kitchen.is_ready_for(self, recipe: [Part]) -> Bool {
   every part in recipe {
-    every id in part.choices { id < @portions.size }
+    every id in part.choices { @has_prepared(id) }
   }
 }
 
+// Prepares just the items that could go into the recipe, so that an order needn't wait for the
+// whole menu. The limit on a recipe's parts also limits how deep this goes.
+fn Kitchen.get_ready_for(edit self, recipe: [Part]) {
+  claim @is_ready_for(recipe)
+  claim every id in 0..@items.size {
+    if (old self).has_prepared(id) { @has_prepared(id) }
+  }
+
+  claim identical(self, Kitchen { ..old self, is_prepared: @is_prepared, portions: @portions })
+
+  items = @items
+  for part in recipe {
+    for id in part.choices {
+      if @is_prepared[id] { continue }
+      @get_ready_for(items[id].recipe)
+      @keep(id, @prepare(id))
+    }
+  }
+}
+
+fn Kitchen.keep(edit self, id: ItemId, take portion: Portion?) {
+  proved require id < @items.size and is_right_portion(@items, @out, @counts, id, portion)
+
+  @portions[id] = portion
+  @is_prepared[id] = true
+}
+
 fn Kitchen.prepare(self, id: ItemId) -> Portion? {
-  proved require id == @portions.size and id < @items.size and @is_ready_for(@items[id].recipe)
+  proved require id < @items.size and @is_ready_for(@items[id].recipe)
   claim is_right_portion(@items, @out, @counts, id, result)
 
   item = @items[id]
@@ -225,7 +271,7 @@ fn Kitchen.follow(self, recipe: [Part]) -> Portion? {
 }
 
 fn Kitchen.choose(self, part: Part) -> ItemId? {
-  proved require every id in part.choices { id < @portions.size }
+  proved require every id in part.choices { @has_prepared(id) }
   claim result == choice_in_use(@items, @out, part)
 
   part.choices.first_where(id => @portions[id] is not none)
