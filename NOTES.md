@@ -45,8 +45,8 @@
 - A screen that falls behind skips to the latest menu, so it may never hear of a brief shortage.
 - A client that reads nothing for a minute while it has lines waiting is closed. So is one that's still
   being sent one reply or one change's notices when later changes have used 64 MB for boards. That
-  takes about eight changes on the largest menu, and hundreds on a real one. Waiting for one's own
-  change to be saved doesn't count.
+  takes about eight changes on the largest menu, and hundreds on a real one. Time spent waiting
+  for a request, or for one to be saved, doesn't count.
 - A label's screen isn't told why a dish is off, and hears no more of it until it can be offered there.
 - A dish that's in two of a connection's topics gets a notice for each.
 - An ingredient or a sauce that no recipe uses is still on the menu, so it can be out. A dish with the

@@ -6,21 +6,20 @@ import ./latest { board_made, Latest }
 const max_bytes = 64 << 20
 
 // Each connection has its own.
-pub shared port Backlog = Mark { clear, pause, resume, bytes }
+pub shared port Backlog = Mark { pause, resume, bytes }
 
-// `bytes_made` is how many bytes of boards had been made when the backlog was last cleared. It's
-// none during a pause.
+// `bytes_made` is how many bytes of boards had been made when the latest pause ended. It's none
+// during a pause.
 pub type Mark { bytes_made: Int? }
 
 pub fn Mark.new() -> Mark { Mark { bytes_made: Latest.bytes_made() } }
 
-fn Mark.clear(edit self) { @bytes_made = Latest.bytes_made() }
-
-// In a rush, a cook or a till can wait behind any number of other changes, and isn't stuck.
+// For a wait that isn't a write. In a rush, any number of boards can be made before it's this
+// connection's turn.
 fn Mark.pause(edit self) { @bytes_made = none }
 
 fn Mark.resume(edit self) {
-  if @bytes_made is none { @clear() }
+  if @bytes_made is none { @bytes_made = Latest.bytes_made() }
 }
 
 fn Mark.bytes(self) -> Int {

@@ -72,7 +72,9 @@ fn Client.wait_for_line(edit self, edit connection: listener.Connection, menu: M
   may_be_silent = @screen.is_subscribed() or @cook is not none or @till is not none
   connection.idle_timeout = if may_be_silent { forever } else { base_options.idle_timeout }
   loop {
-    Backlog.clear()  // It isn't stuck, since the screen catches up each time before it gets here.
+    // With nothing left to write, it can't get stuck until a line or a change wakes it.
+    connection.flush()
+    Backlog.pause()
     known = @screen.revision()
     news = database.watch(state => state.revision != known) catch e {
       Log.line("can't watch the shortages: {e}")
@@ -80,10 +82,9 @@ fn Client.wait_for_line(edit self, edit connection: listener.Connection, menu: M
     }
 
     connection.mark_idle()  // A shutdown doesn't wait for a connection that is between requests.
-    if connection.read_line_or(max_line_size, news.key, () => news.is_due()) is some(line) {
-      return line
-    }
-
+    received = connection.read_line_or(max_line_size, news.key, () => news.is_due())
+    Backlog.resume()
+    if received is some(line) { return line }
     @screen.catch_up(edit connection, menu)
   }
 }

@@ -1,5 +1,5 @@
 #!/usr/bin/env python3
-"""Twenty tills race for the last portions of the largest menu, while a cook publishes."""
+"""200 tills race for the last portions of the largest menu, while a cook publishes."""
 import concurrent.futures
 import json
 import os
@@ -9,7 +9,7 @@ import time
 
 PORT = int(os.environ["PORT"])
 COOK, TILL = os.urandom(16).hex(), os.urandom(16).hex()
-TILL_COUNT, ORDERS_EACH, PORTIONS = 20, 3, 40
+TILL_COUNT, ORDERS_EACH, PORTIONS = 200, 3, 400
 
 
 def names(kind, count):
