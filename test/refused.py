@@ -1,5 +1,5 @@
 #!/usr/bin/env python3
-"""Marks all of the largest menu's ingredients and sauces out, and then renames every one."""
+"""Marks all of the largest menu's ingredients and sauces out, or counts them, and renames every one."""
 import contextlib
 import json
 import os
@@ -48,20 +48,26 @@ def broker():
         server.wait()
 
 
+def check(requests, listing):
+    with broker() as ask:
+        ask(f"COOK {TOKEN}")
+        for request in requests:
+            ask(request)
+        report = ask(listing)
+        assert len(report) == len(names)
+
+    write_menu("new")
+    refused = subprocess.run(COMMAND, env=ENV, capture_output=True, text=True, timeout=60)
+    assert (refused.returncode, refused.stdout) == (2, ""), refused.returncode
+    assert set(names) <= set(refused.stderr.split())
+    assert TOKEN not in refused.stderr
+
+    write_menu("old")
+    with broker() as ask:
+        assert ask(listing) == report
+
+
 names = write_menu("old")
-with broker() as ask:
-    ask(f"COOK {TOKEN}")
-    for at in range(0, len(names), 99):  # as many as fit in a line
-        ask("OUT " + " ".join(names[at : at + 99]))
-    report = ask("SHORTAGES")
-    assert len(report) == len(names)
-
-write_menu("new")
-refused = subprocess.run(COMMAND, env=ENV, capture_output=True, text=True, timeout=60)
-assert (refused.returncode, refused.stdout) == (2, ""), refused.returncode
-assert set(names) <= set(refused.stderr.split())
-assert TOKEN not in refused.stderr
-
-write_menu("old")
-with broker() as ask:
-    assert ask("SHORTAGES") == report
+lines = [" ".join(names[at : at + 99]) for at in range(0, len(names), 99)]  # as many as fit in a line
+check([f"OUT {line}" for line in lines], "SHORTAGES")
+check([f"COUNT {name} 9999" for name in names], "COUNTS")
