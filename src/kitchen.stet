@@ -1,5 +1,5 @@
 // Follows the recipes to decide what the kitchen can serve while some items are out.
-import ./menu { Dish, Item, ItemId, Menu, Part }
+import ./menu { Dish, Item, ItemId, items_are_in_order, Menu, Part }
 import ./name { Name }
 import ./portions { Count, Counts }
 import ./recipe_rules {
@@ -135,6 +135,7 @@ type Kitchen {
   is_prepared: List<Bool>,
   portions: List<Portion?>,
 }
+  claim items_are_in_order(@items)
   claim @is_prepared.size == @items.size and @portions.size == @items.size
   claim every id, portion in @portions {
     if @is_prepared[id] { is_right_portion(@items, @out, @counts, id, portion) }
@@ -159,7 +160,7 @@ spec fn Kitchen.is_ready_for(self, recipe: [Part]) -> Bool {
 }
 
 // Prepares just the items that could go into the recipe, so that an order needn't wait for the
-// whole menu. The limit on a recipe's parts also limits how deep this goes.
+// whole menu.
 fn Kitchen.get_ready_for(edit self, recipe: [Part]) {
   claim @is_ready_for(recipe)
   claim every id in 0..@items.size {
@@ -172,6 +173,8 @@ fn Kitchen.get_ready_for(edit self, recipe: [Part]) {
   for part in recipe {
     for id in part.choices {
       if @is_prepared[id] { continue }
+
+      // allow(may-not-terminate): a sauce uses only earlier ones, and they're 250 deep at most
       @get_ready_for(items[id].recipe)
       @keep(id, @prepare(id))
     }
@@ -262,7 +265,10 @@ fn Kitchen.follow(self, recipe: [Part]) -> Portion? {
 
     if chosen != usual { made.changes.add(Change { usual, substitute: chosen }) }
     portion = @portions[chosen] else panic("it was chosen because it's available")
+    prove every label in @items[chosen].breaks { portion.breaks.has(label) }
+    prove has_right_changes(@items, @out, portion)
     made.breaks.add_all(portion.breaks)
+    prove has_right_changes(@items, @out, made)
     made.changes.add_all(portion.changes)
     made.counted.add_all(portion.counted)
   }

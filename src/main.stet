@@ -14,6 +14,7 @@ import ./cooks
 import ./latest { Latest }
 import ./menu { Menu }
 import ./menu_file { MenuFile }
+import ./orders
 import ./state { database, State }
 import ./talk
 import ./tills
@@ -38,6 +39,10 @@ claim never uses cooks.Cook.publish_shortage except [talk.Client.respond]
 claim never uses cooks.Cook.publish_return except [talk.Client.respond]
 claim never uses cooks.Cook.publish_count except [talk.Client.respond]
 claim never uses tills.Till.place_order except [talk.Client.respond]
+
+// Portions are only taken, and orders only remembered, under `orders.place`'s claims.
+claim never uses State.take_portions except [orders.place]
+claim never uses State.remember except [orders.place]
 
 // Everything that's out or counted is on the menu that's being served. These claims cover what was
 // saved before the start, and Cook's cover what's added afterward.

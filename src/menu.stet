@@ -20,7 +20,7 @@ pub data Menu { labels: List<Name>, items: List<Item>, dishes: List<Dish> }
 
 pub fn Menu.has_item(self, name: Str) -> Bool { @items.any(item => item.name == name) }
 
-fn items_are_in_order(items: [Item]) -> Bool {
+pub fn items_are_in_order(items: [Item]) -> Bool {
   every id in 0..items.size { uses_only_first(id, items[id].recipe) }
 }
 

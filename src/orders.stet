@@ -1,14 +1,55 @@
 // Decides whether an order is taken, and takes its portions once however often it's sent.
-import ./kitchen { Plate }
+import ./kitchen { is_right_offer, is_right_plate, Offer, Plate }
 import ./menu { Menu }
+import ./order_rules { can_be_served, has_taken, is_receipt_for }
 import ./portions { Counts }
-import ./protocol { Order, Refusal }
+import ./protocol { is_taken_line, Order, Refusal }
 import ./state { Receipt, Shortage, State }
 
 // `sold_out` has the names whose last portions the order took.
 pub data Confirmation { reply: Text, sold_out: Set<Text> }
 
 pub fn place(edit state: State, menu: Menu, till: Text, order: Order, now: Moment) -> Confirmation {
+  spec earlier = (old state).orders.row((till, order.id))
+  spec out = (old state).out_names()
+  spec counts = (old state).counts_by_name()
+  spec named = menu.dishes.first_where(dish => dish.name == order.dish)
+
+  // A refusal or a repeat changes nothing, and a repeat gets the first reply.
+  claim if fails or earlier is not none { identical(state, old state) }
+  claim if earlier is some(first) { succeeds == is_receipt_for(first.receipt, order) }
+  claim if succeeds {
+    state.orders.row((till, order.id)) is some(saved)
+      and is_receipt_for(saved.receipt, order)
+      and saved.receipt.reply == result.reply
+  }
+
+  // A new order is taken exactly when it can be served, and then it takes just its own portions.
+  claim if earlier is none {
+    succeeds == (named is some(dish) and can_be_served(menu, out, counts, dish, order))
+  }
+
+  claim if earlier is none and succeeds and named is some(dish) {
+    has_taken(old state, state, menu.items, out, dish, order.plates)
+  }
+
+  // Its reply says how the dish was made before that.
+  claim if earlier is none and succeeds and named is some(dish) {
+    any offer: Offer {
+      is_right_offer(menu.items, out, counts, dish, offer)
+        and is_taken_line(menu, order.id, offer, result.reply)
+    }
+  }
+
+  // Whatever is ordered, nothing comes back, no count rises, and only what was counted runs out.
+  claim every name: Text {
+    if (old state).counts.row(name) is some(count) {
+      state.is_out(name) or (state.counts.row(name) is some(left) and left <= count)
+    } else {
+      state.has_same_stock(old state, name)
+    }
+  }
+
   if first_reply(state, till, order) is some(reply) {
     return Confirmation { reply, sold_out: Set() }
   }
@@ -29,6 +70,13 @@ pub fn place(edit state: State, menu: Menu, till: Text, order: Order, now: Momen
 
 // The reply that this order has already had, or none if its id is free.
 pub fn first_reply(state: State, till: Text, order: Order) -> Text? {
+  claim match state.orders.row((till, order.id)) {
+    some(first) if is_receipt_for(first.receipt, order) =>
+      succeeds and result == first.receipt.reply
+    some(_) => fails
+    none => succeeds and result is none
+  }
+
   first = (try state.orders.get((till, order.id))).receipt
   is_repeat = first.dish == order.dish
     and first.plates == order.plates
@@ -39,6 +87,12 @@ pub fn first_reply(state: State, till: Text, order: Order) -> Text? {
 
 // How each of the order's plates is to be made. It fails with the first reason to refuse the order.
 fn plate_for(menu: Menu, out: Set<Text>, counts: Counts, order: Order) -> Plate {
+  spec named = menu.dishes.first_where(each => each.name == order.dish)
+  claim succeeds == (named is some(found) and can_be_served(menu, out, counts, found, order))
+  claim if succeeds and named is some(found) {
+    is_right_plate(menu.items, out, counts, found, result)
+  }
+
   dish =
     menu.dishes.find_where(each => each.name == order.dish) else fail Refusal.missing(order.dish)
   if order.labels.first_where(label => not menu.labels.has(label)) is some(label) {

@@ -167,6 +167,8 @@ pub fn State.take_portions(edit self, names: Set<Text>, plates: Plates, shortage
 // Remembers a new order, and forgets the one that's no longer among the latest.
 pub fn State.remember(edit self, key: OrderKey, take receipt: Receipt) {
   proved require @orders.row(key) is none
+  claim @orders.row(key) is some(saved) and saved.receipt == old receipt
+  claim @orders_taken == old @orders_taken + 1
 
   @orders_taken += 1
   @orders.insert(key, Numbered { number: @orders_taken, receipt })

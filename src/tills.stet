@@ -30,12 +30,26 @@ pub fn Till.place_order(self, menu: Menu, order: Order) -> Text {
 
   claim saved_state.Database.change.calls.size <= 1
 
+  // The order is looked up and placed as it was sent, and under this till's own name.
+  claim before orders.first_reply(_, till, repeat) { till == @name and repeat == order }
+  claim before orders.place(_, for_menu, till, placed, _) {
+    identical(for_menu, menu) and till == @name and placed == order
+  }
+
   // An order that's already on disk gets its reply even while the store can't take changes.
   if orders.first_reply(database.state(), @name, order) is some(reply) { return reply }
 
   // The order is decided inside the change, and not from the screens' board, which lacks the
   // orders that are still on their way to the disk.
   database.change(rules.no_caller(), (state, tx) => {
+    // The change does just what `orders.place` does, once, and passes its reply on.
+    claim orders.place.calls.size == 1
+    claim if succeeds {
+      any orders.place(after, _, _, _, _) returned placed {
+        identical(after, state) and result == placed.reply
+      }
+    }
+
     confirmation = orders.place(edit state, menu, @name, order, tx.now)
     for name in confirmation.sold_out {
       tx.log_after_commit("{@name} took the last in order {order.id}: {name}")
