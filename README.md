@@ -2,18 +2,23 @@
 
 A TCP broker for a restaurant. Cooks say what has run out or come back. The broker follows the
 recipes through sauces, garnishes and substitutes, and tells each menu screen which of its dishes
-are now available, altered or off. Shortages are saved, so a restart doesn't bring a dish back.
+are now available, altered or off. Cooks can also count the last portions, which ordering pages then
+take. Shortages, counts and orders are saved, so a restart doesn't bring a dish back.
 
 ## Try it
 Build it with `stet build`, and start it with the sample menu:
 
-    COOKS=ann:5d1f0c8e7a3b49e6 tmp/main --listen 127.0.0.1:7000 --menu menu.json --data data
+    COOKS=ann:5d1f0c8e7a3b49e6 TILLS=web:9c2e41b7d0a85f36 \
+      tmp/main --listen 127.0.0.1:7000 --menu menu.json --data data
 
 `COOKS` has a `name:token` for each cook, with commas between them. It can also be a JSON object,
 as in `{"token":"name"}`, and `{}` means no cooks. For real use, make each token from 16 random bytes,
 written in hex. A token must have 16 to 4,091 bytes of UTF-8, with no spaces or ASCII control characters,
 so that it's hard to guess and fits in a `COOK` line. Otherwise the broker exits with 2, and its error
 shows no token and no name.
+
+`TILLS` does the same for ordering pages, with the same forms and rules. Without it, there are no tills.
+A token can't be in both.
 
 After the first start, set `DATA_THERE=1`, or a wrong `--data` starts the broker with nothing out.
 
@@ -39,6 +44,17 @@ The screen hears this. The pasta now has dairy cream, so it stays on a vegetaria
     OFF label:vegan green-pasta
     ALTERED label:vegan risotto labels=vegan,vegetarian,gluten-free swapped=basil:rocket without=
 
+Have the cook send `COUNT lemon 3`, and the screen's line for the sorbet ends with `left=3`. On a third
+connection, be a till:
+
+    > TILL 9c2e41b7d0a85f36
+    OK
+    > ORDER a1 sorbet 2 vegan
+    TAKEN a1 labels=vegan,vegetarian,gluten-free,nut-free swapped= without=
+    OK
+    > ORDER a2 sorbet 2
+    ERR only 1
+
 ## The protocol
 A request is one line of up to 4,096 bytes. Its reply is `OK` or `ERR reason`, after any other lines.
 A topic is `section:NAME` or `label:NAME`, and a connection can subscribe to several.
@@ -49,9 +65,13 @@ A topic is `section:NAME` or `label:NAME`, and a connection can subscribe to sev
 | `UNSUB topic` | Stops those notices |
 | `PING` | Nothing. Like any other, its `OK` comes after the notices for all that was confirmed before |
 | `SHORTAGES` | Sends `SHORT name since` for each shortage, with the time in UTC |
+| `COUNTS` | Sends `LEFT name n` for each count, in name order |
 | `COOK token` | Signs in as a cook |
-| `OUT name…` | For cooks: these ingredients or sauces have run out |
-| `BACK name…` | For cooks: these are back |
+| `TILL token` | Signs in as a till |
+| `OUT name…` | For cooks: these ingredients or sauces have run out. It ends their counts |
+| `BACK name…` | For cooks: these are back. It ends their counts too |
+| `COUNT name n` | For cooks: this one has n unsold portions, from 0 to 9999. It replaces any count or shortage, and 0 is the same as `OUT` |
+| `ORDER id dish plates label…` | For tills: takes 1 to 99 plates, if the dish has these labels now (see Orders) |
 
 Each notice replaces the last one for its topic and dish. Its lists have commas, and may be empty.
 
@@ -61,13 +81,17 @@ Each notice replaces the last one for its topic and dish. Its lists have commas,
 | `ALTERED topic dish labels=… swapped=usual:substitute,… without=…` | It's made with these changes, and has only these labels |
 | `OFF topic dish` | Don't offer it here. It can't be made, or it has lost this topic's label |
 
+If anything on a dish's plate is counted, its `AVAILABLE` or `ALTERED` notice ends with ` left=N`. That's
+the smallest of those counts, which is how many more can be made just this way.
+
 A screen should send `PING` now and then. If it gets no reply or loses its connection, it should stop
-trusting what it shows, and subscribe again. An ordering page can `PING` just before it takes an order.
+trusting what it shows, and subscribe again. An ordering page should sell only what gets `TAKEN`.
 
 | `ERR` | Why |
 |-|-|
-| `bad`, `missing NAME`, `cooks-only` | The arguments are malformed, the menu has no such name, or you haven't signed in. Nothing changed |
-| `down` | The disk failed or memory ran out, so the change may not be saved. It's safe to send it again |
+| `bad`, `missing NAME`, `cooks-only`, `tills-only` | The arguments are malformed, the menu has no such name, or you haven't signed in as one of those. Nothing changed |
+| `reused`, `off`, `not LABEL`, `only N` | An order was refused (see Orders). Nothing changed |
+| `down` | The disk failed or memory ran out, so the change may not be saved. It's safe to send it again, except that a `COUNT` must leave out whatever has been sold since |
 | `unknown`, `too-long`, `denied`, `try-later`, `full` | It isn't a command, the line is too long, the token is wrong, a public address has tried too many (see below), or there's no room for another connection from your address. The connection closes |
 
 Anyone who can connect may subscribe, and nothing is encrypted, so keep it on a network that you trust.
@@ -77,6 +101,29 @@ Anyone who can connect may subscribe, and nothing is encrypted, so keep it on a 
 ever gets `try-later`: after 30 wrong tokens, it has one more try every 2 seconds. Even there, a token of
 16 bytes or more is always checked. So it's a long, random token that keeps strangers out. The broker
 checks a token's length at startup, but can't tell whether it's random.
+
+### Orders
+All of an order's plates are made the way that the dish is offered at that moment. The reply gives that
+way, as `TAKEN id labels=… swapped=… without=…` and then `OK`. Each plate takes one portion of each
+counted ingredient and sauce that goes into it, however often the name appears. Whatever reaches 0 is
+out from then on. A counted sauce still needs its ingredients.
+
+A refused order gets the first of these that applies:
+1. `ERR bad`: it's malformed. An id is spelled like a name.
+2. `ERR tills-only`: no till has signed in on this connection.
+3. `ERR reused`: this till has used the id for another dish, number of plates or list of labels.
+4. `ERR missing NAME`: the menu has no such dish or label. It names the first.
+5. `ERR off`: the dish can't be made.
+6. `ERR not LABEL`: the dish doesn't have this label now. It names the first.
+7. `ERR only N`: there are only N left.
+
+A till that loses its reply, or gets `ERR down`, should send the same order again. If it was confirmed,
+it takes nothing more and gets the first reply, whatever has changed since. Ids belong to the till's
+name. The broker remembers the latest 10,000 confirmed orders, and takes an older id for a new order.
+
+Those orders are kept in memory, each with its reply. On the largest menu, 10,000 of the longest
+brought the broker to 350 MB, so allow it 500 MB for such a menu. With only 300 MB, it ran out of
+memory and dropped connections, including the cook's.
 
 ## The menu file
 Start from menu.json. To change the menu, edit the file and restart. The broker won't start if the
@@ -91,11 +138,14 @@ file has a mistake, such as an unknown name, or a dish with a label that its usu
   5,000 ingredients, 1,000 sauces and 1,000 dishes. A part can have 8 choices, and a recipe 250
   parts, counting those of its sauces.
 
-### Dropping or renaming something that's out
-The broker won't start if something that's out is neither an ingredient nor a sauce in the file, since
-it can't tell a rename from a removal. It lists those names on standard error and exits with 2, and the
-shortages stay as they were. Put the old file back, and follow these steps in order. If you no longer
-have it, undo any rename throughout, and list any dropped name in `ingredients`, as `"lemon": []`.
+### Dropping or renaming something that's out or counted
+The broker won't start if something that's out or counted is neither an ingredient nor a sauce in the
+file, since it can't tell a rename from a removal. It lists those names on standard error and exits
+with 2, and the data stays as it was. Put the old file back, and follow these steps in order. If you no
+longer have it, undo any rename throughout, and list any dropped name in `ingredients`, as `"lemon": []`.
+
+If it's counted, first have a cook mark it `OUT`, so that no order takes it along the way. After a
+rename, `COUNT` it under its new name.
 
 To drop `lemon` while it's out:
 1. Take it out of every recipe, and remove the dishes and sauces that can't be made without it. Where a
@@ -117,8 +167,9 @@ name both in their `BACK` or `OUT`. The steps are the same for a sauce, with `sa
 `ingredients`, and its copy goes right below it.
 
 ## What's proved
-These hold for any menu and any shortages. src/menu_rules.stet and src/recipe_rules.stet define the
-claims' terms. The proofs rely on Stet's libraries, such as the store, doing what they say.
+These hold for any menu, shortages and counts. src/menu_rules.stet, src/recipe_rules.stet and
+src/order_rules.stet define the claims' terms. The proofs rely on Stet's libraries, such as the store,
+doing what they say.
 
 **The menu** (src/menu_file.stet)
 - A menu that's accepted has just the file's ingredients, sauces and dishes, with every need, garnish
@@ -136,12 +187,13 @@ tested.
 - It lists every substitute that's in use and every garnish that's left off, and nothing else. The
   substitute is the first available choice, so it hasn't run out.
 - It has no changes exactly when nothing that usually goes into it has run out.
+- Its number left is the smallest count of anything on its plate. It has none if nothing there is counted.
 
 That the changes come once each, in the recipe's order, is only tested.
 
 **The notices** (src/board.stet, src/screen.stet and src/protocol.stet)
-- A notice gives those labels and changes, and a label's screen is offered a dish only while it has
-  that label.
+- A notice gives those labels, changes and number left, and a label's screen is offered a dish only
+  while it has that label.
 - A new subscriber is due one notice for each of its dishes. When it catches up, it's due one for just
   those of its dishes that it should now show differently, in every one of its topics.
 - A notice's line is the one in the table above, so an altered dish is never written as `AVAILABLE`.
@@ -151,48 +203,73 @@ that a change wakes it to catch up, that it catches up before each reply, and th
 delivered are only tested.
 
 **Staying up to date** (src/state.stet and src/latest.stet)
-- The saved revision never goes down, and rises with every change to the shortages.
+- The saved revision never goes down, and rises with every change to the shortages or the counts.
 - The screens share a cached list of offers, called the board. `Board.new` is only ever given a saved
-  revision together with that revision's own shortages.
+  revision together with that revision's own shortages and counts.
 - A screen that catches up uses a board with the revision that's saved at that moment, cached or not.
 
 So a cached board is never stale. That last step is an argument and not a claim. It also needs the menu
 to stay the same while the broker runs, and `Board.new` to be the only way to make a board.
 
 **The shortages and the menu** (src/main.stet, src/state.stet and src/cooks.stet)
-- The broker only listens after a check of the saved shortages, which passes exactly when each one is
-  an ingredient or a sauce on the menu. An `OUT` only adds such names.
+- The broker only listens after a check of the saved shortages and counts, which passes exactly when each
+  one is an ingredient or a sauce on the menu. An `OUT` or a `COUNT` only adds such names, and an order
+  only marks out what was counted.
 - The check finds every name that's missing, and no others.
 
 That every connection is then given that same menu, that the error prints those names, its exit code,
-and that a refused start keeps the shortages and their times are only tested.
+and that a refused start keeps the shortages, their times and the counts are only tested.
 
 **The cooks** (src/cooks.stet, src/talk.stet and src/main.stet)
-- The shortages are only changed for a connection that has signed in, and signing in succeeds exactly
-  when the library accepts the token.
+- The data is only changed by an `OUT`, a `BACK` or a `COUNT` on a connection where a cook has signed in,
+  or by an `ORDER` on one where a till has. Signing in succeeds exactly when the library finds the token
+  among the cooks', or among the tills'.
 - An `OUT` or a `BACK` succeeds only once the store has confirmed one change, which leaves all of its
-  names out or back and the others as they were. Nothing is marked out or brought back except by
-  an `OUT` or a `BACK` that names it.
+  names out or back, ends their counts, and leaves the others as they were.
+- A `COUNT` also succeeds only after one confirmed change. That leaves its name with that count, or out
+  if it's 0, and the others as they were.
+- No change leaves a name both out and counted.
 
 Reading a request's line, checking its topic or a `BACK`'s names against the menu, accepting a good
 request, and turning a failure into its `ERR` are only tested.
 
+**The orders** (src/orders.stet, src/tills.stet and src/state.stet)
+- A new order is taken exactly when its dish is on the menu and can be made, has every label that the
+  guest needs, and has enough of each counted name on its plate, unless the store fails.
+- It then takes one portion of each of those for each plate, and whatever reaches 0 is out. Every other
+  count and shortage stays as it was. Its `TAKEN` line says how the dish was made just before.
+- That decision, the portions and the saved reply are one change. An order whose id is remembered for
+  its till changes nothing, and nor does a refused one. A repeat gets the saved reply, and any other
+  use of the id is refused.
+- An order is kept unchanged until 10,000 more have been taken.
+
+That races can't oversell follows from those, and from the store making one change at a time. Which
+`ERR` a refused order gets, that the reply reaches the till, that an order is forgotten after just
+10,000 more, and that a till's name is its token's are only tested. So is telling two lists of labels
+apart, since the claim compares them joined with commas, as the code does.
+
 ## What's checked as it runs
 - That no sauce goes into itself, and the limits on names and sizes, when the menu is read.
-- That each token has at least 16 bytes and is read back unchanged from a `COOK` line, at each start.
-- The two rules about the revision, on every save, besides being proved.
+- That each token has at least 16 bytes and is read back unchanged from a `COOK` or a `TILL` line,
+  and that none is both a cook's and a till's, at each start.
+- The rules about the revision, being out and counted, and keeping orders, on every save, besides
+  being proved.
 
 ## What else is tested
 - The whole broker, from the menu file to the lines on the wire, against a plain version on random
   menus and requests (src/plain_broker.tests).
 - That no screen is wrong at any of the steps above for dropping or renaming an ingredient.
-- A refused start with all of the largest menu's 6,000 ingredients and sauces out (test/refused.py).
+- A refused start with all of the largest menu's 6,000 ingredients and sauces out, or counted
+  (test/refused.py).
 - Slow screens, and ones that subscribe while cooks publish.
+- Orders that race each other, their own retries and a cook, and retries after a crash or a disk fault.
+- That 200 tills take just the counted portions of the largest menu, while a cook publishes, and that
+  nobody is closed for waiting (test/rush.py). Their 600 orders take about three seconds.
 - That 200 clients that stop reading don't stop a cook, with a large menu and 300 MB (test/stalled.py).
 - That what got `OK` survives a crash or a power cut, and that a cook can still publish when other
   files have filled the disk. Publishing when memory is short isn't tested.
-- That the broker starts just when every token is allowed, that each one then signs its cook in, and that
-  a refusal shows no token or name, on drawn tokens in both forms of `COOKS`.
+- That the broker starts just when every token is allowed, that each one then signs its cook or till in,
+  and that a refusal shows no token or name, on drawn tokens in both forms of `COOKS` and `TILLS`.
 - What wrong tokens get, from local and public addresses, and that no token is logged or saved.
 - A broker that's full, and that three greedy devices can't shut out a cook on a fourth (test/full.py).
 - A menu with the most dishes and parts allowed, and 500 screens of ten dishes each (test/run.py).

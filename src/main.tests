@@ -974,6 +974,19 @@ test "an order's notices come before its reply, and the log says which till took
   })
 }
 
+test "orders don't keep a silent stranger's connection open" {
+  with_till(() => {
+    publish("COUNT lemon 99")
+    _ = write_bytes("stranger", each("PING\n", "PING\nPI"), 1s)
+    for at in 0..8 {
+      wait(10s)
+      expect order("a{at} sorbet 1") == taken("a{at}")
+    }
+
+    expect write_bytes("stranger", "", 1s).is_closed()
+  })
+}
+
 test "a connection that has signed in both ways can publish and order" {
   with_till(() => {
     sign_in("web", bo_token)
