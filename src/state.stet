@@ -168,7 +168,7 @@ pub fn State.take_portions(edit self, names: Set<Text>, plates: Plates, shortage
 pub fn State.remember(edit self, key: OrderKey, take receipt: Receipt) {
   proved require @orders.row(key) is none
   claim @orders.row(key) is some(saved) and saved.receipt == old receipt
-  claim @orders_taken == old @orders_taken + 1
+  claim @orders_taken == old @orders_taken + 1 and @orders.row(key)?.number == @orders_taken
 
   @orders_taken += 1
   @orders.insert(key, Numbered { number: @orders_taken, receipt })
