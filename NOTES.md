@@ -1,10 +1,10 @@
 # Notes
 
 ## Open questions
-- Should the broker start if a token is in both `COOKS` and `TILLS`? It exits with 2, since that
-  ordering page would hold a cook's token.
-- May one connection sign in with both a cook's token and a till's? It may, and can then do what either
-  can. A second `TILL` replaces the first, as a second `COOK` does.
+- Should a cancel give back portions of something that a cook has sent `OUT`, `BACK` or `COUNT` for
+  since the order? It gives back none of that name, and all of the others. Otherwise a till could undo
+  a cook's shortage, or sell more than the cook counted, against rules 3, 7 and 11. The cost is that a
+  cook who recounts before the cancel has to count again to put those portions on sale.
 
 ## Rules that must always hold
 1. A dish is never offered under a dietary label that anything now on its plate breaks.
@@ -13,17 +13,20 @@
 3. Nothing that has run out is on a plate.
 4. A screen hears nothing when its own dishes are unaffected.
 5. A screen that has read all of its notices shows the menu as it is now.
-6. A shortage, a return, a count or an order that got `OK` isn't lost, even in a power cut.
-7. Only a cook can publish a shortage, a return or a count, and only a till can order. A till causes a
-   shortage only by taking the last portion that was counted.
+6. A shortage, a return, a count, an order or a cancel that got `OK` isn't lost, even in a power cut.
+7. Only a cook can publish a shortage, a return or a count, and only a till can order or cancel. A till
+   causes a shortage only by taking the last portion that was counted, and ends only such a shortage.
 8. While the broker is serving, everything that's out or counted is an ingredient or a sauce on its menu.
-9. A start that's refused loses no shortage, count or order, and gives away no token.
+9. A start that's refused loses no shortage, count, order or cancel, and gives away no token.
 10. Every token that the broker starts with has at least 16 bytes, and signs its cook or its till
     in. No token does both.
-11. However tills race or retry, confirmed orders never take more portions than a cook counted. Each
-    takes its portions exactly once, for as long as it's among the latest 10,000.
+11. However tills race or retry, confirmed orders never take more portions than a cook counted, apart
+    from those that cancels gave back. Each takes its portions exactly once, for as long as it's among
+    the latest 10,000.
 12. No order is taken for a dish that's off, or that lacks a label that the guest needs.
 13. Nothing is both out and counted.
+14. However cancels race or repeat, an order's portions come back once at most.
+15. A till can cancel only its own orders.
 
 ## Other rules
 - A shortage never earns a dish a label. Pesto made with sunflower seeds has no nuts, but the last batch
@@ -42,6 +45,10 @@
   refused order doesn't use up its id. Two tokens with the same name are one till.
 - Repeating `OUT`, `BACK` or `UNSUB` gets `OK` and changes nothing. Repeating `SUB` sends the topic's
   dishes again.
+- An `OUT` or a `COUNT name 0` for something that orders sold out makes it the cook's shortage, so no
+  cancel ends it. A `COUNT` that repeats the number left is a new count too.
+- A cancel gives back what the order took, even if the recipe has changed or the dish has left the menu.
+- A second `TILL` on a connection replaces the first, as a second `COOK` does.
 - A screen that falls behind skips to the latest menu, so it may never hear of a brief shortage.
 - A client that reads nothing for a minute while it has lines waiting is closed. So is one that's still
   being sent one reply or one change's notices when later changes have used 64 MB for boards. That
@@ -63,6 +70,7 @@
   704 places, and one address can have 528. Connections that have sent nothing count until they time out.
 - A broker that's full drops no screen or cook to make room.
 - When the disk or the memory fills up, shortages, returns and counts use the store's small reserve for
-  as long as it lasts, and then get `ERR down`. New orders get `ERR down` without using the reserve.
-- The log says which cook published each shortage, return and count, and which till's order took the
-  last of something, in a line for each name.
+  as long as it lasts, and then get `ERR down`. New orders and cancels get `ERR down` without using
+  the reserve.
+- The log says which cook published each shortage, return and count, which till's order took the last
+  of something, and which till's cancel brought it back, in a line for each name.
