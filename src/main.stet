@@ -20,25 +20,28 @@ import ./talk
 import ./tills
 import ./tokens { Tokens }
 
-// The saved data is only changed for a connection that has signed in, as a till for an order and
-// as a cook for anything else.
+// The saved data is only changed for a connection that has signed in, as a till for an order or a
+// cancel, and as a cook for anything else.
 claim before cooks.Cook.publish_shortage inside talk.handle_connection { cooks.sign_in returned _ }
 claim before cooks.Cook.publish_return inside talk.handle_connection { cooks.sign_in returned _ }
 claim before cooks.Cook.publish_count inside talk.handle_connection { cooks.sign_in returned _ }
 claim before tills.Till.place_order inside talk.handle_connection { tills.sign_in returned _ }
+claim before tills.Till.cancel_order inside talk.handle_connection { tills.sign_in returned _ }
 
 claim never uses saved_state.Database.change except [
   cooks.Cook.publish_shortage,
   cooks.Cook.publish_return,
   cooks.Cook.publish_count,
   tills.Till.place_order,
+  tills.Till.cancel_order,
 ]
 
-// Client.respond's claims tie a shortage, a return, a count or an order to the request for it.
+// Client.respond's claims tie each of those changes to the request for it.
 claim never uses cooks.Cook.publish_shortage except [talk.Client.respond]
 claim never uses cooks.Cook.publish_return except [talk.Client.respond]
 claim never uses cooks.Cook.publish_count except [talk.Client.respond]
 claim never uses tills.Till.place_order except [talk.Client.respond]
+claim never uses tills.Till.cancel_order except [talk.Client.respond]
 
 // Portions are only taken, and orders only remembered, under `orders.place`'s claims.
 claim never uses State.take_portions except [orders.place]

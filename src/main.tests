@@ -1023,11 +1023,7 @@ test "a retry gets the first reply whatever has changed, until 10,000 later orde
     expect order("a1 sorbet 2") == taken("a1")
     expect order("a2 sorbet 1") == ["ERR missing sorbet"]
 
-    for ids in List.filled_by(9_998, at => "soup-{at}").chunks(500) {
-      requests = ids.map(id => "ORDER {id} tomato-soup 1")
-      expect send_all("web", requests) == ids.flat_map(id => taken(id))
-    }
-
+    order_soups(9_998)
     expect order("a1 sorbet 2") == taken("a1")
     start([])
     restart_till()
@@ -1078,6 +1074,71 @@ test "ids go by the till's name, whichever of its tokens it signs in with" {
     expect send("new web", "ORDER a1 sorbet 1") == ["ERR reused"]
     open_till("new web", web_token)
     expect send("new web", "ORDER a1 sorbet 1") == taken("a1")
+  })
+}
+
+// ## Cancels
+
+fn cancel(id: Str) -> List<Text> { send("web", "CANCEL {id}") }
+
+fn order_soups(count: Int) {
+  for ids in List.filled_by(count, at => "soup-{at}").chunks(500) {
+    requests = ids.map(id => "ORDER {id} tomato-soup 1")
+    expect send_all("web", requests) == ids.flat_map(id => taken(id))
+  }
+}
+
+test "a refused cancel gets the first reason that applies, and changes nothing" {
+  with_till(() => {
+    publish("COUNT lemon 5")
+    expect order("a1 sorbet 1") == taken("a1")
+    open_till("bar", bar_token)
+    for connection in ["web", "ann", "screen"] {
+      expect send(connection, "CANCEL\nCANCEL a1 a2\nCANCEL A1") == List.filled(3, "ERR bad")
+    }
+
+    for connection in ["ann", "screen"] {
+      expect send(connection, "CANCEL a1\nCANCEL a2") == List.filled(2, "ERR tills-only")
+    }
+
+    expect cancel("a2") == ["ERR missing a2"]
+    expect send("bar", "CANCEL a1\nPING") == ["ERR missing a1", "OK"]
+    expect order("a1 sorbet 1") == taken("a1")
+
+    order_soups(10_000)
+    expect cancel("a1") == ["ERR missing a1"] and counts() == ["LEFT lemon 4"]
+  })
+}
+
+test "a cancelled order keeps its id, and its place among the latest 10,000" {
+  with_till(() => {
+    for id in ["a1", "a2"] { expect order("{id} sorbet 1") == taken(id) }
+    order_soups(9_998)
+    expect cancel("a2") == ["OK"] and cancel("a1") == ["OK"] and cancel("a1") == ["OK"]
+    expect order("a1 sorbet 1") == ["ERR cancelled"] and order("a1 sorbet 2") == ["ERR reused"]
+
+    expect order("a3 sorbet 1") == taken("a3")
+    expect cancel("a1") == ["ERR missing a1"] and order("a2 sorbet 1") == ["ERR cancelled"]
+    expect order("a1 sorbet 1") == taken("a1") and order("a1 sorbet 1") == taken("a1")
+  })
+}
+
+// The last build without CANCEL saved these after `COUNT lemon 5` and web's `ORDER a1 sorbet 2`.
+// The zeros at the end of state.1 have been cut off.
+const data_before_cancels = embed "../test/before_cancels/"
+
+fn restart_with_old_data() {
+  for (name, contents) in data_before_cancels { scenarios.write_file("old/{name}", contents) }
+  start(["--listen", "127.0.0.1:8090", "--menu", "menu.json", "--data", "old"])
+  restart_till()
+}
+
+test "an order that was saved before there were cancels can be cancelled, and gives nothing back" {
+  with_till(() => {
+    restart_with_old_data()
+    expect order("a1 sorbet 2") == taken("a1")
+    expect cancel("a1") == ["OK"]
+    expect order("a1 sorbet 2") == ["ERR cancelled"] and counts() == ["LEFT lemon 3"]
   })
 }
 

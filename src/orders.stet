@@ -1,6 +1,7 @@
-// Decides whether an order is taken, and takes its portions once however often it's sent.
+// Decides whether an order is taken or cancelled, and does each once however often it's sent.
 import ./kitchen { is_right_offer, is_right_plate, Offer, Plate }
 import ./menu { Menu }
+import ./name { Name }
 import ./order_rules { can_be_served, has_taken, is_receipt_for }
 import ./portions { Counts }
 import ./protocol { is_taken_line, Order, Refusal }
@@ -17,7 +18,10 @@ pub fn place(edit state: State, menu: Menu, till: Text, order: Order, now: Momen
 
   // A refusal or a repeat changes nothing, and a repeat gets the first reply.
   claim if fails or earlier is not none { identical(state, old state) }
-  claim if earlier is some(first) { succeeds == is_receipt_for(first.receipt, order) }
+  claim if earlier is some(first) {
+    succeeds == (is_receipt_for(first.receipt, order) and not first.is_cancelled)
+  }
+
   claim if succeeds {
     state.orders.row((till, order.id)) is some(saved)
       and is_receipt_for(saved.receipt, order)
@@ -71,18 +75,26 @@ pub fn place(edit state: State, menu: Menu, till: Text, order: Order, now: Momen
 // The reply that this order has already had, or none if its id is free.
 pub fn first_reply(state: State, till: Text, order: Order) -> Text? {
   claim match state.orders.row((till, order.id)) {
-    some(first) if is_receipt_for(first.receipt, order) =>
+    some(first) if is_receipt_for(first.receipt, order) and not first.is_cancelled =>
       succeeds and result == first.receipt.reply
     some(_) => fails
     none => succeeds and result is none
   }
 
-  first = (try state.orders.get((till, order.id))).receipt
+  saved = try state.orders.get((till, order.id))
+  first = saved.receipt
   is_repeat = first.dish == order.dish
     and first.plates == order.plates
     and first.labels == order.labels.join(",")
   if not is_repeat { fail Refusal.reused }
+  if saved.is_cancelled { fail Refusal.cancelled }
   first.reply
+}
+
+pub fn cancel(edit state: State, till: Text, id: Name) {
+  order = state.orders.get((till, id)) else fail Refusal.missing(id)
+  if order.is_cancelled { return }
+  state.mark_cancelled((till, id))
 }
 
 // How each of the order's plates is to be made. It fails with the first reason to refuse the order.

@@ -18,6 +18,7 @@ pub type Request =
   | back(List<Name>)
   | count(Name, Portions)
   | order(Order)
+  | cancel(id: Name)
   | shortages
   | counts
   | subscribe(Topic)
@@ -25,17 +26,18 @@ pub type Request =
   | ping
 
 pub fn Request.waits_for_disk(self) -> Bool {
-  self is :out(_) | :back(_) | :count(_, _) | :order(_)
+  self is :out(_) | :back(_) | :count(_, _) | :order(_) | :cancel(_)
 }
 
 // Why a request was refused. A refused request changes nothing.
 pub type Refusal =
   | unknown        // There's no such command.
   | bad            // Its arguments are malformed, or there are too many or too few.
-  | missing(Text)  // The menu has nothing by that name.
+  | missing(Text)  // The menu has nothing by that name, or the till has no order with that id.
   | cooks_only     // No cook has signed in on this connection.
   | tills_only     // No till has signed in on this connection.
   | reused         // The till has already given this id to a different order.
+  | cancelled      // The till has cancelled this order.
   | off            // The dish can't be made.
   | lacks(Name)    // The dish doesn't have this label now.
   | only(Count)    // The order wants more plates than are left.
@@ -61,12 +63,13 @@ pub fn parse(line: [u8]) -> Request {
       plates: parse_plates(plates),
       labels: words[4..].map(parse_name),
     })
+    ["CANCEL", id] => :cancel(parse_name(id))
     ["SHORTAGES"] => :shortages
     ["COUNTS"] => :counts
     ["SUB", topic] => :subscribe(parse_topic(topic))
     ["UNSUB", topic] => :unsubscribe(parse_topic(topic))
     ["PING"] => :ping
-    ["COOK" | "TILL" | "OUT" | "BACK" | "COUNT" | "ORDER", ..] => fail Refusal.bad
+    ["COOK" | "TILL" | "OUT" | "BACK" | "COUNT" | "ORDER" | "CANCEL", ..] => fail Refusal.bad
     ["SHORTAGES" | "COUNTS" | "SUB" | "UNSUB" | "PING", ..] => fail Refusal.bad
     else => fail Refusal.unknown
   }
@@ -148,6 +151,7 @@ pub fn Refusal.line(self) -> Text {
     :cooks_only => "ERR cooks-only\n"
     :tills_only => "ERR tills-only\n"
     :reused => "ERR reused\n"
+    :cancelled => "ERR cancelled\n"
     :off => "ERR off\n"
     :lacks(label) => "ERR not {label}\n"
     :only(left) => "ERR only {left}\n"

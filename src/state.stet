@@ -17,7 +17,7 @@ pub type OrderKey = (Text, Text)
 pub data Receipt { dish: Text, plates: Plates, labels: Text, reply: Text }
 
 // Orders are numbered from 1 as they're confirmed.
-pub data Numbered { number: Int, receipt: Receipt }
+pub data Numbered { number: Int, receipt: Receipt, is_cancelled: Bool = false }
 
 pub data OrderIndexes { number: store.Index<Int> }
 
@@ -65,11 +65,12 @@ pub State is saved_state.Stored {
     proved require kept_apart
 
     kept_orders = tx.keeps_rule(
-      "an order is kept as it is until 10,000 more are taken",
-      after.orders.all_old_rows(
-        before.orders,
-        order => order.number + max_receipts <= after.orders_taken,
-      ),
+      "an order is kept until 10,000 more are taken, and can only be cancelled",
+      after.orders.all_changes(before.orders, (_, earlier, later) => {
+        order = earlier else return true
+        order.number + max_receipts <= after.orders_taken
+          or later == Numbered { ..order, is_cancelled: true }
+      }),
     )
     proved require kept_orders
   }
@@ -175,6 +176,11 @@ pub fn State.remember(edit self, key: OrderKey, take receipt: Receipt) {
   if @orders.find(it => it.number, @orders_taken - max_receipts) is some((oldest, _)) {
     @orders.remove(oldest)
   }
+}
+
+pub fn State.mark_cancelled(edit self, key: OrderKey) {
+  order = @orders.get(key) else panic("the order is remembered")
+  @orders.put(key, Numbered { ..order, is_cancelled: true })
 }
 
 // The names that are out, but aren't among the menu's ingredients and sauces.

@@ -4,11 +4,14 @@ const report = Shortage { since: Moment.epoch() }
 
 const receipt = Receipt { dish: "sorbet", plates: 1, labels: "", reply: "TAKEN" }
 
-// The name of the rule that refuses this change to a state with basil out and one order taken.
+// The name of the rule that refuses this change to a state with basil out and two orders taken,
+// of which a0 is cancelled.
 fn broken_rule(change: fn(edit State)) -> Text? {
   var before = State {}
   before.run_out(["basil"], report)
   before.remember(("web", "a1"), receipt)
+  before.remember(("web", "a0"), receipt)
+  before.mark_cancelled(("web", "a0"))
   var after = copy before, tx = fake_tx("", Moment.epoch())
   change(edit after)
   run_rules(before, after, edit tx)
@@ -42,11 +45,21 @@ test "the rules refuse a count that the screens would miss, or one of something 
   }) == "nothing is both out and counted"
 }
 
+const must_keep = "an order is kept until 10,000 more are taken, and can only be cancelled"
+
 test "the rules allow a new order, but not forgetting or rewriting a recent one" {
   expect broken_rule((edit state) => state.remember(("bar", "a1"), receipt)) is none
 
-  must_keep = "an order is kept as it is until 10,000 more are taken"
   expect broken_rule((edit state) => state.orders.remove(("web", "a1"))) == must_keep
   rewritten = Numbered { number: 1, receipt: Receipt { ..receipt, plates: 2 } }
   expect broken_rule((edit state) => state.orders.put(("web", "a1"), rewritten)) == must_keep
+}
+
+test "the rules allow a cancel, but not undoing one or changing the order's place" {
+  expect broken_rule((edit state) => state.mark_cancelled(("web", "a1"))) is none
+
+  undone = Numbered { number: 2, receipt }
+  expect broken_rule((edit state) => state.orders.put(("web", "a0"), undone)) == must_keep
+  moved = Numbered { number: 3, receipt, is_cancelled: true }
+  expect broken_rule((edit state) => state.orders.put(("web", "a1"), moved)) == must_keep
 }

@@ -96,7 +96,7 @@ fn Client.respond(
   tokens: Tokens,
   request: Request,
 ) -> Text {
-  // A shortage, a return, a count or an order only gets OK once it has been saved as it was sent.
+  // A request for a change only gets OK once it has been saved as it was sent.
   claim if succeeds and request is :out(names) { Cook.publish_shortage(names: names) returned _ }
   claim if succeeds and request is :back(names) { Cook.publish_return(names: names) returned _ }
   claim if succeeds and request is :count(name, portions) {
@@ -104,12 +104,14 @@ fn Client.respond(
   }
 
   claim if succeeds and request is :order(order) { Till.place_order(order: order) returned _ }
+  claim if succeeds and request is :cancel(id) { Till.cancel_order(id: id) returned _ }
 
   // No dish goes off or comes back unless a cook or a till asked for that.
   claim before Cook.publish_shortage(_, _, names) { request == :out(names) }
   claim before Cook.publish_return(_, _, names) { request == :back(names) }
   claim before Cook.publish_count(_, _, name, portions) { request == :count(name, portions) }
   claim before Till.place_order(_, _, order) { request == :order(order) }
+  claim before Till.cancel_order(_, id) { request == :cancel(id) }
 
   if request.waits_for_disk() { Backlog.pause() }
   match request {
@@ -119,6 +121,7 @@ fn Client.respond(
     :back(names) => @as_cook().publish_return(menu, names)
     :count(name, portions) => @as_cook().publish_count(menu, name, portions)
     :order(order) => return @as_till().place_order(menu, order) + "OK\n"
+    :cancel(id) => @as_till().cancel_order(id)
     :shortages => return list_shortages() + "OK\n"
     :counts => return list_counts() + "OK\n"
     :subscribe(topic) => {

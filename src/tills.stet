@@ -4,6 +4,7 @@ import server/auth_throttle
 import server/rules
 import server/saved_state
 import ./menu { Menu }
+import ./name { Name }
 import ./orders
 import ./protocol { Order, Refusal }
 import ./state { database }
@@ -57,4 +58,9 @@ pub fn Till.place_order(self, menu: Menu, order: Order) -> Text {
 
     confirmation.reply
   })
+}
+
+// Returns once the cancel is on disk.
+pub fn Till.cancel_order(self, id: Name) {
+  database.change(rules.no_caller(), (state, _) => orders.cancel(edit state, @name, id))
 }

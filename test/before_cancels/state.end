@@ -1,0 +1,2 @@
+
+2769738142 2005 6 2 1721
