@@ -88,7 +88,7 @@ pub fn Cook.publish_count(self, menu: Menu, name: Name, portions: Portions) {
     claim saved_state.Tx.allow_when_full called
 
     tx.allow_when_full()  // A count of 0 is a shortage, and the menu bounds the others too.
-    state.set_portions(name, portions, Shortage { since: tx.now })
+    state.recount(name, portions, Shortage { since: tx.now })
     if portions == 0 {
       @log_names(edit tx, "out", [name])
     } else {

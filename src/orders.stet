@@ -59,13 +59,14 @@ pub fn place(edit state: State, menu: Menu, till: Text, order: Order, now: Momen
   }
 
   plate = plate_for(menu, state.out_names(), state.counts_by_name(), order)
-  state.take_portions(plate.counted, order.plates, Shortage { since: now })
+  batches = state.take_portions(plate.counted, order.plates, Shortage { since: now })
   reply = protocol.taken_line(menu, order.id, plate.offer)
   receipt = Receipt {
     dish: order.dish,
     plates: order.plates,
     labels: order.labels.join(","),
     reply,
+    batches,
   }
 
   state.remember((till, order.id), receipt)
@@ -91,10 +92,16 @@ pub fn first_reply(state: State, till: Text, order: Order) -> Text? {
   first.reply
 }
 
-pub fn cancel(edit state: State, till: Text, id: Name) {
+// `raised` has each count that rose, and `restocked` has those of its names that had sold out.
+pub data Cancellation { raised: Counts = Map(), restocked: List<Text> = [] }
+
+pub fn cancel(edit state: State, till: Text, id: Name) -> Cancellation {
   order = state.orders.get((till, id)) else fail Refusal.missing(id)
-  if order.is_cancelled { return }
+  if order.is_cancelled { return Cancellation {} }
   state.mark_cancelled((till, id))
+  plates = order.receipt.plates
+  raised = state.give_back(order.receipt.batches, plates)
+  Cancellation { raised, restocked: raised.keys().filter(name => raised[name] == plates) }
 }
 
 // How each of the order's plates is to be made. It fails with the first reason to refuse the order.

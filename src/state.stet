@@ -12,9 +12,23 @@ pub const max_receipts = 10_000
 // A till's name, and the id that it gave an order.
 pub type OrderKey = (Text, Text)
 
+// A batch is the portions in one cook's count of one name. It gets its number, which is never used
+// again, when an order first takes from it. It lasts, even once it has sold out, until a cook next
+// sends OUT, BACK or COUNT for that name. A cancel only gives portions back to a batch that has
+// lasted, so it never overrules a cook.
+pub type Batch = Int
+
 // What a confirmed order asked for, and its TAKEN line. Its labels are joined with commas, since a
 // request can repeat one 2,000 times, and a list of those would take 20 times the memory.
-pub data Receipt { dish: Text, plates: Plates, labels: Text, reply: Text }
+// `batches` are the ones that it took portions from. An order from before there were cancels has
+// none.
+pub data Receipt {
+  dish: Text,
+  plates: Plates,
+  labels: Text,
+  reply: Text,
+  batches: List<Batch> = [],
+}
 
 // Orders are numbered from 1 as they're confirmed.
 pub data Numbered { number: Int, receipt: Receipt, is_cancelled: Bool = false }
@@ -32,6 +46,8 @@ pub type State {
   pub readonly orders: store.Table<OrderKey, Numbered, store.InMemory, OrderIndexes> =
     store.Table(),
   pub readonly orders_taken: Int = 0,
+  pub readonly batches: store.Table<Text, Batch> = store.Table(),
+  pub readonly last_batch: Batch = 0,
 }
 
 pub State is store.Tables
@@ -102,7 +118,10 @@ pub fn State.run_out(edit self, names: [Name], shortage: Shortage) {
 
   claim @has_ended_counts(old self, names)
 
-  for name in names { @mark_out(name, shortage) }
+  for name in names {
+    @batches.remove(name)
+    @mark_out(name, shortage)
+  }
 }
 
 // A name that's already out keeps its first report.
@@ -122,6 +141,7 @@ pub fn State.bring_back(edit self, names: [Name]) {
   claim @has_ended_counts(old self, names)
 
   for name in names {
+    @batches.remove(name)
     @end_count(name)
     if not @shortages.has(name) { continue }
     @shortages.remove(name)
@@ -135,21 +155,38 @@ fn State.end_count(edit self, name: Text) {
   @revision += 1
 }
 
-// Replaces any earlier count or shortage. With no portions, the name is out.
-pub fn State.set_portions(edit self, name: Text, portions: Portions, shortage: Shortage) {
+// Replaces any earlier count or shortage with what a cook has counted.
+pub fn State.recount(edit self, name: Text, portions: Portions, shortage: Shortage) {
+  @batches.remove(name)
+  @set_portions(name, portions, shortage)
+}
+
+// With no portions, the name is out.
+fn State.set_portions(edit self, name: Text, portions: Portions, shortage: Shortage) {
   claim @has_portions(name, portions)
   claim every other: Text {
     if other != name { @has_same_stock(old self, other) }
   }
 
-  count = Count.of(portions) else return @mark_out(name, shortage)
+  match Count.of(portions) {
+    some(count) => @set_count(name, count)
+    none => @mark_out(name, shortage)
+  }
+}
+
+fn State.set_count(edit self, name: Text, count: Count) {
   @shortages.remove(name)
   @counts.put(name, count)
   @revision += 1
 }
 
-// Takes one portion of each name for each plate.
-pub fn State.take_portions(edit self, names: Set<Text>, plates: Plates, shortage: Shortage) {
+// Takes one portion of each name for each plate, and returns the batches that they came from.
+pub fn State.take_portions(
+  edit self,
+  names: Set<Text>,
+  plates: Plates,
+  shortage: Shortage,
+) -> List<Batch> {
   proved require every name in names { @counts.row(name) is some(count) and count >= plates }
   claim every name: Text {
     if names.has(name) {
@@ -159,10 +196,36 @@ pub fn State.take_portions(edit self, names: Set<Text>, plates: Plates, shortage
     }
   }
 
+  var batches = List<Batch>()
   for name in names {
     count = @counts.get(name) else panic("each of the names is counted")
     @set_portions(name, count - plates, shortage)
+    batches.push(@batch_of(name))
   }
+
+  batches
+}
+
+// Numbers the name's batch, if no order has taken from it yet.
+fn State.batch_of(edit self, name: Text) -> Batch {
+  if @batches.get(name) is some(batch) { return batch }
+  @last_batch += 1
+  @batches.insert(name, @last_batch)
+  @last_batch
+}
+
+// Gives one portion for each plate to those of the batches that have lasted. Returns their counts.
+pub fn State.give_back(edit self, batches: [Batch], plates: Plates) -> Counts {
+  var raised = Counts()
+  for name, batch in @batches.all().to_map() {
+    if not batches.has(batch) { continue }
+    left = @counts.get(name) else 0  // A batch with no count has sold out.
+    count = Count.of(left + plates) else panic("a batch never has more than the cook counted")
+    @set_count(name, count)
+    raised[name] = count
+  }
+
+  raised
 }
 
 // Remembers a new order, and forgets the one that's no longer among the latest.

@@ -33,7 +33,7 @@ test "the rules refuse a change that the screens would miss" {
 
 test "the rules allow a count, even in place of a shortage" {
   (name, portions) = (each("basil", "lemon"), each(0, 3))
-  expect broken_rule((edit state) => state.set_portions(name, portions, report)) is none
+  expect broken_rule((edit state) => state.recount(name, portions, report)) is none
 }
 
 test "the rules refuse a count that the screens would miss, or one of something that's out" {

@@ -7,6 +7,7 @@ import ./backlog { Backlog }
 import ./board { Topic }
 import ./cooks { Cook }
 import ./menu { Menu }
+import ./portions { Counts }
 import ./protocol { max_line_size, Refusal, Request }
 import ./screen { Screen }
 import ./state { database }
@@ -121,9 +122,9 @@ fn Client.respond(
     :back(names) => @as_cook().publish_return(menu, names)
     :count(name, portions) => @as_cook().publish_count(menu, name, portions)
     :order(order) => return @as_till().place_order(menu, order) + "OK\n"
-    :cancel(id) => @as_till().cancel_order(id)
+    :cancel(id) => return list_counts(@as_till().cancel_order(id)) + "OK\n"
     :shortages => return list_shortages() + "OK\n"
-    :counts => return list_counts() + "OK\n"
+    :counts => return list_counts(database.state().counts_by_name()) + "OK\n"
     :subscribe(topic) => {
       check_topic(menu, topic)
       @screen.subscribe(edit connection, menu, topic)
@@ -155,9 +156,10 @@ fn list_shortages() -> Text {
   lines
 }
 
-fn list_counts() -> Text {
+// The counts are already in name order, since they come from a table.
+fn list_counts(counts: Counts) -> Text {
   var lines = ""
-  for row in database.state().counts.all() { lines.add("LEFT {row.key()} {row.value()}\n") }
+  for name, count in counts { lines.add("LEFT {name} {count}\n") }
   lines
 }
 

@@ -6,6 +6,7 @@ import server/saved_state
 import ./menu { Menu }
 import ./name { Name }
 import ./orders
+import ./portions { Counts }
 import ./protocol { Order, Refusal }
 import ./state { database }
 import ./tokens { Tokens }
@@ -60,7 +61,14 @@ pub fn Till.place_order(self, menu: Menu, order: Order) -> Text {
   })
 }
 
-// Returns once the cancel is on disk.
-pub fn Till.cancel_order(self, id: Name) {
-  database.change(rules.no_caller(), (state, _) => orders.cancel(edit state, @name, id))
+// Returns the counts that rose, once the cancel is on disk.
+pub fn Till.cancel_order(self, id: Name) -> Counts {
+  database.change(rules.no_caller(), (state, tx) => {
+    cancellation = orders.cancel(edit state, @name, id)
+    for name in cancellation.restocked {
+      tx.log_after_commit("{@name} cancelled order {id}, which brought back: {name}")
+    }
+
+    cancellation.raised
+  })
 }
