@@ -1312,7 +1312,8 @@ test "on a random menu, screens and tills hear just what the plain version says"
         _ => plain_broker.item_names[rng.below(plain_broker.item_names.size)],
       )
       shown = topics.flat_map(each => plain_broker.notices(file, stock, each))
-      match rng.below(16) {
+      (till, id) = (if rng.below(2) == 0 { "web" } else { "bar" }, "a{rng.below(12)}")
+      match rng.below(19) {
         0 | 1 => {
           expect send(screen, "SUB {topic}") == plain_broker.notices(file, stock, topic) + ["OK"]
           topics.push_unique(topic)
@@ -1336,10 +1337,15 @@ test "on a random menu, screens and tills hear just what the plain version says"
           publish("COUNT {names[0]} {portions}")
           stock.count(names[0], portions)
         }
+        11..=13 => {
+          // It's often one of the latest orders, whose portions are likelier to come back.
+          recent = rng.choice(stock.orders.keys().last_items(3))
+          key = if rng.below(3) > 0 and recent is some(found) { found } else { (till, id) }
+          expect send(key.0, "CANCEL {key.1}") == stock.cancel(key.0, key.1)
+        }
         else => {
-          (till, id) = (if rng.below(2) == 0 { "web" } else { "bar" }, "a{rng.below(12)}")
           wanted = match stock.orders.get((till, id)) {
-            some((first, _)) if rng.below(2) == 0 => copy first
+            some(first) if rng.below(2) == 0 => copy first.order
             else => plain_broker.random_order(edit rng)
           }
 
@@ -1353,6 +1359,38 @@ test "on a random menu, screens and tills hear just what the plain version says"
       expect counts()
         == stock.counts.keys().sorted().map(name => "LEFT {name} {stock.counts[name]}")
       expect shortages() == stock.out.keys().sorted()
+    }
+  })
+}
+
+// This knows nothing of batches, or of what a cancel should give back.
+type SorbetStep = count(SmallCount) | out | order(SmallCount) | cancel(SmallCount)
+type SmallCount = Int where 0 <= it <= 5
+
+test "whatever is cancelled, no more sorbets are sold or on sale than the cook last counted" (
+  steps: List<SorbetStep>,
+) {
+  with_till(() => {
+    publish("COUNT lemon 5")
+    var counted = 5, sold_since = Map<Int, Int>()
+    for step in steps {
+      match step {
+        :count(_) | :out => {
+          counted = if step is :count(portions) { portions } else { 0 }
+          publish(if step is :out { "OUT lemon" } else { "COUNT lemon {counted}" })
+          sold_since.clear()
+        }
+        :order(at) => {
+          is_new = order("a{at} no-dish 1") != ["ERR reused"]
+          plates = 1 + at % 3
+          if order("a{at} sorbet {plates}") == taken("a{at}") and is_new { sold_since[at] = plates }
+        }
+        :cancel(at) => if cancel("a{at}").last() == "OK" { sold_since.swap_remove(at) }
+      }
+
+      left = counted - sold_since.values().sum()
+      expect counts() == if left == 0 { [] } else { ["LEFT lemon {left}"] }
+      expect shortages().has("lemon") == (left == 0)
     }
   })
 }

@@ -50,8 +50,11 @@ fn listed(words: [Text]) -> Text { Set.of(words).into_list().join(",") }
 pub data Stock {
   out: Set<Text> = Set(),
   counts: Map<Text, Int> = Map(),
-  orders: Map<(Text, Text), (Order, Text)> = Map(),
+  orders: Map<(Text, Text), Sale> = Map(),
 }
+
+// `refund` has the names that it took, apart from those that a cook has reported since.
+pub data Sale { order: Order, reply: Text, refund: List<Text>, is_cancelled: Bool = false }
 
 pub data Order { dish: Text, plates: Int, labels: List<Name> }
 
@@ -64,6 +67,7 @@ fn Stock.left_of(self, plate: Plate) -> Int? { @counted_on(plate).map(name => @c
 pub fn Stock.bring_back(edit self, name: Text) {
   @out.swap_remove(name)
   @counts.swap_remove(name)
+  for key in @orders.keys() { @orders[key].refund.retain(each => each != name) }
 }
 
 pub fn Stock.count(edit self, name: Text, portions: Int) {
@@ -73,8 +77,9 @@ pub fn Stock.count(edit self, name: Text, portions: Int) {
 
 // Returns the lines of the reply.
 pub fn Stock.order(edit self, file: MenuFile, till: Text, id: Text, order: Order) -> List<Text> {
-  if @orders.get((till, id)) is some((first, reply)) {
-    return if first == order { [reply, "OK"] } else { ["ERR reused"] }
+  if @orders.get((till, id)) is some(first) {
+    if first.order != order { return ["ERR reused"] }
+    return if first.is_cancelled { ["ERR cancelled"] } else { [first.reply, "OK"] }
   }
 
   dish = file.dishes.first_where(each => each.name == order.dish)
@@ -90,10 +95,30 @@ pub fn Stock.order(edit self, file: MenuFile, till: Text, id: Text, order: Order
   }
 
   if @left_of(plate) is some(left) and order.plates > left { return ["ERR only {left}"] }
-  for name in @counted_on(plate) { @count(name, @counts[name] - order.plates) }
+  refund = @counted_on(plate)
+  for name in refund {
+    @counts[name] -= order.plates
+    if @counts[name] > 0 { continue }
+    @counts.swap_remove(name)
+    @out.add(name)
+  }
+
   reply = "TAKEN {id} labels={labels.join(",")} swapped={listed(plate.swapped)} without={listed(plate.without)}"
-  @orders[(till, id)] = (order, reply)
+  @orders[(till, id)] = Sale { order, reply, refund }
   [reply, "OK"]
+}
+
+// Returns the lines of the reply.
+pub fn Stock.cancel(edit self, till: Text, id: Text) -> List<Text> {
+  sale = @orders.get((till, id)) else return ["ERR missing {id}"]
+  if sale.is_cancelled { return ["OK"] }
+  for name in sale.refund {
+    @out.swap_remove(name)
+    @counts.get_or_insert(name, 0) += sale.order.plates
+  }
+
+  @orders[(till, id)].is_cancelled = true
+  sale.refund.sorted().map(name => "LEFT {name} {@counts[name]}") + ["OK"]
 }
 
 fn notice(file: MenuFile, stock: Stock, topic: Str, dish: DishEntry) -> Text {
