@@ -1483,6 +1483,50 @@ test "an order that races a cook's shortage is either made before it or refused"
   })
 }
 
+test "of twenty cancels at once, one gives the portions back" {
+  with_till(() => {
+    publish("COUNT lemon 5")
+    expect order("a1 sorbet 5") == taken("a1")
+    for page in 0..20 { open_till("page {page}", web_token) }
+    replies = tasks.map_index(20, page => send("page {page}", "CANCEL a1"))
+    expect replies.count(reply => reply == ["LEFT lemon 5", "OK"]) == 1
+    expect replies.count(reply => reply == ["OK"]) == 19 and counts() == ["LEFT lemon 5"]
+  })
+}
+
+test "a cancel that races its own repeat, its order's retry and a new order is done once" {
+  with_till(() => {
+    publish("COUNT lemon 3")
+    expect order("a1 sorbet 3") == taken("a1")
+    for connection in ["repeat", "retry"] { open_till(connection, web_token) }
+    open_till("bar", bar_token)
+    (first, again, retry, other) = simulate(
+      only: [],
+      () => tasks.all(
+        () => cancel("a1"),
+        () => send("repeat", "CANCEL a1"),
+        () => send("retry", "ORDER a1 sorbet 3"),
+        () => send("bar", "ORDER b1 sorbet 2"),
+      ),
+    )
+
+    expect [first, again].sorted() == [["LEFT lemon 3", "OK"], ["OK"]]
+    expect retry == taken("a1") or retry == ["ERR cancelled"]
+    expect (other, counts()) == (taken("b1"), ["LEFT lemon 1"])
+      or (other, counts()) == (["ERR off"], ["LEFT lemon 3"])
+  })
+}
+
+test "whichever comes first, a cook's shortage outlasts a cancel" {
+  with_till(() => {
+    publish("COUNT lemon 2")
+    expect order("a1 sorbet 2") == taken("a1")
+    (reply, _) = simulate(only: [], () => tasks.all(() => cancel("a1"), () => publish("OUT lemon")))
+    expect reply == ["LEFT lemon 2", "OK"] or reply == ["OK"]
+    expect shortages() == ["lemon"] and counts() == []
+  })
+}
+
 test "a screen that stops reading holds up nobody, and then skips ahead" {
   with_server(() => {
     requests = "SUB label:vegan\nSUB label:vegetarian\nSUB section:mains\nSUB section:starters"
@@ -1692,6 +1736,66 @@ test "orders leave a full disk's reserve to the cooks" {
   with_till(() => {
     scenarios.main_host().edit_disk((edit disk) => disk.free_bytes = 0)
     replies = send_all("web", List.filled_by(2_000, at => "ORDER a{at} sorbet 1"))
+    expect replies.last() == "ERR down"
+    publish("OUT lemon")
+  })
+}
+
+test "whatever fails, a confirmed cancel is kept, and a repeat leaves it done exactly once" {
+  with_till(() => {
+    for count in ["tomato 5", "basil 2"] { publish("COUNT {count}") }
+    expect order("a1 tomato-soup 2") == taken("a1")
+    reply = simulate(() => cancel("a1"))
+    if each(true, false) { scenarios.kill() } else { power_loss() }
+    start([])
+    restart_till()
+    raised: List<Text> = ["LEFT basil 2", "LEFT tomato 5"]
+    if counts() == raised {
+      expect order("a1 tomato-soup 2") == ["ERR cancelled"] and cancel("a1") == ["OK"]
+    } else {
+      expect reply.last() != "OK" and counts() == ["LEFT tomato 3"] and shortages() == ["basil"]
+      expect cancel("a1") == raised + ["OK"]
+    }
+
+    expect counts() == raised and shortages() == []
+  })
+}
+
+test "nobody is told of a cancel while it's still on its way to the disk" {
+  with_till(() => {
+    publish("COUNT lemon 5")
+    expect order("a1 sorbet 2") == taken("a1")
+    for connection in ["other", "retry"] { open_till(connection, web_token) }
+    set_disk_fault(:slow(2s))
+    expect write_bytes("web", "CANCEL a1\n", 200ms).bytes() == ""
+    expect write_bytes("other", "CANCEL a1\n", 200ms).bytes() == ""
+    expect send("retry", "ORDER a1 sorbet 2") == taken("a1")
+
+    wait(10s)
+    expect receive("web") == ["LEFT lemon 5", "OK"] and receive("other") == ["OK"]
+  })
+}
+
+test "a cancel that gets ERR down can be sent again, and a confirmed one still gets OK" {
+  with_till(() => {
+    publish("COUNT lemon 5")
+    for id in ["a1", "a2"] { expect order("{id} sorbet 2") == taken(id) }
+    expect cancel("a1") == ["LEFT lemon 3", "OK"]
+    set_disk_fault(each(:full, :error))
+    expect cancel("a2") == ["ERR down"] and cancel("a2") == ["ERR down"]
+    expect cancel("a1") == ["OK"] and order("a1 sorbet 2") == ["ERR cancelled"]
+
+    set_disk_fault(:ok)
+    wait(30s)
+    expect cancel("a2").last() == "OK" and counts() == ["LEFT lemon 5"]
+  })
+}
+
+test "cancels leave a full disk's reserve to the cooks" {
+  with_till(() => {
+    order_soups(2_000)
+    scenarios.main_host().edit_disk((edit disk) => disk.free_bytes = 0)
+    replies = send_all("web", List.filled_by(2_000, at => "CANCEL soup-{at}"))
     expect replies.last() == "ERR down"
     publish("OUT lemon")
   })

@@ -241,6 +241,8 @@ pub fn State.remember(edit self, key: OrderKey, take receipt: Receipt) {
   }
 }
 
+pub fn State.has_cancelled(self, key: OrderKey) -> Bool { @orders.get(key)?.is_cancelled == true }
+
 pub fn State.mark_cancelled(edit self, key: OrderKey) {
   order = @orders.get(key) else panic("the order is remembered")
   @orders.put(key, Numbered { ..order, is_cancelled: true })

@@ -63,6 +63,9 @@ pub fn Till.place_order(self, menu: Menu, order: Order) -> Text {
 
 // Returns the counts that rose, once the cancel is on disk.
 pub fn Till.cancel_order(self, id: Name) -> Counts {
+  // A cancel that's already on disk gets its OK even while the store can't take changes.
+  if database.state().has_cancelled((@name, id)) { return Counts() }
+
   database.change(rules.no_caller(), (state, tx) => {
     cancellation = orders.cancel(edit state, @name, id)
     for name in cancellation.restocked {
