@@ -1,5 +1,5 @@
 #!/usr/bin/env python3
-"""200 tills race for the last portions of the largest menu, while a cook publishes."""
+"""200 tills race for the last portions of the largest menu, while a cook publishes, and cancel."""
 import concurrent.futures
 import json
 import os
@@ -63,6 +63,41 @@ def order_all(number, till):
     return [(id, till.ask(f"ORDER {id} {DISHES[0]} 1 {labels}")) for id in ids]
 
 
+def cancel_all(number, till):
+    """Two tills send each of these cancels, and so only half of the tills' orders are cancelled."""
+    return [till.ask(f"CANCEL a{number // 2}-{at}") for at in range(ORDERS_EACH)]
+
+
+def race_cancels(tills, taken_ids):
+    began = time.monotonic()
+    with concurrent.futures.ThreadPoolExecutor(TILL_COUNT) as pool:
+        replies = [reply for own in pool.map(cancel_all, range(TILL_COUNT), tills) for reply in own]
+    print(f"{len(replies)} cancels took {time.monotonic() - began:.2f} s")
+
+    ids = [f"a{number // 2}-{at}" for number in range(TILL_COUNT) for at in range(ORDERS_EACH)]
+    for id, reply in zip(ids, replies):
+        assert reply[-1] == ("OK" if id in taken_ids else f"ERR missing {id}")
+    rises = [reply[0] for reply in replies if len(reply) > 1]
+    cancelled = len(taken_ids & set(ids))
+    assert cancelled > 0
+    assert sorted(rises) == sorted(f"LEFT {SAUCES[0]} {at + 1}" for at in range(cancelled))
+
+
+def cancel_largest_order(cook, till):
+    """It has 99 plates, and takes the last of all of its dish's 250 parts."""
+    parts = [SAUCES[0]] + SUBSTITUTES[:249]
+    counters = [Client(f"COOK {COOK}") for _ in parts]  # Counts that arrive together share a board.
+    for counter, name in zip(counters, parts):
+        counter.socket.sendall(f"COUNT {name} 99\n".encode())
+    assert all(counter.lines.readline() == "OK\n" for counter in counters)
+
+    id, left = "x" * 40, [f"LEFT {name} 99" for name in sorted(parts)] + ["OK"]
+    assert till.ask(f"ORDER {id} {DISHES[0]} 99")[-1] == "OK"
+    assert cook.ask("COUNTS") == ["OK"]
+    assert till.ask(f"CANCEL {id}") == left
+    assert cook.ask("COUNTS") == left
+
+
 def exercise():
     cook = Client(f"COOK {COOK}")
     for at in range(0, len(USUALS), 99):
@@ -91,6 +126,8 @@ def exercise():
     assert all(reply == [f"TAKEN {id} {way}", "OK"] for id, reply in answered)
     left = [f"LEFT {name} {9999 - PORTIONS}" for name in sorted(counts) if name != SAUCES[0]]
     assert cook.ask("COUNTS") == left + ["OK"]
+    race_cancels(tills, {id for id, _ in answered})
+    cancel_largest_order(cook, tills[0])
 
 
 write_menu()
