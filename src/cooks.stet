@@ -80,7 +80,7 @@ pub fn Cook.publish_count(self, menu: Menu, name: Name, portions: Portions) {
 
   check_names(menu, [name])
   database.change(rules.no_caller(), (state, tx) => {
-    claim state.has_portions(name, portions)
+    claim state.has_portions(name, portions) and state.batches.row(name) is none
     claim every other: Text {
       if other != name { state.has_same_stock(old state, other) }
     }

@@ -47,6 +47,11 @@ claim never uses tills.Till.cancel_order except [talk.Client.respond]
 claim never uses State.take_portions except [orders.place]
 claim never uses State.remember except [orders.place]
 
+// They're only given back, and orders only cancelled, under `orders.cancel`'s.
+claim never uses State.give_back except [orders.cancel]
+claim never uses State.mark_cancelled except [orders.cancel]
+claim never uses orders.cancel except [tills.Till.cancel_order]
+
 // Everything that's out or counted is on the menu that's being served. These claims cover what was
 // saved before the start, and Cook's cover what's added afterward.
 claim before run_listener(_, menu, _) { check_saved_names(menu) returned _ }

@@ -5,6 +5,7 @@ import ./name { Name }
 import ./order_rules { can_be_served, has_taken, is_receipt_for }
 import ./portions { Counts }
 import ./protocol { is_taken_line, Order, Refusal }
+import ./recipe_rules { plate_has }
 import ./state { Receipt, Shortage, State }
 
 // `sold_out` has the names whose last portions the order took.
@@ -35,6 +36,17 @@ pub fn place(edit state: State, menu: Menu, till: Text, order: Order, now: Momen
 
   claim if earlier is none and succeeds and named is some(dish) {
     has_taken(old state, state, menu.items, out, dish, order.plates)
+  }
+
+  // Cancelling it would give back just those names.
+  claim if earlier is none
+      and succeeds
+      and named is some(dish)
+      and (old state).has_valid_batches() {
+    every name: Text {
+      state.would_refund((till, order.id), name)
+        == (counts.has(name) and plate_has(menu.items, out, dish.recipe, name))
+    }
   }
 
   // Its reply says how the dish was made before that.
@@ -96,6 +108,39 @@ pub fn first_reply(state: State, till: Text, order: Order) -> Text? {
 pub data Cancellation { raised: Counts = Map(), restocked: List<Text> = [] }
 
 pub fn cancel(edit state: State, till: Text, id: Name) -> Cancellation {
+  spec earlier = (old state).orders.row((till, id))
+
+  // Only this till's own order is cancelled, and a refusal or a repeat changes nothing.
+  claim succeeds == (earlier is not none)
+  claim if fails or earlier?.is_cancelled == true { identical(state, old state) }
+  claim if succeeds { state.orders.row((till, id))?.is_cancelled == true }
+  claim state.orders.differs_only_at((old state).orders, (till, id))
+
+  // Each name that it's due gets a portion for each plate, and is listed. The rest are untouched.
+  claim if succeeds and earlier is some(sold) {
+    every name: Text {
+      if (old state).would_refund((till, id), name) {
+        result.raised.get(name) is some(count)
+          and count == (old state).portions_left(name) + sold.receipt.plates
+          and state.has_portions(name, count)
+      } else {
+        not result.raised.has(name) and state.has_same_stock(old state, name)
+      }
+    }
+  }
+
+  // Whatever is cancelled, nothing runs out, no count falls, and nothing new is out or counted.
+  claim every name: Text {
+    state.portions_left(name) >= (old state).portions_left(name)
+      and if state.is_out(name) { (old state).is_out(name) }
+  }
+
+  claim if (old state).has_valid_batches() {
+    every name: Text {
+      if state.is_counted(name) { (old state).is_counted(name) or (old state).is_out(name) }
+    }
+  }
+
   order = state.orders.get((till, id)) else fail Refusal.missing(id)
   if order.is_cancelled { return Cancellation {} }
   state.mark_cancelled((till, id))

@@ -89,6 +89,22 @@ pub State is saved_state.Stored {
       }),
     )
     proved require kept_orders
+
+    // These two are only proved, since checking them would read every order.
+    if not tx.skips_proof {
+      proved require if before.has_valid_batches() { after.has_valid_batches() }
+
+      // Once an order has given a name back, or a cook has reported that name, it never does again.
+      proved require if before.has_valid_batches() {
+        every key: OrderKey, name: Text {
+          if before.orders.row(key) is some(order)
+              and after.orders.row(key)?.number == order.number
+              and after.would_refund(key, name) {
+            before.would_refund(key, name)
+          }
+        }
+      }
+    }
   }
 }
 
@@ -157,6 +173,11 @@ fn State.end_count(edit self, name: Text) {
 
 // Replaces any earlier count or shortage with what a cook has counted.
 pub fn State.recount(edit self, name: Text, portions: Portions, shortage: Shortage) {
+  claim @has_portions(name, portions) and @batches.row(name) is none
+  claim every other: Text {
+    if other != name { @has_same_stock(old self, other) }
+  }
+
   @batches.remove(name)
   @set_portions(name, portions, shortage)
 }
@@ -196,6 +217,21 @@ pub fn State.take_portions(
     }
   }
 
+  claim if (old self).has_valid_batches() {
+    @has_valid_batches()
+      and every batch in result { batch <= @last_batch }
+      and every name: Text { @is_among(result, name) == names.has(name) }
+  }
+
+  // A batch that has a number keeps it, and a new one's has never been used.
+  claim every name: Text {
+    if (old @batches).row(name) is some(batch) {
+      @batches.row(name) == batch
+    } else {
+      if @batches.row(name) is some(batch) { batch > old @last_batch }
+    }
+  }
+
   var batches = List<Batch>()
   for name in names {
     count = @counts.get(name) else panic("each of the names is counted")
@@ -216,6 +252,16 @@ fn State.batch_of(edit self, name: Text) -> Batch {
 
 // Gives one portion for each plate to those of the batches that have lasted. Returns their counts.
 pub fn State.give_back(edit self, batches: [Batch], plates: Plates) -> Counts {
+  claim every name: Text {
+    if (old self).is_among(batches, name) {
+      result.get(name) is some(count)
+        and count == (old self).portions_left(name) + plates
+        and @has_portions(name, count)
+    } else {
+      not result.has(name) and @has_same_stock(old self, name)
+    }
+  }
+
   var raised = Counts()
   for name, batch in @batches.all().to_map() {
     if not batches.has(batch) { continue }
@@ -241,7 +287,11 @@ pub fn State.remember(edit self, key: OrderKey, take receipt: Receipt) {
   }
 }
 
-pub fn State.has_cancelled(self, key: OrderKey) -> Bool { @orders.get(key)?.is_cancelled == true }
+pub fn State.has_cancelled(self, key: OrderKey) -> Bool {
+  claim result == (@orders.row(key) is some(order) and order.is_cancelled)
+
+  @orders.get(key)?.is_cancelled == true
+}
 
 pub fn State.mark_cancelled(edit self, key: OrderKey) {
   order = @orders.get(key) else panic("the order is remembered")
@@ -282,17 +332,59 @@ pub spec fn State.has_portions(self, name: Text, portions: Int) -> Bool {
 pub spec fn State.has_same_stock(self, earlier: State, name: Text) -> Bool {
   @shortages.row(name) == earlier.shortages.row(name)
     and @counts.row(name) == earlier.counts.row(name)
+    and @batches.row(name) == earlier.batches.row(name)
 }
 
-// Whether these names have no counts, and the others have the ones that they had.
+// Whether these names have no counts or batches, and the others have the ones that they had.
 pub spec fn State.has_ended_counts(self, earlier: State, names: [Name]) -> Bool {
   every name: Text {
     if names.any(each => each == name) {
-      not @is_counted(name)
+      not @is_counted(name) and @batches.row(name) is none
     } else {
       @counts.row(name) == earlier.counts.row(name)
+        and @batches.row(name) == earlier.batches.row(name)
     }
   }
+}
+
+pub spec fn State.portions_left(self, name: Text) -> Int { @counts.row(name) else 0 }
+
+pub spec fn State.is_among(self, batches: [Batch], name: Text) -> Bool {
+  @batches.row(name) is some(batch) and batches.has(batch)
+}
+
+// Whether cancelling this order now would give back portions of this name.
+pub spec fn State.would_refund(self, key: OrderKey, name: Text) -> Bool {
+  @orders.row(key) is some(order)
+    and not order.is_cancelled
+    and @is_among(order.receipt.batches, name)
+}
+
+// No two names share a batch, no number is used before it's given out, and a name with a batch is
+// out or counted, and so on the menu.
+pub spec fn State.has_valid_batches(self) -> Bool {
+  every name: Text {
+    if @batches.row(name) is some(batch) {
+      batch <= @last_batch and (@is_out(name) or @is_counted(name)) and every other: Text {
+        if other != name { @batches.row(other) != batch }
+      }
+    }
+  }
+    and every key: OrderKey {
+      if @orders.row(key) is some(order) {
+        every batch in order.receipt.batches { batch <= @last_batch }
+      }
+    }
+}
+
+// That covers a new data folder, and one from before there were cancels.
+pub proof fn data_starts_valid(state: State) {
+  require every name: Text { state.batches.row(name) is none }
+  require every key: OrderKey {
+    if state.orders.row(key) is some(order) { order.receipt.batches.is_empty() }
+  }
+
+  claim state.has_valid_batches()
 }
 
 // Whether everything that's out or counted is one of the menu's ingredients or sauces.

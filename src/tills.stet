@@ -8,7 +8,7 @@ import ./name { Name }
 import ./orders
 import ./portions { Counts }
 import ./protocol { Order, Refusal }
-import ./state { database }
+import ./state { database, State }
 import ./tokens { Tokens }
 
 pub type Till { name: Text }
@@ -63,10 +63,28 @@ pub fn Till.place_order(self, menu: Menu, order: Order) -> Text {
 
 // Returns the counts that rose, once the cancel is on disk.
 pub fn Till.cancel_order(self, id: Name) -> Counts {
+  claim if succeeds {
+    saved_state.Database.change returned _ or State.has_cancelled returned true
+  }
+
+  claim saved_state.Database.change.calls.size <= 1
+
+  // The order is looked up and cancelled under this till's own name.
+  claim before State.has_cancelled(_, key) { key == (@name, id) }
+  claim before orders.cancel(_, till, cancelled) { till == @name and cancelled == id }
+
   // A cancel that's already on disk gets its OK even while the store can't take changes.
   if database.state().has_cancelled((@name, id)) { return Counts() }
 
   database.change(rules.no_caller(), (state, tx) => {
+    // The change does just what `orders.cancel` does, once, and passes its counts on.
+    claim orders.cancel.calls.size == 1
+    claim if succeeds {
+      any orders.cancel(after, _, _) returned done {
+        identical(after, state) and identical(result, done.raised)
+      }
+    }
+
     cancellation = orders.cancel(edit state, @name, id)
     for name in cancellation.restocked {
       tx.log_after_commit("{@name} cancelled order {id}, which brought back: {name}")
