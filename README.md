@@ -3,7 +3,8 @@
 A TCP broker for a restaurant. Cooks say what has run out or come back. The broker follows the
 recipes through sauces, garnishes and substitutes, and tells each menu screen which of its dishes
 are now available, altered or off. Cooks can also count the last portions, which ordering pages then
-take. Shortages, counts and orders are saved, so a restart doesn't bring a dish back.
+take, and give back if they cancel. Shortages, counts, orders and cancels are saved, so a restart doesn't
+bring a dish back.
 
 ## Try it
 Build it with `stet build`, and start it with the sample menu:
@@ -54,6 +55,9 @@ connection, be a till:
     OK
     > ORDER a2 sorbet 2
     ERR only 1
+    > CANCEL a1
+    LEFT lemon 3
+    OK
 
 ## The protocol
 A request is one line of up to 4,096 bytes. Its reply is `OK` or `ERR reason`, after any other lines.
@@ -72,6 +76,7 @@ A topic is `section:NAME` or `label:NAME`, and a connection can subscribe to sev
 | `BACK name…` | For cooks: these are back. It ends their counts too |
 | `COUNT name n` | For cooks: this one has n unsold portions, from 0 to 9999. It replaces any count or shortage, and 0 is the same as `OUT` |
 | `ORDER id dish plates label…` | For tills: takes 1 to 99 plates, if the dish has these labels now (see Orders) |
+| `CANCEL id` | For tills: cancels one of its orders, and sends `LEFT name n` for each count that rose (see Cancels) |
 
 Each notice replaces the last one for its topic and dish. Its lists have commas, and may be empty.
 
@@ -89,8 +94,8 @@ trusting what it shows, and subscribe again. An ordering page should sell only w
 
 | `ERR` | Why |
 |-|-|
-| `bad`, `missing NAME`, `cooks-only`, `tills-only` | The arguments are malformed, the menu has no such name, or you haven't signed in as one of those. Nothing changed |
-| `reused`, `off`, `not LABEL`, `only N` | An order was refused (see Orders). Nothing changed |
+| `bad`, `missing NAME`, `cooks-only`, `tills-only` | The arguments are malformed, the menu has no such name or the till no such order, or you haven't signed in as one of those. Nothing changed |
+| `reused`, `cancelled`, `off`, `not LABEL`, `only N` | An order was refused (see Orders). Nothing changed |
 | `down` | The disk failed or memory ran out, so the change may not be saved. It's safe to send it again, except that a `COUNT` must leave out whatever has been sold since |
 | `unknown`, `too-long`, `denied`, `try-later`, `full` | It isn't a command, the line is too long, the token is wrong, a public address has tried too many (see below), or there's no room for another connection from your address. The connection closes |
 
@@ -111,19 +116,41 @@ out from then on. A counted sauce still needs its ingredients.
 A refused order gets the first of these that applies:
 1. `ERR bad`: it's malformed. An id is spelled like a name.
 2. `ERR tills-only`: no till has signed in on this connection.
-3. `ERR reused`: this till has used the id for another dish, number of plates or list of labels.
+3. `ERR reused`: this till has used the id for another dish, number of plates or list of labels. If it's
+   the same order, but has been cancelled, it gets `ERR cancelled`.
 4. `ERR missing NAME`: the menu has no such dish or label. It names the first.
 5. `ERR off`: the dish can't be made.
 6. `ERR not LABEL`: the dish doesn't have this label now. It names the first.
 7. `ERR only N`: there are only N left.
 
 A till that loses its reply, or gets `ERR down`, should send the same order again. If it was confirmed,
-it takes nothing more and gets the first reply, whatever has changed since. Ids belong to the till's
-name. The broker remembers the latest 10,000 confirmed orders, and takes an older id for a new order.
+it takes nothing more, and unless it has been cancelled it gets the first reply, whatever has changed
+since. Ids belong to the till's name. The broker remembers the latest 10,000 confirmed orders, and
+takes an older id for a new order.
 
 Those orders are kept in memory, each with its reply. On the largest menu, 10,000 of the longest
-brought the broker to 350 MB, so allow it 500 MB for such a menu. With only 300 MB, it ran out of
-memory and dropped connections, including the cook's.
+brought the broker to 350 MB. With all 250 of the dish's parts counted, 200 tills ordering and
+cancelling, and `STET_MEMORY=500M`, it peaked at 510 MB, so allow it 600 MB for such a menu. With only
+300 MB, it ran out of memory and dropped connections, including the cook's.
+
+### Cancels
+`CANCEL id` cancels the whole of one of this till's confirmed orders. The portions that it took go back
+on sale, so counts rise and what had sold out returns. After any notices, the reply gives `LEFT name n`
+for each count that rose, in name order, and then `OK`.
+
+**A cook's later word stands.** If a cook has sent `OUT`, `BACK` or `COUNT` for a name since the order,
+the cancel leaves that name as it is, and gives back the others. To sell those portions, count again.
+
+A repeat changes nothing and gets just `OK`, so a till that loses its reply, or gets `ERR down`, should
+send it again. A cancelled order keeps its id, and its place among the latest 10,000.
+
+A refused cancel gets the first of these that applies:
+1. `ERR bad`: it's malformed.
+2. `ERR tills-only`: no till has signed in on this connection.
+3. `ERR missing ID`: the broker remembers no such order from this till.
+
+An order that was saved before the broker had `CANCEL` can be cancelled, but gives nothing back. Such a
+broker can't open the data once this one has taken or cancelled an order.
 
 ## The menu file
 Start from menu.json. To change the menu, edit the file and restart. The broker won't start if the
@@ -144,8 +171,8 @@ file, since it can't tell a rename from a removal. It lists those names on stand
 with 2, and the data stays as it was. Put the old file back, and follow these steps in order. If you no
 longer have it, undo any rename throughout, and list any dropped name in `ingredients`, as `"lemon": []`.
 
-If it's counted, first have a cook mark it `OUT`, so that no order takes it along the way. After a
-rename, `COUNT` it under its new name.
+If it's counted, or orders took the last of it, first have a cook mark it `OUT`, so that no order takes
+it and no cancel brings it back along the way. After a rename, `COUNT` it under its new name.
 
 To drop `lemon` while it's out:
 1. Take it out of every recipe, and remove the dishes and sauces that can't be made without it. Where a
@@ -213,8 +240,8 @@ to stay the same while the broker runs, and `Board.new` to be the only way to ma
 
 **The shortages and the menu** (src/main.stet, src/state.stet and src/cooks.stet)
 - The broker only listens after a check of the saved shortages and counts, which passes exactly when each
-  one is an ingredient or a sauce on the menu. An `OUT` or a `COUNT` only adds such names, and an order
-  only marks out what was counted.
+  one is an ingredient or a sauce on the menu. An `OUT` or a `COUNT` only adds such names, an order
+  only marks out what was counted, and a cancel only counts what was out or counted.
 - The check finds every name that's missing, and no others.
 
 That every connection is then given that same menu, that the error prints those names, its exit code,
@@ -222,8 +249,8 @@ and that a refused start keeps the shortages, their times and the counts are onl
 
 **The cooks** (src/cooks.stet, src/talk.stet and src/main.stet)
 - The data is only changed by an `OUT`, a `BACK` or a `COUNT` on a connection where a cook has signed in,
-  or by an `ORDER` on one where a till has. Signing in succeeds exactly when the library finds the token
-  among the cooks', or among the tills'.
+  or by an `ORDER` or a `CANCEL` on one where a till has. Signing in succeeds exactly when the library
+  finds the token among the cooks', or among the tills'.
 - An `OUT` or a `BACK` succeeds only once the store has confirmed one change, which leaves all of its
   names out or back, ends their counts, and leaves the others as they were.
 - A `COUNT` also succeeds only after one confirmed change. That leaves its name with that count, or out
@@ -239,14 +266,28 @@ request, and turning a failure into its `ERR` are only tested.
 - It then takes one portion of each of those for each plate, and whatever reaches 0 is out. Every other
   count and shortage stays as it was. Its `TAKEN` line says how the dish was made just before.
 - That decision, the portions and the saved reply are one change. An order whose id is remembered for
-  its till changes nothing, and nor does a refused one. A repeat gets the saved reply, and any other
-  use of the id is refused.
-- An order is kept unchanged until 10,000 more have been taken.
+  its till changes nothing, and nor does a refused one. A repeat gets the saved reply unless the
+  order was cancelled, and any other order with that id is refused.
+- An order is kept until 10,000 more have been taken. Until then it can only change by being cancelled,
+  and that's never undone.
 
 That races can't oversell follows from those, and from the store making one change at a time. Which
 `ERR` a refused order gets, that the reply reaches the till, that an order is forgotten after just
 10,000 more, and that a till's name is its token's are only tested. So is telling two lists of labels
 apart, since the claim compares them joined with commas, as the code does.
+
+**The cancels** (src/orders.stet, src/tills.stet and src/state.stet)
+- A cancel succeeds exactly when the broker remembers that id under this till's name, unless the store
+  fails. It changes no other order. A repeat or a refusal changes nothing.
+- A new order is due back just the names that it took. A cook's `OUT`, `BACK` or `COUNT` leaves no order
+  due its names, and nor is a cancelled order due any. An order never becomes due a name again.
+- A cancel adds one portion for each plate to each name that the order is due, and ends its shortage.
+  Every other count and shortage stays as it was. That and marking the order are one change.
+
+That racing cancels give the portions back once at most follows, as for orders. These claims take it
+that the saved data came from this broker, or from one without `CANCEL`. That an order stays due a name
+until a cook reports it or the order is cancelled or forgotten is only tested. So are the `LEFT` lines
+and their order, which `ERR` a refusal gets, and that a count never ends up above what the cook counted.
 
 ## What's checked as it runs
 - That no sauce goes into itself, and the limits on names and sizes, when the menu is read.
@@ -262,9 +303,12 @@ apart, since the claim compares them joined with commas, as the code does.
 - A refused start with all of the largest menu's 6,000 ingredients and sauces out, or counted
   (test/refused.py).
 - Slow screens, and ones that subscribe while cooks publish.
-- Orders that race each other, their own retries and a cook, and retries after a crash or a disk fault.
+- Orders and cancels that race each other, their own retries and a cook, and retries after a crash or
+  a disk fault.
+- Data that was saved by the last build without `CANCEL` (test/before_cancels).
 - That 200 tills take just the counted portions of the largest menu, while a cook publishes, and that
-  nobody is closed for waiting (test/rush.py). Their 600 orders take about three seconds.
+  nobody is closed for waiting (test/rush.py). Their 600 orders took from 3 to 14 seconds. They then
+  race 600 cancels, in about four, and one cancels an order that took 250 counted names.
 - That 200 clients that stop reading don't stop a cook, with a large menu and 300 MB (test/stalled.py).
 - That what got `OK` survives a crash or a power cut, and that a cook can still publish when other
   files have filled the disk. Publishing when memory is short isn't tested.

@@ -94,7 +94,7 @@ pub State is saved_state.Stored {
     if not tx.skips_proof {
       proved require if before.has_valid_batches() { after.has_valid_batches() }
 
-      // Once an order has given a name back, or a cook has reported that name, it never does again.
+      // An order that's no longer due a name, after its cancel or a cook's report, never is again.
       proved require if before.has_valid_batches() {
         every key: OrderKey, name: Text {
           if before.orders.row(key) is some(order)
