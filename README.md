@@ -150,7 +150,7 @@ A refused cancel gets the first of these that applies:
 3. `ERR missing ID`: the broker remembers no such order from this till.
 
 An order that was saved before the broker had `CANCEL` can be cancelled, but gives nothing back. Such a
-broker can't open the data once this one has taken or cancelled an order.
+broker refuses the data once this one has saved a cancel, or an order for something that's counted.
 
 ## The menu file
 Start from menu.json. To change the menu, edit the file and restart. The broker won't start if the
