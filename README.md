@@ -198,6 +198,10 @@ These hold for any menu, shortages and counts. src/menu_rules.stet, src/recipe_r
 src/order_rules.stet define the claims' terms. The proofs rely on Stet's libraries, such as the store,
 doing what they say.
 
+They cover what the broker decides, and not the whole way from a request to its reply. For every command,
+these are only tested: reading its line, that a good request isn't turned away before it's decided, which
+`ERR` a refusal gets, and that the reply is put together and delivered.
+
 **The menu** (src/menu_file.stet)
 - A menu that's accepted has just the file's ingredients, sauces and dishes, with every need, garnish
   and label, and each part's choices in the chef's order. An ingredient breaks each label that it
@@ -216,6 +220,9 @@ tested.
 - It has no changes exactly when nothing that usually goes into it has run out.
 - Its number left is the smallest count of anything on its plate. It has none if nothing there is counted.
 
+A plate here is the dish as it would be made from scratch now. The broker doesn't know what went into a
+sauce that was made earlier, even one that's counted, so its labels don't cover that.
+
 That the changes come once each, in the recipe's order, is only tested.
 
 **The notices** (src/board.stet, src/screen.stet and src/protocol.stet)
@@ -230,13 +237,14 @@ that a change wakes it to catch up, that it catches up before each reply, and th
 delivered are only tested.
 
 **Staying up to date** (src/state.stet and src/latest.stet)
-- The saved revision never goes down, and rises with every change to the shortages or the counts.
-- The screens share a cached list of offers, called the board. `Board.new` is only ever given a saved
-  revision together with that revision's own shortages and counts.
-- A screen that catches up uses a board with the revision that's saved at that moment, cached or not.
+- The data has a revision number, which never goes down, and rises with every change to the shortages
+  or the counts.
+- The screens share one list of what's on offer. Each list is worked out from the saved shortages and
+  counts, and is marked with their revision.
+- A screen that catches up uses a list with the revision that's saved at that moment.
 
-So a cached board is never stale. That last step is an argument and not a claim. It also needs the menu
-to stay the same while the broker runs, and `Board.new` to be the only way to make a board.
+So a screen never catches up to a stale list. That last step is reasoned and not proved. It needs the
+menu to stay the same while the broker runs, and `Board.new` to be the only way to make a list.
 
 **The shortages and the menu** (src/main.stet, src/state.stet and src/cooks.stet)
 - The broker only listens after a check of the saved shortages and counts, which passes exactly when each
@@ -257,37 +265,39 @@ and that a refused start keeps the shortages, their times and the counts are onl
   if it's 0, and the others as they were.
 - No change leaves a name both out and counted.
 
-Reading a request's line, checking its topic or a `BACK`'s names against the menu, accepting a good
-request, and turning a failure into its `ERR` are only tested.
+Reading the tokens from `COOKS` and `TILLS`, and checking a topic or a `BACK`'s names against the menu,
+are only tested.
 
 **The orders** (src/orders.stet, src/tills.stet and src/state.stet)
-- A new order is taken exactly when its dish is on the menu and can be made, has every label that the
-  guest needs, and has enough of each counted name on its plate, unless the store fails.
-- It then takes one portion of each of those for each plate, and whatever reaches 0 is out. Every other
-  count and shortage stays as it was. Its `TAKEN` line says how the dish was made just before.
-- That decision, the portions and the saved reply are one change. An order whose id is remembered for
-  its till changes nothing, and nor does a refused one. A repeat gets the saved reply unless the
-  order was cancelled, and any other order with that id is refused.
-- An order is kept until 10,000 more have been taken. Until then it can only change by being cancelled,
-  and that's never undone.
+- The broker decides to take a new order exactly when its dish is on the menu and can be made, has every
+  label that the guest needs, and has enough of each counted name on its plate.
+- Taking it uses one portion of each of those for each plate, and whatever reaches 0 is out. It leaves
+  every other count and shortage alone. Its `TAKEN` line says how the dish was made just before.
+- The decision, the portions and the reply are saved together. A refused order takes nothing, and nor
+  does one whose id is remembered for its till. A repeat gets the saved reply unless the order was
+  cancelled, and any other order with that id is refused.
+- An order is kept until a fixed number of later ones have been taken. Until then it can only change by
+  being cancelled, and that's never undone.
 
-That races can't oversell follows from those, and from the store making one change at a time. Which
-`ERR` a refused order gets, that the reply reaches the till, that an order is forgotten after just
-10,000 more, and that a till's name is its token's are only tested. So is telling two lists of labels
-apart, since the claim compares them joined with commas, as the code does.
+That the number is 10,000, that older orders are forgotten, and that a till's name is its token's are
+only tested. So is telling two lists of labels apart.
 
 **The cancels** (src/orders.stet, src/tills.stet and src/state.stet)
-- A cancel succeeds exactly when the broker remembers that id under this till's name, unless the store
-  fails. It changes no other order. A repeat or a refusal changes nothing.
-- A new order is due back just the names that it took. A cook's `OUT`, `BACK` or `COUNT` leaves no order
-  due its names, and nor is a cancelled order due any. An order never becomes due a name again.
-- A cancel adds one portion for each plate to each name that the order is due, and ends its shortage.
-  Every other count and shortage stays as it was. That and marking the order are one change.
+- The broker decides to accept a cancel exactly when it remembers that id under this till's name.
+  Cancelling changes no other order, and a repeat or a refusal gives nothing back.
+- A cancel that comes straight after its order gives back just the portions that the order took.
+- However late it comes, it only gives back names that the order took. Each one that it gives back gains
+  one portion for each plate, and is no longer out. It leaves the other counts and shortages alone.
+- It never gives back a name that a cook has sent `OUT`, `BACK` or `COUNT` for since the order.
+- The portions and the cancel are saved together.
 
-That racing cancels give the portions back once at most follows, as for orders. These claims take it
-that the saved data came from this broker, or from one without `CANCEL`. That an order stays due a name
-until a cook reports it or the order is cancelled or forgotten is only tested. So are the `LEFT` lines
-and their order, which `ERR` a refusal gets, and that a count never ends up above what the cook counted.
+These need the saved data to have come from this broker, or from one without `CANCEL`. That a late cancel
+gives back every name that no cook has reported since is only tested. So are the `LEFT` lines and their
+order, and that a count never ends up above what the cook counted.
+
+For both orders and cancels, it's only tested that nothing else is changed in the same save. Given that,
+races can't oversell or give portions back twice, since the store makes one change at a time. That step
+is reasoned and tested, and not proved.
 
 ## What's checked as it runs
 - That no sauce goes into itself, and the limits on names and sizes, when the menu is read.
@@ -295,6 +305,7 @@ and their order, which `ERR` a refusal gets, and that a count never ends up abov
   and that none is both a cook's and a till's, at each start.
 - The rules about the revision, being out and counted, and keeping orders, on every save, besides
   being proved.
+- That no count rises above 9999, on every cancel.
 
 ## What else is tested
 - The whole broker, from the menu file to the lines on the wire, against a plain version on random
