@@ -1261,15 +1261,15 @@ test "a cancelled order keeps its id, and its place among the latest 10,000" {
 // The zeros at the end of state.1 have been cut off.
 const data_before_cancels = embed "../test/before_cancels/"
 
-fn restart_with_old_data() {
-  for (name, contents) in data_before_cancels { scenarios.write_file("old/{name}", contents) }
+fn restart_with_data(files: [(Str, [u8])]) {
+  for (name, contents) in files { scenarios.write_file("old/{name}", contents) }
   start(["--listen", "127.0.0.1:8090", "--menu", "menu.json", "--data", "old"])
   restart_till()
 }
 
 test "an order that was saved before there were cancels can be cancelled, and gives nothing back" {
   with_till(() => {
-    restart_with_old_data()
+    restart_with_data(data_before_cancels)
     expect order("a1 sorbet 2") == taken("a1")
     expect cancel("a1") == ["OK"]
     expect order("a1 sorbet 2") == ["ERR cancelled"] and counts() == ["LEFT lemon 3"]
@@ -1278,10 +1278,94 @@ test "an order that was saved before there were cancels can be cancelled, and gi
 
 test "a count that was saved before there were cancels gets back only what new orders took" {
   with_till(() => {
-    restart_with_old_data()
+    restart_with_data(data_before_cancels)
     expect order("a2 sorbet 3") == taken("a2")
     expect cancel("a1") == ["OK"] and shortages() == ["lemon"]
     expect cancel("a2") == ["LEFT lemon 3", "OK"]
+  })
+}
+
+// ## Counted sauces
+
+fn count_dairy_batch() {
+  for request in ["OUT oat-cream", "COUNT green-cream 4", "BACK oat-cream"] { publish(request) }
+}
+
+const dairy_pasta = "ALTERED section:mains green-pasta labels=vegetarian swapped= without= left=4"
+
+test "a sauce that was made with dairy isn't sold as vegan until a cook declares a fresh batch" {
+  with_till(() => {
+    subscribe("vegan", "label:vegan")
+    subscribe("mains", "section:mains")
+    count_dairy_batch()
+    expect receive("vegan") == ["OFF label:vegan green-pasta"]
+    expect receive("mains").last() == dairy_pasta
+    expect order("a1 green-pasta 3 vegan") == ["ERR not vegan"]
+
+    scenarios.kill()
+    restart_with_menu(menu_json)
+    restart_till()
+    expect order("a1 green-pasta 3 vegan") == ["ERR not vegan"]
+    publish("COUNT green-cream 3")
+    expect order("a1 green-pasta 3 vegan") == ["ERR not vegan"]
+
+    publish(each("BACK green-cream", "OUT green-cream", "COUNT green-cream 0"))
+    publish("COUNT green-cream 8")
+    expect send("screen", "SUB label:vegan")
+      .has("AVAILABLE label:vegan green-pasta labels=vegan,vegetarian left=8")
+  })
+}
+
+test "a dairy batch stays one through orders and cancels, and a count once it's sold out is fresh" {
+  with_till(() => {
+    publish("COUNT oat-cream 1")
+    expect order("a1 green-pasta 1 vegan") == taken("a1", "vegan,vegetarian")
+    publish("COUNT green-cream 2")
+    expect cancel("a1") == ["LEFT oat-cream 1", "OK"]
+    expect order("a2 green-pasta 1 vegan") == ["ERR not vegan"]
+
+    publish("BACK oat-cream")
+    expect order("a2 green-pasta 2") == taken("a2", "vegetarian")
+    expect cancel("a2") == ["LEFT green-cream 2", "OK"]
+    expect order("a3 green-pasta 1 vegan") == ["ERR not vegan"]
+    expect order("a3 green-pasta 2") == taken("a3", "vegetarian")
+
+    publish("COUNT green-cream 6")
+    expect order("a4 green-pasta 1 vegan") == taken("a4", "vegan,vegetarian")
+  })
+}
+
+test "a sauce that's counted while it can't be made goes by all of its choices" {
+  with_server(() => {
+    publish("OUT oat-cream cream olive-oil")
+    for count in ["pesto 5", "green-cream 4"] { publish("COUNT {count}") }
+    publish("BACK oat-cream olive-oil")
+    expect send("screen", "SUB section:mains")
+      == [dairy_pasta, "AVAILABLE section:mains risotto labels={risotto_labels} left=5", "OK"]
+  })
+}
+
+test "a vegan batch is off the vegan screen only while the oat cream is out" {
+  with_server(() => {
+    publish("COUNT green-cream 4")
+    subscribe("screen", "label:vegan")
+    publish("OUT oat-cream")
+    expect receive("screen") == ["OFF label:vegan green-pasta"]
+    publish("BACK oat-cream")
+    expect receive("screen") == ["AVAILABLE label:vegan green-pasta labels=vegan,vegetarian left=4"]
+  })
+}
+
+// The last build without notes saved these after `count_dairy_batch`, `COUNT lemon 5` and web's
+// `ORDER a1 sorbet 2`.
+const counted_before_notes = embed "../test/before_notes/counted/"
+
+test "a sauce that was counted before there were notes goes by all of its choices" {
+  with_till(() => {
+    restart_with_data(counted_before_notes)
+    expect order("a2 green-pasta 1 vegan") == ["ERR not vegan"]
+    expect cancel("a1") == ["LEFT lemon 5", "OK"]
+    expect order("a2 green-pasta 1 vegetarian") == taken("a2", "vegetarian")
   })
 }
 
