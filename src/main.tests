@@ -1369,6 +1369,119 @@ test "a sauce that was counted before there were notes goes by all of its choice
   })
 }
 
+// That build saved these after `OUT oat-cream`, `COUNT green-cream 2`, `BACK oat-cream` and web's
+// `ORDER a1 green-pasta 2`.
+const sold_out_before_notes = embed "../test/before_notes/sold_out/"
+
+test "an older dairy batch isn't vegan when a cancel returns it, even once the recipe has no cream" {
+  with_till(() => {
+    restart_with_data(sold_out_before_notes)
+    if each(false, true) {
+      restart_with_menu(menu_json.replace(`["oat-cream", "cream"]`, `["oat-cream"]`))
+      restart_till()
+    }
+
+    expect cancel("a1") == ["LEFT green-cream 2", "OK"]
+    expect order("a2 green-pasta 1 vegan") == ["ERR not vegan"]
+  })
+}
+
+test "a dairy batch stays one when the menu drops the cream, or makes the sauce an ingredient" {
+  var file = json.decode<MenuFile>(menu_json.replace(`["oat-cream", "cream"]`, `["oat-cream"]`))
+  if each(false, true) {
+    file.sauces.retain(sauce => sauce.name != "green-cream")
+    file.ingredients["green-cream"] = ["vegan", "vegetarian"]
+  }
+
+  with_till(() => {
+    count_dairy_batch()
+    restart_with_menu(json.encode(file))
+    restart_till()
+    expect order("a1 green-pasta 1 vegan") == ["ERR not vegan"]
+    publish("COUNT green-cream 5")
+    expect order("a1 green-pasta 1 vegan") == ["ERR not vegan"]
+    publish("BACK green-cream")
+    expect order("a1 green-pasta 1 vegan") == taken("a1", "vegan,vegetarian")
+  })
+}
+
+test "a sauce that's made from a dairy batch is dairy too, even once that batch has gone" {
+  var file = json.decode<MenuFile>(menu_json)
+  file.sauces.push(menu_file.SauceEntry { name: "glaze", needs: [["green-cream"]] })
+  file.dishes[1].needs = [["pasta"], ["glaze"]]
+  with_till(() => {
+    restart_with_menu(json.encode(file))
+    restart_till()
+    count_dairy_batch()
+    for request in ["COUNT glaze 2", "BACK green-cream"] { publish(request) }
+    expect order("a1 green-pasta 1 vegan") == ["ERR not vegan"]
+  })
+}
+
+test "whichever comes first, a count that races the oat cream's return is noted as it was saved" {
+  with_till(() => {
+    publish("OUT oat-cream")
+    sign_in("bo", bo_token)
+    since = scenarios.checkpoint()
+    _ = simulate(
+      only: [],
+      () => tasks.all(() => publish("COUNT green-cream 4"), () => send("bo", "BACK oat-cream")),
+    )
+
+    first = since.log_lines().first_where(line => line.contains(" says ")) else panic("no report")
+    is_dairy = first.contains("green-cream")
+    expect order("a1 green-pasta 1 vegan")
+      == if is_dairy { ["ERR not vegan"] } else { taken("a1", "vegan,vegetarian") }
+  })
+}
+
+// This knows nothing of notes. It only follows whether any dairy has gone into the pot.
+type PotStep =
+  | oat_cream_out
+  | oat_cream_back
+  | count_oat_cream(SmallCount)
+  | count_pot(SmallCount)
+  | empty_pot
+  | order(SmallCount)
+  | cancel(SmallCount)
+  | power_cut
+
+test "whatever happens, counted portions that had dairy are never offered or sold as vegan" (
+  steps: List<PotStep>,
+) {
+  with_till(() => {
+    count_dairy_batch()
+    var has_dairy = true
+    for at, step in steps {
+      match step {
+        :oat_cream_out => publish("OUT oat-cream")
+        :oat_cream_back => publish("BACK oat-cream")
+        :count_oat_cream(portions) => publish("COUNT oat-cream {portions}")
+        :count_pot(portions) => {
+          has_leftovers = counts().any(line => line.contains("green-cream"))
+          has_dairy = (has_dairy and has_leftovers) or shortages().has("oat-cream")
+          publish("COUNT green-cream {portions}")
+        }
+        :empty_pot => {
+          publish("BACK green-cream")
+          has_dairy = false
+        }
+        :order(id) => _ = order("a{id} green-pasta {1 + id % 4}")
+        :cancel(id) => _ = cancel("a{id}")
+        :power_cut => {
+          power_loss()
+          restart_with_menu(menu_json)
+          restart_till()
+        }
+      }
+
+      if not has_dairy { continue }
+      expect fresh_display("SUB label:vegan")["label:vegan green-pasta"].starts_with("OFF")
+      expect order("vegan-{at} green-pasta 1 vegan")[0].starts_with("ERR")
+    }
+  })
+}
+
 // ## Against a plain version
 
 test "on a random menu, screens and tills hear just what the plain version says" (seed: u16) {
@@ -1410,7 +1523,7 @@ test "on a random menu, screens and tills hear just what the plain version says"
         }
         3 | 4 => {
           publish("OUT {names.join(" ")}")
-          for name in names { stock.count(name, 0) }
+          for name in names { stock.mark_out(name) }
         }
         5..=7 => {
           publish("BACK {names.join(" ")}")
@@ -1419,7 +1532,7 @@ test "on a random menu, screens and tills hear just what the plain version says"
         8..=10 => {
           portions = rng.below(6)
           publish("COUNT {names[0]} {portions}")
-          stock.count(names[0], portions)
+          stock.count(file, names[0], portions)
         }
         11..=13 => {
           // It's often one of the latest orders, whose portions are likelier to come back.
@@ -1443,6 +1556,44 @@ test "on a random menu, screens and tills hear just what the plain version says"
       expect counts()
         == stock.counts.keys().sorted().map(name => "LEFT {name} {stock.counts[name]}")
       expect shortages() == stock.out.keys().sorted()
+    }
+  })
+}
+
+// The test above seldom counts a sauce while a substitute is in use, and then ends that shortage.
+test "on a random menu, sauces that are counted in shortages keep what the plain version says" (
+  seed: u16,
+) {
+  var rng = random.new(seed)
+  file = plain_broker.random_file(edit rng)
+  ingredients = file.ingredients.keys()
+  with_till(() => {
+    restart_with_menu(json.encode(file))
+    restart_till()
+    var stock = plain_broker.Stock {}
+    for round in 0..20 {
+      short = ingredients.filter(_ => rng.below(3) == 0)
+      for name in short {
+        publish("OUT {name}")
+        stock.mark_out(name)
+      }
+
+      (sauce, portions) = (file.sauces[rng.below(file.sauces.size)].name, rng.below(5))
+      publish("COUNT {sauce} {portions}")
+      stock.count(file, sauce, portions)
+      for name in short {
+        publish("BACK {name}")
+        stock.bring_back(name)
+      }
+
+      wanted = plain_broker.random_order(edit rng)
+      expect order("a{round} {wanted.dish} {wanted.plates} {wanted.labels.join(" ")}")
+        == stock.order(file, "web", "a{round}", wanted)
+      if rng.below(2) == 0 { expect cancel("a{round}") == stock.cancel("web", "a{round}") }
+      for topic in plain_broker.topics {
+        expect send("screen", "SUB {topic}\nUNSUB {topic}")
+          == plain_broker.notices(file, stock, topic) + ["OK", "OK"]
+      }
     }
   })
 }

@@ -46,11 +46,13 @@ fn labels_kept(file: MenuFile, plate: Plate, labels: [Name]) -> List<Name> {
 
 fn listed(words: [Text]) -> Text { Set.of(words).into_list().join(",") }
 
-// `orders` has each confirmed order, under its till and id. No test takes 10,000 of them.
+// `orders` has each confirmed order, under its till and id. No test takes 10,000 of them. `noted`
+// has the labels that each sauce suited when it was counted.
 pub data Stock {
   out: Set<Text> = Set(),
   counts: Map<Text, Int> = Map(),
   orders: Map<(Text, Text), Sale> = Map(),
+  noted: Map<Text, List<Name>> = Map(),
 }
 
 // `refund` has the names that it took, apart from those that a cook has reported since.
@@ -64,15 +66,41 @@ fn Stock.counted_on(self, plate: Plate) -> List<Text> {
 
 fn Stock.left_of(self, plate: Plate) -> Int? { @counted_on(plate).map(name => @counts[name]).min() }
 
+fn Stock.labels_on(self, file: MenuFile, plate: Plate, labels: [Name]) -> List<Name> {
+  labels_kept(file, plate, labels)
+    .filter(label => plate.sauces.all(sauce => @noted.get(sauce)?.has(label) != false))
+}
+
+fn all_choices_suit(file: MenuFile, name: Name, label: Name) -> Bool {
+  sauce =
+    file.sauces.first_where(each => each.name == name) else return file.ingredients[name].has(label)
+  parts = sauce.needs + sauce.garnishes
+  parts.all(choices => choices.all(choice => all_choices_suit(file, choice, label)))
+}
+
+pub fn Stock.mark_out(edit self, name: Text) {
+  @bring_back(name)
+  @out.add(name)
+}
+
 pub fn Stock.bring_back(edit self, name: Text) {
+  @noted.swap_remove(name)
   @out.swap_remove(name)
   @counts.swap_remove(name)
   for key in @orders.keys() { @orders[key].refund.retain(each => each != name) }
 }
 
-pub fn Stock.count(edit self, name: Text, portions: Int) {
+pub fn Stock.count(edit self, file: MenuFile, name: Name, portions: Int) {
+  if portions == 0 { return @mark_out(name) }
+  allowed =
+    file.labels.filter(label => not @counts.has(name) or @noted.get(name)?.has(label) != false)
   @bring_back(name)
-  if portions == 0 { @out.add(name) } else { @counts[name] = portions }
+  @counts[name] = portions
+  if file.ingredients.has(name) { return }
+  @noted[name] = match make_item(file, @out, name) {
+    some(plate) => @labels_on(file, plate, allowed)
+    none => allowed.filter(label => all_choices_suit(file, name, label))
+  }
 }
 
 // Returns the lines of the reply.
@@ -89,7 +117,7 @@ pub fn Stock.order(edit self, file: MenuFile, till: Text, id: Text, order: Order
   }
 
   plate = make_recipe(file, @out, dish.needs, dish.garnishes) else return ["ERR off"]
-  labels = labels_kept(file, plate, dish.labels)
+  labels = @labels_on(file, plate, dish.labels)
   for label in order.labels {
     if not labels.has(label) { return ["ERR not {label}"] }
   }
@@ -124,14 +152,15 @@ pub fn Stock.cancel(edit self, till: Text, id: Text) -> List<Text> {
 fn notice(file: MenuFile, stock: Stock, topic: Str, dish: DishEntry) -> Text {
   off = "OFF {topic} {dish.name}"
   plate = make_recipe(file, stock.out, dish.needs, dish.garnishes) else return off
-  labels = labels_kept(file, plate, dish.labels)
+  labels = stock.labels_on(file, plate, dish.labels)
   if topic.strip_prefix("label:") is some(label) and not labels.any(each => each == label) {
     return off
   }
 
   offer = "{topic} {dish.name} labels={labels.join(",")}"
   left = stock.left_of(plate).map(count => " left={count}") else ""
-  if plate.swapped.is_empty() and plate.without.is_empty() { return "AVAILABLE {offer}{left}" }
+  is_usual = plate.swapped.is_empty() and plate.without.is_empty() and labels == dish.labels
+  if is_usual { return "AVAILABLE {offer}{left}" }
   "ALTERED {offer} swapped={listed(plate.swapped)} without={listed(plate.without)}{left}"
 }
 
