@@ -1,10 +1,7 @@
 # Notes
 
 ## Open questions
-- Should a cancel give back portions of something that a cook has sent `OUT`, `BACK` or `COUNT` for
-  since the order? It gives back none of that name, and all of the others. Otherwise a till could undo
-  a cook's shortage, or sell more than the cook counted, against rules 3, 7 and 11. The cost is that a
-  cook who recounts before the cancel has to count again to put those portions on sale.
+None.
 
 ## Rules that must always hold
 1. A dish is never offered under a dietary label that anything now on its plate breaks.
@@ -27,6 +24,8 @@
 13. Nothing is both out and counted.
 14. However cancels race or repeat, an order's portions come back once at most.
 15. A till can cancel only its own orders.
+16. A counted sauce's portions are never offered or sold under a label that it broke when they were
+    counted.
 
 ## Other rules
 - A shortage never earns a dish a label. Pesto made with sunflower seeds has no nuts, but the last batch
@@ -35,6 +34,13 @@
   dish one way for everybody.
 - A sauce that a cook marks `OUT` stays out until its own `BACK` or `COUNT`, whatever its ingredients
   do. A sauce with a missing ingredient is unavailable even if it's counted, and it keeps its count.
+- A sauce that's counted while it would be made from another counted sauce is noted with only the labels
+  that were noted for that one.
+- A note goes by its name, and outlasts changes to the menu, even if the sauce becomes an ingredient. A
+  label that's added to the menu later wasn't noted, so that sauce's dishes lack it until a fresh batch.
+- A sauce with no note that's counted, or that a cancel could bring back, is noted at the next start by
+  all of its choices on that start's menu. That covers older data, and an ingredient that becomes a
+  sauce. If those notes can't be saved, the broker doesn't start.
 - A dish can't be marked `OUT` or counted itself. Give it an ingredient of its own for that.
 - An altered sauce is still preferred to its substitutes.
 - All the names in one `OUT` or `BACK` take effect together, so no screen sees a state in between.

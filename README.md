@@ -83,7 +83,7 @@ Each notice replaces the last one for its topic and dish. Its lists have commas,
 | Notice | What it means |
 |-|-|
 | `AVAILABLE topic dish labels=…` | It's made as usual |
-| `ALTERED topic dish labels=… swapped=usual:substitute,… without=…` | It's made with these changes, and has only these labels |
+| `ALTERED topic dish labels=… swapped=usual:substitute,… without=…` | It's made with these changes, and has only these labels. Both lists can be empty if it has lost a label to a counted sauce |
 | `OFF topic dish` | Don't offer it here. It can't be made, or it has lost this topic's label |
 
 If anything on a dish's plate is counted, its `AVAILABLE` or `ALTERED` notice ends with ` left=N`. That's
@@ -106,6 +106,29 @@ Anyone who can connect may subscribe, and nothing is encrypted, so keep it on a 
 ever gets `try-later`: after 30 wrong tokens, it has one more try every 2 seconds. Even there, a token of
 16 bytes or more is always checked. So it's a long, random token that keeps strangers out. The broker
 checks a token's length at startup, but can't tell whether it's random.
+
+### Counted sauces
+A sauce's portions stay as they were made. So when a cook counts one, the broker notes the labels that it
+suits as it would be made just then. If it can't be made, those are the labels that all of its choices
+suit, at every depth. A dish with that sauce on its plate has a label only if it was noted, and if the
+dish would also have it when made from scratch now. After `OUT oat-cream`, `COUNT green-cream 4` and
+`BACK oat-cream`, the pasta still isn't vegan:
+
+    ALTERED section:mains green-pasta labels=vegetarian swapped= without= left=4
+
+The note lasts through orders, cancels and restarts. A recount while portions are left can lose labels,
+and never gains one.
+
+**To declare a fresh batch,** clear away the old one, and send `BACK green-cream` and then
+`COUNT green-cream 8`. `OUT` or a count of 0 ends the note too, and is safer than `BACK` if the new batch
+has dairy, since nothing is sold in between. A count after the sauce has sold out starts afresh.
+
+**The broker can't know what went into a sauce that isn't counted, or that's counted after its
+ingredients changed.** It takes those to be made from what's in stock. So count a sauce as soon as it's
+made, before any `BACK` for its ingredients.
+
+A sauce that was counted before the broker kept notes goes by all of its choices. Such a broker refuses
+the data once this one has saved a note.
 
 ### Orders
 All of an order's plates are made the way that the dish is offered at that moment. The reply gives that
@@ -194,7 +217,7 @@ name both in their `BACK` or `OUT`. The steps are the same for a sauce, with `sa
 `ingredients`, and its copy goes right below it.
 
 ## What's proved
-These hold for any menu, shortages and counts. src/menu_rules.stet, src/recipe_rules.stet and
+These hold for any menu, shortages, counts and notes. src/menu_rules.stet, src/recipe_rules.stet and
 src/order_rules.stet define the claims' terms. The proofs rely on Stet's libraries, such as the store,
 doing what they say.
 
@@ -214,33 +237,41 @@ tested.
 
 **The dishes** (src/kitchen.stet)
 - A dish is offered exactly when each required part has an available choice, at every depth of sauce.
-- It has exactly those of its labels that nothing on its plate breaks.
+- It has exactly those of its labels that nothing on its plate breaks, and that no counted sauce on its
+  plate has a note without.
 - It lists every substitute that's in use and every garnish that's left off, and nothing else. The
   substitute is the first available choice, so it hasn't run out.
 - It has no changes exactly when nothing that usually goes into it has run out.
 - Its number left is the smallest count of anything on its plate. It has none if nothing there is counted.
 
-A plate here is the dish as it would be made from scratch now. The broker doesn't know what went into a
-sauce that was made earlier, even one that's counted, so its labels don't cover that.
+A plate here is the dish as it would be made from scratch now. That the changes come once each, in the
+recipe's order, is only tested.
 
-That the changes come once each, in the recipe's order, is only tested.
+**The counted sauces** (src/sauces.stet, src/cooks.stet and src/state.stet)
+- A `COUNT` notes exactly the labels that the sauce suits as it would be made then, or that all of its
+  choices suit if it can't be made. If portions were left, it leaves out those that their note lacked.
+- No change gives a sauce a label that its note lacked while it stays counted.
+- Orders and cancels leave every note alone. `OUT`, `BACK` and a count of 0 end just their own names' notes.
+
+That a start notes the sauces in older data is only tested.
 
 **The notices** (src/board.stet, src/screen.stet and src/protocol.stet)
 - A notice gives those labels, changes and number left, and a label's screen is offered a dish only
   while it has that label.
 - A new subscriber is due one notice for each of its dishes. When it catches up, it's due one for just
   those of its dishes that it should now show differently, in every one of its topics.
-- A notice's line is the one in the table above, so an altered dish is never written as `AVAILABLE`.
+- A notice's line is the one in the table above, so a dish that has a change or has lost a label is never
+  written as `AVAILABLE`.
 
 The proof stops at which notices are due, and each one's text. That `SUB` and `UNSUB` reach the screen,
 that a change wakes it to catch up, that it catches up before each reply, and that the lines are
 delivered are only tested.
 
 **Staying up to date** (src/state.stet and src/latest.stet)
-- The data has a revision number, which never goes down, and rises with every change to the shortages
-  or the counts.
-- The screens share one list of what's on offer. Each list is worked out from the saved shortages and
-  counts, and is marked with their revision.
+- The data has a revision number, which never goes down, and rises with every change to the shortages,
+  the counts or the notes.
+- The screens share one list of what's on offer. Each list is worked out from the saved shortages,
+  counts and notes, and is marked with their revision.
 - A screen that catches up uses a list with the revision that's saved at that moment.
 
 So a screen never catches up to a stale list. That last step is reasoned and not proved. It needs the
@@ -256,9 +287,9 @@ That every connection is then given that same menu, that the error prints those 
 and that a refused start keeps the shortages, their times and the counts are only tested.
 
 **The cooks** (src/cooks.stet, src/talk.stet and src/main.stet)
-- The data is only changed by an `OUT`, a `BACK` or a `COUNT` on a connection where a cook has signed in,
-  or by an `ORDER` or a `CANCEL` on one where a till has. Signing in succeeds exactly when the library
-  finds the token among the cooks', or among the tills'.
+- Apart from the notes that a start adds, the data is only changed by an `OUT`, a `BACK` or a `COUNT` on a
+  connection where a cook has signed in, or by an `ORDER` or a `CANCEL` on one where a till has. Signing
+  in succeeds exactly when the library finds the token among the cooks', or among the tills'.
 - An `OUT` or a `BACK` succeeds only once the store has confirmed one change, which leaves all of its
   names out or back, ends their counts, and leaves the others as they were.
 - A `COUNT` also succeeds only after one confirmed change. That leaves its name with that count, or out
@@ -303,7 +334,7 @@ is reasoned and tested, and not proved.
 - That no sauce goes into itself, and the limits on names and sizes, when the menu is read.
 - That each token has at least 16 bytes and is read back unchanged from a `COOK` or a `TILL` line,
   and that none is both a cook's and a till's, at each start.
-- The rules about the revision, being out and counted, and keeping orders, on every save, besides
+- The rules about the revision, being out and counted, notes, and keeping orders, on every save, besides
   being proved.
 - That no count rises above 9999, on every cancel.
 
@@ -316,7 +347,8 @@ is reasoned and tested, and not proved.
 - Slow screens, and ones that subscribe while cooks publish.
 - Orders and cancels that race each other, their own retries and a cook, and retries after a crash or
   a disk fault.
-- Data that was saved by the last build without `CANCEL` (test/before_cancels).
+- Data that was saved by the last builds without `CANCEL` and without notes (test/before_cancels and
+  test/before_notes).
 - That 200 tills take just the counted portions of the largest menu, while a cook publishes, and that
   nobody is closed for waiting (test/rush.py). Their 600 orders took from 3 to 14 seconds. They then
   race 600 cancels, in about four, and one cancels an order that took 250 counted names.

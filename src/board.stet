@@ -2,8 +2,8 @@
 import ./kitchen { is_right_offer, Offer }
 import ./menu { Dish, Menu }
 import ./name { Name }
-import ./portions { Counts }
-import ./recipe_rules { can_make, plate_breaks }
+import ./portions { Counts, Notes }
+import ./recipe_rules { can_make, note_breaks, plate_breaks }
 
 // What a screen subscribes to.
 pub type Topic = section(Name) | label(Name)
@@ -14,10 +14,10 @@ pub type Board { pub readonly revision: Int, offers: List<Offer?> }
 // Tells a screen what to show for the dish at this position in the menu. With no offer, it's off.
 pub data Notice { dish: Size, offer: read Offer? }
 
-pub fn Board.new(menu: Menu, revision: Int, out: Set<Text>, counts: Counts) -> Board {
+pub fn Board.new(menu: Menu, revision: Int, out: Set<Text>, counts: Counts, notes: Notes) -> Board {
   claim result.revision == revision
 
-  Board { revision, offers: kitchen.offers(menu, out, counts) }
+  Board { revision, offers: kitchen.offers(menu, out, counts, notes) }
 }
 
 // Roughly how many bytes of memory it takes.
@@ -128,15 +128,18 @@ spec fn follows_recipe(
   menu: Menu,
   out: Set<Text>,
   counts: Counts,
+  notes: Notes,
   topic: Topic,
   notice: Notice,
 ) -> Bool {
   if notice.dish >= menu.dishes.size { return false }
   recipe = menu.dishes[notice.dish].recipe
-  is_broken = topic is :label(label) and plate_breaks(menu.items, out, recipe, label)
+  is_broken = topic is :label(label)
+    and (plate_breaks(menu.items, out, recipe, label)
+      or note_breaks(menu.items, out, counts, notes, recipe, label))
   (notice.offer is not none) == (can_make(menu.items, out, recipe) and not is_broken)
     and if notice.offer is some(offer) {
-      is_right_offer(menu.items, out, counts, menu.dishes[notice.dish], offer)
+      is_right_offer(menu.items, out, counts, notes, menu.dishes[notice.dish], offer)
     }
 }
 
@@ -147,18 +150,21 @@ pub proof fn notices_follow_recipes(
   revision: Int,
   out: Set<Text>,
   counts: Counts,
+  notes: Notes,
   earlier: Board,
   topic: Topic,
 ) {
   require earlier.offers.size == menu.dishes.size  // Both boards are for the same menu.
 
-  claim if Board.new(menu, revision, out, counts) returns board {
-    every notice in board.snapshot(menu, topic) { follows_recipe(menu, out, counts, topic, notice) }
+  claim if Board.new(menu, revision, out, counts, notes) returns board {
+    every notice in board.snapshot(menu, topic) {
+      follows_recipe(menu, out, counts, notes, topic, notice)
+    }
   }
 
-  claim if Board.new(menu, revision, out, counts) returns board {
+  claim if Board.new(menu, revision, out, counts, notes) returns board {
     every notice in board.news_since(earlier, menu, topic) {
-      follows_recipe(menu, out, counts, topic, notice)
+      follows_recipe(menu, out, counts, notes, topic, notice)
     }
   }
 }

@@ -5,8 +5,9 @@ import server/rules
 import server/saved_state
 import ./menu { Menu }
 import ./name { Name }
-import ./portions { Portions }
+import ./portions { Note, Portions }
 import ./protocol { Refusal }
+import ./sauces { is_right_note }
 import ./state { database, Shortage }
 import ./tokens { Tokens }
 
@@ -85,10 +86,16 @@ pub fn Cook.publish_count(self, menu: Menu, name: Name, portions: Portions) {
       if other != name { state.has_same_stock(old state, other) }
     }
 
+    claim any suited: Note? {
+      is_right_note(old state, menu, name, suited)
+        and state.has_noted(old state, name, portions, suited)
+    }
+
     claim saved_state.Tx.allow_when_full called
 
     tx.allow_when_full()  // A count of 0 is a shortage, and the menu bounds the others too.
-    state.recount(name, portions, Shortage { since: tx.now })
+    suited = sauces.note_for(state, menu, name)
+    state.recount(name, portions, suited, Shortage { since: tx.now })
     if portions == 0 {
       @log_names(edit tx, "out", [name])
     } else {

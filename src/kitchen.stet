@@ -1,30 +1,31 @@
 // Follows the recipes to decide what the kitchen can serve while some items are out.
 import ./menu { Dish, Item, ItemId, items_are_in_order, Menu, Part }
 import ./name { Name }
-import ./portions { Count, Counts }
+import ./portions { Count, Counts, Notes }
 import ./recipe_rules {
   is_smallest_count, item_has, plate_has, can_make, choice_in_use, is_as_usual, is_available,
-  item_breaks, item_has_change, plate_breaks, plate_has_change, plate_is_as_usual,
+  is_ruled_out, item_breaks, item_has_change, note_breaks, plate_breaks, plate_has_change,
+  plate_is_as_usual,
 }
 
 // A part that isn't made with its usual choice. With no substitute, it's a garnish that's left off.
 pub data Change { usual: ItemId, substitute: ItemId? }
 
-// A dish that can be served. It's altered if it has any changes. `left` is how many more can be
-// made just this way, if anything on its plate is counted.
+// A dish that can be served. It's altered if it has any changes, or has lost a label. `left` is how
+// many more can be made just this way, if anything on its plate is counted.
 pub data Offer { labels: List<Name>, changes: List<Change>, left: Count? }
 
 // Each plate of a dish takes one portion of each of the names in `counted`.
 pub data Plate { offer: Offer, counted: Set<Text> }
 
 // Returns an offer for each of the menu's dishes, or none for one that's off.
-pub fn offers(menu: Menu, out: Set<Text>, counts: Counts) -> List<Offer?> {
+pub fn offers(menu: Menu, out: Set<Text>, counts: Counts, notes: Notes) -> List<Offer?> {
   claim result.size == menu.dishes.size
   claim every index, dish in menu.dishes {
-    is_right_offer(menu.items, out, counts, dish, result[index])
+    is_right_offer(menu.items, out, counts, notes, dish, result[index])
   }
 
-  var kitchen = Kitchen(menu, out, counts)
+  var kitchen = Kitchen(menu, out, counts, notes)
   for at in 0..menu.items.size {
     invariant every id in 0..at { kitchen.has_prepared(id) }
 
@@ -35,24 +36,66 @@ pub fn offers(menu: Menu, out: Set<Text>, counts: Counts) -> List<Offer?> {
 }
 
 // How the dish at this position in the menu is made now, or none if it's off.
-pub fn plate(menu: Menu, out: Set<Text>, counts: Counts, dish: Size) -> Plate? {
+pub fn plate(menu: Menu, out: Set<Text>, counts: Counts, notes: Notes, dish: Size) -> Plate? {
   require dish < menu.dishes.size
-  claim is_right_plate(menu.items, out, counts, menu.dishes[dish], result)
+  claim is_right_plate(menu.items, out, counts, notes, menu.dishes[dish], result)
 
-  var kitchen = Kitchen(menu, out, counts)
+  var kitchen = Kitchen(menu, out, counts, notes)
   kitchen.get_ready_for(menu.dishes[dish].recipe)
   kitchen.plate(menu.dishes[dish])
+}
+
+// The menu's labels that the sauce suits as it's made now, or none if it can't be made.
+pub fn labels_suited(
+  menu: Menu,
+  out: Set<Text>,
+  counts: Counts,
+  notes: Notes,
+  sauce: ItemId,
+) -> List<Name>? {
+  require sauce < menu.items.size
+
+  spec recipe = menu.items[sauce].recipe
+  claim (result is not none) == can_make(menu.items, out, recipe)
+  claim if result is some(suited) {
+    has_right_labels(menu.items, out, counts, notes, recipe, menu.labels, suited)
+  }
+
+  var kitchen = Kitchen(menu, out, counts, notes)
+  kitchen.get_ready_for(menu.items[sauce].recipe)
+  whole = try kitchen.follow(menu.items[sauce].recipe)
+  whole.keeps(menu.labels, notes)
+}
+
+// Of the `wanted` labels, `kept` has just those that nothing on the plate breaks, and that were
+// noted for each of its counted sauces.
+pub spec fn has_right_labels(
+  items: [Item],
+  out: Set<Text>,
+  counts: Counts,
+  notes: Notes,
+  recipe: [Part],
+  wanted: [Name],
+  kept: [Name],
+) -> Bool {
+  every label: Name {
+    kept.has(label)
+      == (wanted.has(label)
+        and not plate_breaks(items, out, recipe, label)
+        and not note_breaks(items, out, counts, notes, recipe, label))
+  }
 }
 
 pub spec fn is_right_plate(
   items: [Item],
   out: Set<Text>,
   counts: Counts,
+  notes: Notes,
   dish: Dish,
   plate: Plate?,
 ) -> Bool {
-  made = plate else return is_right_offer(items, out, counts, dish, none)
-  is_right_offer(items, out, counts, dish, made.offer) and every name: Text {
+  made = plate else return is_right_offer(items, out, counts, notes, dish, none)
+  is_right_offer(items, out, counts, notes, dish, made.offer) and every name: Text {
     made.counted.has(name) == (counts.has(name) and plate_has(items, out, dish.recipe, name))
   }
 }
@@ -61,18 +104,17 @@ pub spec fn is_right_offer(
   items: [Item],
   out: Set<Text>,
   counts: Counts,
+  notes: Notes,
   dish: Dish,
   offer: Offer?,
 ) -> Bool {
   // A dish is offered exactly when everything that it requires has an available choice.
   served = offer else return not can_make(items, out, dish.recipe)
 
-  // It then has exactly those of its labels that nothing on its plate breaks.
   can_make(items, out, dish.recipe)
-    and every label: Name {
-      served.labels.has(label)
-        == (dish.labels.has(label) and not plate_breaks(items, out, dish.recipe, label))
-    }
+    and has_right_labels(items, out, counts, notes, dish.recipe, dish.labels, served.labels)
+    // Its labels are the menu's own list unless it has lost one.
+    and (served.labels == dish.labels) == dish.labels.all(label => served.labels.has(label))
     and every change in served.changes {
       is_needed(items, out, change)
         and every label in served.labels { not substitute_breaks(items, change, label) }
@@ -81,7 +123,7 @@ pub spec fn is_right_offer(
     and every change: Change {
       served.changes.has(change) == plate_has_change(items, out, dish.recipe, change)
     }
-    // So it passes for unaltered exactly when nothing that usually goes into it has run out.
+    // So it has no changes exactly when nothing that usually goes into it has run out.
     and served.changes.is_empty() == plate_is_as_usual(items, out, dish.recipe)
     and is_smallest_count(items, out, counts, dish.recipe, served.left)
 }
@@ -98,6 +140,31 @@ pub spec fn substitute_breaks(items: [Item], change: Change, label: Name) -> Boo
 
 // An ingredient, a sauce or a dish as it's made now, counting all that goes into it.
 data Portion { breaks: Set<Name> = Set(), changes: Set<Change> = Set(), counted: Set<Text> = Set() }
+
+// Those of the labels that nothing in it breaks, or broke when it was counted.
+fn Portion.keeps(self, labels: [Name], notes: Notes) -> List<Name> {
+  claim every label: Name {
+    result.has(label)
+      == (labels.has(label)
+        and not @breaks.has(label)
+        and every name in @counted { not is_ruled_out(notes, name, label) })
+  }
+
+  claim (result == labels) == labels.all(label => result.has(label))
+
+  noted = @counted.keys().filter(name => notes.has(name))
+  labels.filter(label => not @breaks.has(label) and noted.all(name => notes[name].has(label)))
+}
+
+fn Portion.smallest_count(self, counts: Counts) -> Count? {
+  proved require every name in @counted { counts.has(name) }
+  claim every name in @counted { result is some(smallest) and smallest <= counts[name] }
+  claim if result is some(smallest) {
+    any name in @counted { counts[name] == smallest }
+  }
+
+  @counted.keys().map(name => counts[name]).min()
+}
 
 spec fn has_right_changes(items: [Item], out: Set<Text>, portion: Portion) -> Bool {
   every change in portion.changes {
@@ -132,6 +199,7 @@ type Kitchen {
   items: [Item],
   out: read Set<Text>,
   counts: read Counts,
+  notes: read Notes,
   is_prepared: List<Bool>,
   portions: List<Portion?>,
 }
@@ -141,11 +209,12 @@ type Kitchen {
     if @is_prepared[id] { is_right_portion(@items, @out, @counts, id, portion) }
   }
 
-fn Kitchen.new(menu: Menu, out: Set<Text>, counts: Counts) -> Kitchen {
+fn Kitchen.new(menu: Menu, out: Set<Text>, counts: Counts, notes: Notes) -> Kitchen {
   Kitchen {
     items: menu.items,
     out,
     counts,
+    notes,
     is_prepared: List.filled(menu.items.size, false),
     portions: List.filled(menu.items.size, none),
   }
@@ -202,13 +271,13 @@ fn Kitchen.prepare(self, id: ItemId) -> Portion? {
 
 fn Kitchen.plate(self, dish: Dish) -> Plate? {
   proved require @is_ready_for(dish.recipe)
-  claim is_right_plate(@items, @out, @counts, dish, result)
+  claim is_right_plate(@items, @out, @counts, @notes, dish, result)
 
   whole = try @follow(dish.recipe)
   offer = Offer {
-    labels: dish.labels.filter(label => not whole.breaks.has(label)),
+    labels: whole.keeps(dish.labels, @notes),
     changes: whole.changes.keys(),
-    left: whole.counted.keys().map(name => @counts[name]).min(),
+    left: whole.smallest_count(@counts),
   }
 
   Plate { offer, counted: whole.counted }

@@ -31,22 +31,25 @@ pub fn current_board(menu: Menu) -> Frozen<Board> {
     result.revision == state.revision
   }
 
-  // A board is only made from the shortages and counts that were saved under its revision.
+  // A board is only made from the shortages, counts and notes that were saved under its revision.
   // State.rules keeps a revision from being used twice, so a cached board is as good as a fresh
   // one.
-  claim before Board.new(for_menu, revision, out, counts) {
+  claim before Board.new(for_menu, revision, out, counts, notes) {
     last saved_state.Database<State>.state(_) returned state
       and identical(for_menu, menu)
       and revision == state.revision
       and every name: Text { out.has(name) == state.is_out(name) }
       and every name: Text { counts.get(name) == state.counts.row(name) }
+      and every name: Text { notes.get(name) == state.notes.row(name) }
   }
 
   state = database.state()
   if Latest.get() is some(cached) and cached.revision == state.revision { return cached }
 
   // This is done outside the port, where a panic would end the whole broker.
-  fresh = Frozen.of(Board(menu, state.revision, state.out_names(), state.counts_by_name()))
+  fresh = Frozen.of(
+    Board(menu, state.revision, state.out_names(), state.counts_by_name(), state.notes_by_name())
+  )
   Latest.put(fresh)
   fresh
 }

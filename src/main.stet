@@ -15,13 +15,14 @@ import ./latest { Latest }
 import ./menu { Menu }
 import ./menu_file { MenuFile }
 import ./orders
+import ./sauces
 import ./state { database, State }
 import ./talk
 import ./tills
 import ./tokens { Tokens }
 
 // The saved data is only changed for a connection that has signed in, as a till for an order or a
-// cancel, and as a cook for anything else.
+// cancel, and as a cook for anything else. The one exception is the notes that a start adds.
 claim before cooks.Cook.publish_shortage inside talk.handle_connection { cooks.sign_in returned _ }
 claim before cooks.Cook.publish_return inside talk.handle_connection { cooks.sign_in returned _ }
 claim before cooks.Cook.publish_count inside talk.handle_connection { cooks.sign_in returned _ }
@@ -34,6 +35,7 @@ claim never uses saved_state.Database.change except [
   cooks.Cook.publish_count,
   tills.Till.place_order,
   tills.Till.cancel_order,
+  sauces.note_older_counts,
 ]
 
 // Client.respond's claims tie each of those changes to the request for it.
@@ -57,7 +59,10 @@ claim never uses orders.cancel except [tills.Till.cancel_order]
 claim before run_listener(_, menu, _) { check_saved_names(menu) returned _ }
 claim never uses listener.serve except [run_listener]
 
-// Every board is made from the saved shortages and counts.
+// No sauce is served before it has a note.
+claim before run_listener(_, menu, _) { sauces.note_older_counts(menu) returned _ }
+
+// Every board is made from the saved shortages, counts and notes.
 claim never uses board.Board.new except [latest.current_board]
 
 data Options is cli.Cli {
@@ -120,6 +125,7 @@ fn main() {
   data: Path = options.data?.path() else "data"
   with saved_state.Store = database.open_in(data), Latest = latest.Cache() {
     check_saved_names(menu)
+    sauces.note_older_counts(menu)
     database.upkeep().run(() => run_listener(options.listen, menu, tokens))
   }
 }

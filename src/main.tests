@@ -1418,20 +1418,21 @@ test "a sauce that's made from a dairy batch is dairy too, even once that batch 
   })
 }
 
-test "whichever comes first, a count that races the oat cream's return is noted as it was saved" {
+// The shortage also ends any count of the sauce, so a count that's left was saved after it.
+test "a count that's saved just after the oat cream's shortage is of a dairy batch" {
   with_till(() => {
-    publish("OUT oat-cream")
     sign_in("bo", bo_token)
-    since = scenarios.checkpoint()
     _ = simulate(
       only: [],
-      () => tasks.all(() => publish("COUNT green-cream 4"), () => send("bo", "BACK oat-cream")),
+      () => tasks.all(
+        () => send("bo", "OUT oat-cream green-cream"),
+        () => publish("COUNT green-cream 4"),
+      ),
     )
 
-    first = since.log_lines().first_where(line => line.contains(" says ")) else panic("no report")
-    is_dairy = first.contains("green-cream")
-    expect order("a1 green-pasta 1 vegan")
-      == if is_dairy { ["ERR not vegan"] } else { taken("a1", "vegan,vegetarian") }
+    publish("BACK oat-cream")
+    outcome = (counts(), order("a1 green-pasta 1 vegan"))
+    expect outcome == (["LEFT green-cream 4"], ["ERR not vegan"]) or outcome == ([], ["ERR off"])
   })
 }
 

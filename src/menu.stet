@@ -11,6 +11,8 @@ pub data Part { choices: List<ItemId>, is_garnish: Bool } where choices.size > 0
 // Something that can run out. An ingredient has no recipe, and a sauce breaks no labels of its own.
 pub data Item { name: Name, breaks: List<Name>, recipe: List<Part> }
 
+pub fn Item.is_sauce(self) -> Bool { not @recipe.is_empty() }
+
 // `labels` are the ones that it's offered under while its plate keeps to them.
 pub data Dish { name: Name, section: Name, labels: List<Name>, recipe: List<Part> }
 

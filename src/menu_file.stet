@@ -125,7 +125,7 @@ pub fn MenuFile.to_menu(self) -> Menu {
 fn check_usual_recipes(menu: Menu) {
   claim succeeds == keeps_labels_as_usual(menu)
 
-  for index, offer in kitchen.offers(menu, Set(), Map()) {
+  for index, offer in kitchen.offers(menu, Set(), Map(), Map()) {
     dish = menu.dishes[index]
     usual = offer else panic("with nothing out, every dish can be made")
     if dish.labels.first_where(label => not usual.labels.has(label)) is some(label) {

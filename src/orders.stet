@@ -3,7 +3,7 @@ import ./kitchen { is_right_offer, is_right_plate, Offer, Plate }
 import ./menu { Menu }
 import ./name { Name }
 import ./order_rules { can_be_served, has_taken, is_receipt_for }
-import ./portions { Counts }
+import ./portions { Counts, Notes }
 import ./protocol { is_taken_line, Order, Refusal }
 import ./recipe_rules { plate_has }
 import ./state { Receipt, Shortage, State }
@@ -15,6 +15,7 @@ pub fn place(edit state: State, menu: Menu, till: Text, order: Order, now: Momen
   spec earlier = (old state).orders.row((till, order.id))
   spec out = (old state).out_names()
   spec counts = (old state).counts_by_name()
+  spec notes = (old state).notes_by_name()
   spec named = menu.dishes.first_where(dish => dish.name == order.dish)
 
   // A refusal or a repeat changes nothing, and a repeat gets the first reply.
@@ -31,7 +32,7 @@ pub fn place(edit state: State, menu: Menu, till: Text, order: Order, now: Momen
 
   // A new order is taken exactly when it can be served, and then it takes just its own portions.
   claim if earlier is none {
-    succeeds == (named is some(dish) and can_be_served(menu, out, counts, dish, order))
+    succeeds == (named is some(dish) and can_be_served(menu, out, counts, notes, dish, order))
   }
 
   claim if earlier is none and succeeds and named is some(dish) {
@@ -52,7 +53,7 @@ pub fn place(edit state: State, menu: Menu, till: Text, order: Order, now: Momen
   // Its reply says how the dish was made before that.
   claim if earlier is none and succeeds and named is some(dish) {
     any offer: Offer {
-      is_right_offer(menu.items, out, counts, dish, offer)
+      is_right_offer(menu.items, out, counts, notes, dish, offer)
         and is_taken_line(menu, order.id, offer, result.reply)
     }
   }
@@ -66,11 +67,13 @@ pub fn place(edit state: State, menu: Menu, till: Text, order: Order, now: Momen
     }
   }
 
+  claim identical(state.notes, (old state).notes)
+
   if first_reply(state, till, order) is some(reply) {
     return Confirmation { reply, sold_out: Set() }
   }
 
-  plate = plate_for(menu, state.out_names(), state.counts_by_name(), order)
+  plate = plate_for(menu, state.out_names(), state.counts_by_name(), state.notes_by_name(), order)
   batches = state.take_portions(plate.counted, order.plates, Shortage { since: now })
   reply = protocol.taken_line(menu, order.id, plate.offer)
   receipt = Receipt {
@@ -141,6 +144,8 @@ pub fn cancel(edit state: State, till: Text, id: Name) -> Cancellation {
     }
   }
 
+  claim identical(state.notes, (old state).notes)
+
   order = state.orders.get((till, id)) else fail Refusal.missing(id)
   if order.is_cancelled { return Cancellation {} }
   state.mark_cancelled((till, id))
@@ -150,11 +155,11 @@ pub fn cancel(edit state: State, till: Text, id: Name) -> Cancellation {
 }
 
 // How each of the order's plates is to be made. It fails with the first reason to refuse the order.
-fn plate_for(menu: Menu, out: Set<Text>, counts: Counts, order: Order) -> Plate {
+fn plate_for(menu: Menu, out: Set<Text>, counts: Counts, notes: Notes, order: Order) -> Plate {
   spec named = menu.dishes.first_where(each => each.name == order.dish)
-  claim succeeds == (named is some(found) and can_be_served(menu, out, counts, found, order))
+  claim succeeds == (named is some(found) and can_be_served(menu, out, counts, notes, found, order))
   claim if succeeds and named is some(found) {
-    is_right_plate(menu.items, out, counts, found, result)
+    is_right_plate(menu.items, out, counts, notes, found, result)
   }
 
   dish =
@@ -163,7 +168,7 @@ fn plate_for(menu: Menu, out: Set<Text>, counts: Counts, order: Order) -> Plate 
     fail Refusal.missing(label)
   }
 
-  plate = kitchen.plate(menu, out, counts, dish) else fail Refusal.off
+  plate = kitchen.plate(menu, out, counts, notes, dish) else fail Refusal.off
   if order.labels.first_where(label => not plate.offer.labels.has(label)) is some(label) {
     fail Refusal.lacks(label)
   }

@@ -110,14 +110,18 @@ pub fn notice_line(menu: Menu, topic: Topic, notice: Notice) -> Text {
 
   // An altered dish is never sent as AVAILABLE, and one that's off is never sent as anything else.
   claim result.starts_with("AVAILABLE")
-    == (notice.offer is some(offer) and offer.changes.is_empty())
+    == (notice.offer is some(offer) and is_unaltered(menu, notice.dish, offer))
   claim result.starts_with("OFF") == (notice.offer is none)
 
-  subject = "{topic_word(topic)} {menu.dishes[notice.dish].name}"
+  dish = menu.dishes[notice.dish]
+  subject = "{topic_word(topic)} {dish.name}"
   offer = notice.offer else return "OFF {subject}\n"
   labels = offer.labels.join(",")
   left = if offer.left is some(count) { " left={count}" } else { "" }
-  if offer.changes.is_empty() { return "AVAILABLE {subject} labels={labels}{left}\n" }
+  if offer.changes.is_empty() and offer.labels == dish.labels {
+    return "AVAILABLE {subject} labels={labels}{left}\n"
+  }
+
   "ALTERED {subject} labels={labels} {change_lists(menu, offer.changes)}{left}\n"
 }
 
@@ -177,10 +181,17 @@ pub spec fn is_line_for(menu: Menu, topic: Topic, notice: Notice, line: [u8]) ->
     none => "\n"
   }
 
-  if offer.changes.is_empty() { return line == "AVAILABLE {subject} labels={labels}{ending}" }
+  if is_unaltered(menu, notice.dish, offer) {
+    return line == "AVAILABLE {subject} labels={labels}{ending}"
+  }
+
   swapped = swapped_words(menu, offer.changes).join(",")
   without = without_words(menu, offer.changes).join(",")
   line == "ALTERED {subject} labels={labels} swapped={swapped} without={without}{ending}"
+}
+
+spec fn is_unaltered(menu: Menu, dish: Size, offer: Offer) -> Bool {
+  dish < menu.dishes.size and offer.changes.is_empty() and offer.labels == menu.dishes[dish].labels
 }
 
 pub spec fn is_taken_line(menu: Menu, id: Name, offer: Offer, line: [u8]) -> Bool {

@@ -18,10 +18,10 @@ test "a notice's lists have commas, and keep the order of the changes" {
     == "ALTERED section:mains risotto labels=vegan,nut-free swapped=basil:rocket,pine-nuts:sunflower-seeds without=lemon,tomato\n"
 }
 
-test "a dish with no labels left has an empty list of them" {
+test "a dish with no labels left is altered, and has an empty list of them" {
   offer = Offer { labels: [], changes: [], left: none }
   expect notice_line(sample_menu(), :section("desserts"), Notice { dish: 3, offer })
-    == "AVAILABLE section:desserts sorbet labels=\n"
+    == "ALTERED section:desserts sorbet labels= swapped= without=\n"
 }
 
 test "a line that's empty or isn't text is no command" {

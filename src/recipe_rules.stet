@@ -4,7 +4,7 @@
 import ./kitchen { Change }
 import ./menu { Item, Part }
 import ./name { Name }
-import ./portions { Count, Counts }
+import ./portions { Count, Counts, Notes }
 
 // An item is available if it hasn't run out, and each required part has an available choice.
 pub spec fn is_available(items: [Item], out: Set<Text>, id: Int) -> Bool {
@@ -106,6 +106,37 @@ pub spec fn item_has(items: [Item], out: Set<Text>, id: Int, name: Text) -> Bool
 pub spec fn plate_has(items: [Item], out: Set<Text>, recipe: [Part], name: Text) -> Bool {
   any part in recipe {
     choice_in_use(items, out, part) is some(choice) and item_has(items, out, choice, name)
+  }
+}
+
+// Whether something on the plate is counted, and didn't suit the label when it was.
+pub spec fn note_breaks(
+  items: [Item],
+  out: Set<Text>,
+  counts: Counts,
+  notes: Notes,
+  recipe: [Part],
+  label: Name,
+) -> Bool {
+  any name: Text {
+    counts.has(name) and plate_has(items, out, recipe, name) and is_ruled_out(notes, name, label)
+  }
+}
+
+pub spec fn is_ruled_out(notes: Notes, name: Text, label: Name) -> Bool {
+  notes.get(name) is some(note) and not note.has(label)
+}
+
+// Whether the item suits the label however it's made, even from sauces that were counted earlier.
+pub spec fn all_choices_suit(items: [Item], notes: Notes, id: Int, label: Name) -> Bool {
+  decreases id
+
+  0 <= id < items.size and not items[id].breaks.has(label) and every part in items[id].recipe {
+    every choice in part.choices {
+      choice < id
+        and all_choices_suit(items, notes, choice, label)
+        and not is_ruled_out(notes, items[choice].name, label)
+    }
   }
 }
 

@@ -3,7 +3,7 @@ import server/saved_state
 import server/store
 import ./menu { Menu }
 import ./name { Name }
-import ./portions { Count, Counts, Plates, Portions }
+import ./portions { Count, Counts, Note, Notes, Plates, Portions }
 
 pub data Shortage { since: Moment }
 
@@ -42,19 +42,20 @@ pub OrderIndexes is store.Indexes<OrderKey, Numbered> {
 pub type State {
   pub readonly shortages: store.Table<Text, Shortage> = store.Table(),
   pub readonly counts: store.Table<Text, Count> = store.Table(),
-  pub readonly revision: Int = 0,  // This goes up whenever the shortages or the counts change.
+  pub readonly revision: Int = 0,  // This goes up whenever the shortages, counts or notes change.
   pub readonly orders: store.Table<OrderKey, Numbered, store.InMemory, OrderIndexes> =
     store.Table(),
   pub readonly orders_taken: Int = 0,
   pub readonly batches: store.Table<Text, Batch> = store.Table(),
   pub readonly last_batch: Batch = 0,
+  pub readonly notes: store.Table<Text, Note> = store.Table(),
 }
 
 pub State is store.Tables
 
 pub State is saved_state.Stored {
   // Screens and the shared board look only at the revision to tell whether they're up to date, so
-  // one revision must never stand for two sets of shortages or counts.
+  // one revision must never stand for two sets of shortages, counts or notes.
   fn rules(before: State, after: State, edit tx: saved_state.Tx) {
     kept_order = tx.keeps_rule("the revision never goes down", after.revision >= before.revision)
     proved require kept_order
@@ -73,12 +74,29 @@ pub State is saved_state.Stored {
     )
     proved require kept_count_rise
 
+    has_same_notes = after.notes.all_changes(before.notes, (_, _, _) => false)
+    kept_note_rise = tx.keeps_rule(
+      "the revision rises when the notes change",
+      has_same_notes or after.revision > before.revision,
+    )
+    proved require kept_note_rise
+
     kept_apart = tx.keeps_rule(
       "nothing is both out and counted",
       after.counts.all_changes(before.counts, (name, _, _) => not after.has_both(name))
         and after.shortages.all_changes(before.shortages, (name, _, _) => not after.has_both(name)),
     )
     proved require kept_apart
+
+    kept_notes = tx.keeps_rule(
+      "portions that stay counted never gain a label",
+      after.notes.all_changes(before.notes, (name, earlier, later) => {
+        note = earlier else return true
+        if not (before.counts.has(name) and after.counts.has(name)) { return true }
+        later is some(kept) and note.has_all(kept)
+      }),
+    )
+    proved require kept_notes
 
     kept_orders = tx.keeps_rule(
       "an order is kept until 10,000 more are taken, and can only be cancelled",
@@ -124,6 +142,12 @@ pub fn State.counts_by_name(self) -> Counts {
   @counts.all().to_map()
 }
 
+pub fn State.notes_by_name(self) -> Notes {
+  claim every name: Text { result.get(name) == @notes.row(name) }
+
+  @notes.all().to_map()
+}
+
 pub fn State.run_out(edit self, names: [Name], shortage: Shortage) {
   claim every name in names { @is_out(name) }
   claim every other: Text {
@@ -136,6 +160,7 @@ pub fn State.run_out(edit self, names: [Name], shortage: Shortage) {
 
   for name in names {
     @batches.remove(name)
+    @end_note(name)
     @mark_out(name, shortage)
   }
 }
@@ -158,6 +183,7 @@ pub fn State.bring_back(edit self, names: [Name]) {
 
   for name in names {
     @batches.remove(name)
+    @end_note(name)
     @end_count(name)
     if not @shortages.has(name) { continue }
     @shortages.remove(name)
@@ -171,13 +197,33 @@ fn State.end_count(edit self, name: Text) {
   @revision += 1
 }
 
-// Replaces any earlier count or shortage with what a cook has counted.
-pub fn State.recount(edit self, name: Text, portions: Portions, shortage: Shortage) {
+fn State.end_note(edit self, name: Text) {
+  if not @notes.has(name) { return }
+  @notes.remove(name)
+  @revision += 1
+}
+
+// Notes these labels, apart from any that the name's note already lacks.
+pub fn State.limit_note(edit self, name: Text, suited: Note) {
+  @notes.put(
+    name,
+    if @notes.get(name) is some(earlier) { suited.intersection(earlier) } else { suited },
+  )
+  @revision += 1
+}
+
+// Replaces any earlier count or shortage with what a cook has counted. For a sauce, `suited` has
+// the labels that it suits now.
+pub fn State.recount(edit self, name: Text, portions: Portions, suited: Note?, shortage: Shortage) {
   claim @has_portions(name, portions) and @batches.row(name) is none
+  claim @has_noted(old self, name, portions, suited)
   claim every other: Text {
     if other != name { @has_same_stock(old self, other) }
   }
 
+  // Portions that were left may be among those that are counted now, so their note still applies.
+  if portions == 0 or not @counts.has(name) { @end_note(name) }
+  if portions > 0 and suited is some(labels) { @limit_note(name, labels) }
   @batches.remove(name)
   @set_portions(name, portions, shortage)
 }
@@ -333,16 +379,39 @@ pub spec fn State.has_same_stock(self, earlier: State, name: Text) -> Bool {
   @shortages.row(name) == earlier.shortages.row(name)
     and @counts.row(name) == earlier.counts.row(name)
     and @batches.row(name) == earlier.batches.row(name)
+    and @notes.row(name) == earlier.notes.row(name)
 }
 
-// Whether these names have no counts or batches, and the others have the ones that they had.
+// After a count, the name's note allows just the labels that it suits now, and that any portions
+// left from before were allowed. A count of 0 leaves no note.
+pub spec fn State.has_noted(
+  self,
+  earlier: State,
+  name: Text,
+  portions: Int,
+  suited: Note?,
+) -> Bool {
+  if portions == 0 { return @notes.row(name) is none }
+  every label: Name {
+    @allows(name, label)
+      == (suited?.has(label) != false
+        and if earlier.is_counted(name) { earlier.allows(name, label) })
+  }
+}
+
+pub spec fn State.allows(self, name: Text, label: Name) -> Bool {
+  if @notes.row(name) is some(note) { note.has(label) }
+}
+
+// Whether these names have no counts, batches or notes, and the others have the ones that they had.
 pub spec fn State.has_ended_counts(self, earlier: State, names: [Name]) -> Bool {
   every name: Text {
     if names.any(each => each == name) {
-      not @is_counted(name) and @batches.row(name) is none
+      not @is_counted(name) and @batches.row(name) is none and @notes.row(name) is none
     } else {
       @counts.row(name) == earlier.counts.row(name)
         and @batches.row(name) == earlier.batches.row(name)
+        and @notes.row(name) == earlier.notes.row(name)
     }
   }
 }

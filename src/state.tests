@@ -33,7 +33,7 @@ test "the rules refuse a change that the screens would miss" {
 
 test "the rules allow a count, even in place of a shortage" {
   (name, portions) = (each("basil", "lemon"), each(0, 3))
-  expect broken_rule((edit state) => state.recount(name, portions, report)) is none
+  expect broken_rule((edit state) => state.recount(name, portions, none, report)) is none
 }
 
 test "the rules refuse a count that the screens would miss, or one of something that's out" {
@@ -43,6 +43,23 @@ test "the rules refuse a count that the screens would miss, or one of something 
     state.counts.put("basil", 3)
     state.revision += 1
   }) == "nothing is both out and counted"
+}
+
+test "the rules refuse a note that the screens would miss" {
+  expect broken_rule((edit state) => state.limit_note("pesto", Set())) is none
+  expect broken_rule((edit state) => state.notes.put("pesto", Set()))
+    == "the revision rises when the notes change"
+}
+
+test "the rules refuse to give a counted sauce a label that its note lacks" {
+  var before = State {}
+  before.recount("pesto", 3, Set.of(["vegan"]), report)
+  var after = copy before, tx = fake_tx("", Moment.epoch())
+  after.end_note("pesto")
+  if each(false, true) { after.limit_note("pesto", Set.of(["vegan", "nut-free"])) }
+  run_rules(before, after, edit tx)
+  expect tx.broken_rule.map(failure => "{failure.text()}")
+    == "portions that stay counted never gain a label"
 }
 
 const must_keep = "an order is kept until 10,000 more are taken, and can only be cancelled"
