@@ -1,66 +1,17 @@
 #!/usr/bin/env python3
 """200 tills race for the last portions of the largest menu, while a cook publishes, and cancel."""
 import concurrent.futures
-import json
-import os
-import socket
-import subprocess
 import time
 
-PORT = int(os.environ["PORT"])
-COOK, TILL = os.urandom(16).hex(), os.urandom(16).hex()
+from largest import COOK, DISHES, FIRST_PARTS, KEPT_LABELS, SAUCES, SUBSTITUTES, TILL
+from largest import Client, broker, cook_with_usuals_out, pairs, write_menu
+
 TILL_COUNT, ORDERS_EACH, PORTIONS = 200, 3, 400
 
 
-def names(kind, count):
-    return [f"{kind}-{number}-".ljust(40, "x") for number in range(count)]
-
-
-LABELS, USUALS, SUBSTITUTES = names("label", 32), names("usual", 2500), names("substitute", 2500)
-SAUCES, DISHES = names("sauce", 1000), names("dish", 1000)
-KEPT_LABELS = LABELS[:16]  # The substitutes break the others.
-
-
-def pairs(dish):
-    """The usual choice and the substitute for each part of this dish's sauce."""
-    return [(USUALS[at % 2500], SUBSTITUTES[at % 2500]) for at in range(dish * 2, dish * 2 + 249)]
-
-
-def write_menu():
-    menu = {
-        "labels": LABELS,
-        "ingredients": {name: LABELS for name in USUALS} | {name: KEPT_LABELS for name in SUBSTITUTES},
-        "sauces": [{"name": name, "needs": pairs(dish)} for dish, name in enumerate(SAUCES)],
-        "dishes": [
-            {"name": name, "section": name, "labels": LABELS, "needs": [[SAUCES[dish]]]}
-            for dish, name in enumerate(DISHES)
-        ],
-    }
-    with open("menu.json", "w") as file:
-        json.dump(menu, file)
-
-
-class Client:
-    def __init__(self, first_request):
-        self.socket = socket.create_connection(("127.0.0.1", PORT), timeout=120)
-        self.lines = self.socket.makefile()
-        assert self.ask(first_request)[-1] == "OK"
-
-    def ask(self, request):
-        """Returns the lines up to the request's OK or ERR."""
-        self.socket.sendall(f"{request}\n".encode())
-        lines = []
-        while not lines or not lines[-1].startswith(("OK", "ERR")):
-            lines.append(self.lines.readline().rstrip("\n"))
-            assert lines[-1], "the broker closed the connection"
-        return lines
-
-
 def order_all(number, till):
-    """Each order has as many labels as fit in its line."""
-    labels = " ".join((KEPT_LABELS * 7)[:98])
     ids = [f"a{number}-{at}" for at in range(ORDERS_EACH)]
-    return [(id, till.ask(f"ORDER {id} {DISHES[0]} 1 {labels}")) for id in ids]
+    return [(id, till.order(id)) for id in ids]
 
 
 def cancel_all(number, till):
@@ -85,13 +36,12 @@ def race_cancels(tills, taken_ids):
 
 def cancel_largest_order(cook, till):
     """It has 99 plates, and takes the last of all of its dish's 250 parts."""
-    parts = [SAUCES[0]] + SUBSTITUTES[:249]
-    counters = [Client(f"COOK {COOK}") for _ in parts]  # Counts that arrive together share a board.
-    for counter, name in zip(counters, parts):
+    counters = [Client(f"COOK {COOK}") for _ in FIRST_PARTS]  # Counts that arrive together share a board.
+    for counter, name in zip(counters, FIRST_PARTS):
         counter.socket.sendall(f"COUNT {name} 99\n".encode())
     assert all(counter.lines.readline() == "OK\n" for counter in counters)
 
-    id, left = "x" * 40, [f"LEFT {name} 99" for name in sorted(parts)] + ["OK"]
+    id, left = "x" * 40, [f"LEFT {name} 99" for name in sorted(FIRST_PARTS)] + ["OK"]
     assert till.ask(f"ORDER {id} {DISHES[0]} 99")[-1] == "OK"
     assert cook.ask("COUNTS") == ["OK"]
     assert till.ask(f"CANCEL {id}") == left
@@ -99,9 +49,7 @@ def cancel_largest_order(cook, till):
 
 
 def exercise():
-    cook = Client(f"COOK {COOK}")
-    for at in range(0, len(USUALS), 99):
-        assert cook.ask("OUT " + " ".join(USUALS[at : at + 99])) == ["OK"]
+    cook = cook_with_usuals_out()
     counts = {name: 9999 for name in SUBSTITUTES[:249:10]} | {SAUCES[0]: PORTIONS}
     for name, portions in counts.items():
         assert cook.ask(f"COUNT {name} {portions}") == ["OK"]
@@ -131,15 +79,5 @@ def exercise():
 
 
 write_menu()
-server = subprocess.Popen(
-    [os.environ["PROGRAM"], "--listen", f"127.0.0.1:{PORT}", "--menu", "menu.json"],
-    env={**os.environ, "COOKS": f"ann:{COOK}", "TILLS": f"web:{TILL}"},
-    stdout=subprocess.PIPE,
-)
-try:
-    assert server.stdout.readline().startswith(b"listening on ")
+with broker():
     exercise()
-    server.terminate()
-    assert server.wait(30) == 0
-finally:
-    server.kill()
