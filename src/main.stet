@@ -15,6 +15,7 @@ import ./latest { Latest }
 import ./menu { Menu }
 import ./menu_file { MenuFile }
 import ./orders
+import ./protocol
 import ./sauces
 import ./state { database, State }
 import ./talk
@@ -64,6 +65,12 @@ claim before run_listener(_, menu, _) { sauces.note_older_counts(menu) returned 
 
 // Every board is made from the saved shortages, counts and notes.
 claim never uses board.Board.new except [latest.current_board]
+
+// A board takes megabytes on a large menu, so a connection only makes or keeps one once it has
+// asked to subscribe. Otherwise every till in a rush would keep its own.
+claim before latest.current_board inside talk.handle_connection {
+  protocol.parse returned :subscribe(_)
+}
 
 data Options is cli.Cli {
   listen: net.Address,  // where cooks, tills and screens connect
