@@ -802,6 +802,20 @@ test "a topic is heard once however often it's asked for, and not after UNSUB" {
   })
 }
 
+test "a screen that has dropped its last topic can subscribe again, and is a stranger until then" {
+  with_server(() => {
+    for screen in ["screen", "idle"] {
+      subscribe(screen, "section:desserts")
+      expect send(screen, "UNSUB section:desserts\nUNSUB section:desserts") == ["OK", "OK"]
+    }
+
+    publish("OUT lemon")
+    expect send("screen", "SUB section:desserts") == ["OFF section:desserts sorbet", "OK"]
+    wait(2m)
+    expect write_bytes("idle", "", 1s).is_closed() and send("screen", "PING") == ["OK"]
+  })
+}
+
 test "a topic has to be on the menu" {
   with_server(() => {
     expect send("screen", "SUB label:mains") == ["ERR missing label:mains"]
@@ -1824,6 +1838,7 @@ test "on a large menu, a till that stops reading after its order is saved is sti
     restart_with_menu(large_menu())
     restart_till()
     subscribe("web", "section:mains")
+    subscribe("screen", "section:desserts")  // Boards are only made for a screen that's listening.
 
     since = scenarios.checkpoint()
     publish("COUNT rice 9")

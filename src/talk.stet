@@ -31,8 +31,9 @@ pub fn options() -> listener.Options {
   }
 }
 
-// What a client has set up on its connection. One that has signed in may subscribe too.
-type Client { screen: Screen, cook: Cook? = none, till: Till? = none }
+// What a client has set up on its connection. One that has signed in may subscribe too. It has
+// a screen only while it's subscribed to something.
+type Client { screen: Screen? = none, cook: Cook? = none, till: Till? = none }
 
 pub fn handle_connection(edit connection: listener.Connection, menu: Menu, tokens: Tokens) {
   with Backlog = backlog.Mark() {
@@ -44,7 +45,7 @@ pub fn handle_connection(edit connection: listener.Connection, menu: Menu, token
 }
 
 fn answer_requests(edit connection: listener.Connection, menu: Menu, tokens: Tokens) {
-  var client = Client { screen: Screen(menu) }
+  var client = Client {}
   loop {
     line = client.wait_for_line(edit connection, menu)
     reply = client.respond(edit connection, menu, tokens, protocol.parse(line)) catch e {
@@ -62,7 +63,7 @@ fn answer_requests(edit connection: listener.Connection, menu: Menu, tokens: Tok
     Backlog.resume()
 
     // A client that has a reply has also heard of all that was confirmed before its request.
-    client.screen.catch_up(edit connection, menu)
+    if edit client.screen is some(screen) { screen.catch_up(edit connection, menu) }
     connection.send(reply)
   }
 }
@@ -70,23 +71,29 @@ fn answer_requests(edit connection: listener.Connection, menu: Menu, tokens: Tok
 // Sends the screen its notices until a request arrives.
 fn Client.wait_for_line(edit self, edit connection: listener.Connection, menu: Menu) -> List<u8> {
   // A screen, a cook or a till may be silent all evening. TCP keepalive drops one that has died.
-  may_be_silent = @screen.is_subscribed() or @cook is not none or @till is not none
+  may_be_silent = @screen is not none or @cook is not none or @till is not none
   connection.idle_timeout = if may_be_silent { forever } else { base_options.idle_timeout }
   loop {
     // With nothing left to write, it can't get stuck until a line or a change wakes it.
     connection.flush()
     Backlog.pause()
-    known = @screen.revision()
+    connection.mark_idle()  // A shutdown doesn't wait for a connection that is between requests.
+    edit screen = @screen else {
+      line = connection.read_line(max_line_size)
+      Backlog.resume()
+      return line
+    }
+
+    known = screen.revision()
     news = database.watch(state => state.revision != known) catch e {
       Log.line("can't watch the shortages: {e}")
       fail listener.EndReason.aborted
     }
 
-    connection.mark_idle()  // A shutdown doesn't wait for a connection that is between requests.
     received = connection.read_line_or(max_line_size, news.key, () => news.is_due())
     Backlog.resume()
     if received is some(line) { return line }
-    @screen.catch_up(edit connection, menu)
+    screen.catch_up(edit connection, menu)
   }
 }
 
@@ -127,11 +134,14 @@ fn Client.respond(
     :counts => return list_counts(database.state().counts_by_name()) + "OK\n"
     :subscribe(topic) => {
       check_topic(menu, topic)
-      @screen.subscribe(edit connection, menu, topic)
+      var screen = @screen.take() else Screen(menu)
+      screen.subscribe(edit connection, menu, topic)
+      @screen = screen
     }
     :unsubscribe(topic) => {
       check_topic(menu, topic)
-      @screen.unsubscribe(topic)
+      if edit @screen is some(screen) { screen.unsubscribe(topic) }
+      if @screen?.is_subscribed() == false { @screen = none }
     }
     :ping => {}
   }
