@@ -1850,6 +1850,24 @@ test "on a large menu, a till that stops reading after its order is saved is sti
   })
 }
 
+test "on a large menu, no run of orders closes a screen that's partway through its dishes" {
+  portions = each(1, 9_999)  // With one, every order and cancel turns all the mains off or on.
+  with_till(() => {
+    restart_with_menu(large_menu())
+    restart_till()
+    publish("COUNT rice {portions}")
+    subscribe("screen", "section:desserts")
+    _ = write_bytes("slow", "SUB section:mains\n", 0s)
+    for at in 0..40 {
+      expect order("a{at} main-0 1").last() == "OK"
+      if portions == 1 or at % 2 == 0 { expect cancel("a{at}").last() == "OK" }
+    }
+
+    expect display(receive("slow")) == fresh_display("SUB section:mains")
+    expect send("slow", "PING") == ["OK"]
+  })
+}
+
 // ## Failures
 
 test "confirmed shortages and returns survive a power cut" {

@@ -1,6 +1,6 @@
 #!/usr/bin/env python3
 """Whoever is connected during a rush on the largest menu, a small memory serves them all."""
-from largest import COOK, FIRST_PARTS, TILL, Client, broker, cook_with_usuals_out, rush, write_menu
+from largest import COOK, DISHES, FIRST_PARTS, TILL, Client, broker, cook_with_usuals_out, rush, write_menu
 
 write_menu()
 with broker("300M"):
@@ -9,10 +9,12 @@ with broker("300M"):
 
     # Each of these arrives after a different order, and then says nothing.
     bystanders = []
-    for at, request in enumerate([f"COOK {COOK}", f"TILL {TILL}"] * 30):
+    for at, request in enumerate([f"COOK {COOK}", f"TILL {TILL}", f"SUB section:{DISHES[0]}"] * 20):
         assert till.order(f"a{at}")[-1] == "OK"
         bystanders.append(Client(request))
 
     tills = [Client(f"TILL {TILL}") for _ in range(600)]
+    for each in tills[::3]:
+        assert each.ask(f"SUB section:{DISHES[0]}")[-1] == "OK"
     assert set(rush(cook, tills, seconds=10, most_orders=1500)) == {"OK"}
     assert all(client.ask("PING")[-1] == "OK" for client in bystanders)

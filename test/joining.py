@@ -3,8 +3,10 @@
 import concurrent.futures
 import contextlib
 import threading
+import time
 
-from largest import DISHES, LABELS, SAUCES, TILL, Client, broker, cook_with_usuals_out, write_menu
+from largest import DISHES, FIRST_PARTS, LABELS, SAUCES, TILL
+from largest import Client, broker, cook_with_usuals_out, write_menu
 
 TOPIC = f"label:{LABELS[0]}"
 
@@ -53,6 +55,32 @@ def join_at_full_speed(cook):
         assert display(screen.first_reply + news)[DISHES[0]].endswith(f" left={left}")
 
 
+def join_slowly(cook):
+    """Every order and cancel changes 250 dishes, and the cook's shortage has to get through."""
+
+    def sell_out(till, id):
+        assert till.ask(f"ORDER {id} {DISHES[0]} 1")[-1] == "OK"
+        assert till.ask(f"CANCEL {id}")[-1] == "OK"
+
+    def read_until_off(screen):
+        screen.socket.sendall(f"SUB {TOPIC}\n".encode())
+        for at, line in enumerate(screen.lines):
+            if line == f"OFF {TOPIC} {DISHES[500]}\n":
+                return True
+            if at % 100 == 0:
+                time.sleep(0.5)
+
+    cook.count(FIRST_PARTS, 1)
+    with tills_running(1, sell_out), concurrent.futures.ThreadPoolExecutor(12) as pool:
+        screens, heard = [Client("PING") for _ in range(12)], []
+        for screen in screens:
+            heard.append(pool.submit(read_until_off, screen))
+            time.sleep(0.3)
+        assert cook.ask(f"OUT {SAUCES[500]}") == ["OK"]
+        assert all(each.result() for each in heard)
+
+
 write_menu()
-with broker("600M"):
-    join_at_full_speed(cook_with_usuals_out())
+for exercise in [join_at_full_speed, join_slowly]:
+    with broker("600M"):
+        exercise(cook_with_usuals_out())
