@@ -56,10 +56,9 @@ None.
 - A cancel gives back what the order took, even if the recipe has changed or the dish has left the menu.
 - A second `TILL` on a connection replaces the first, as a second `COOK` does.
 - A screen that falls behind skips to the latest menu, so it may never hear of a brief shortage.
-- A client that reads nothing for a minute while it has lines waiting is closed. So is one that's still
-  being sent one reply or one change's notices when later changes have used 64 MB for boards. That
-  takes about eight changes on the largest menu, and hundreds on a real one. Time spent waiting
-  for a request, or for one to be saved, doesn't count.
+- A client that reads nothing for a minute while it has lines waiting is closed. If such clients
+  together keep more than 64 MB of replies and of dishes as they used to be, those that have been stuck
+  the longest are closed sooner. A dish counts once for each way of making it, whatever its number left.
 - A label's screen isn't told why a dish is off, and hears no more of it until it can be offered there.
 - A dish that's in two of a connection's topics gets a notice for each.
 - An ingredient or a sauce that no recipe uses is still on the menu, so it can be out. A dish with the

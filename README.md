@@ -345,6 +345,8 @@ is reasoned and tested, and not proved.
 - A refused start with all of the largest menu's 6,000 ingredients and sauces out, or counted
   (test/refused.py).
 - Slow screens, and ones that subscribe while cooks publish.
+- That fast and slow screens get all of the largest menu, and stay up to date, while tills order without
+  a pause, even if each order sells out 250 dishes (test/joining.py).
 - Orders and cancels that race each other, their own retries and a cook, and retries after a crash or
   a disk fault.
 - Data that was saved by the last builds without `CANCEL` and without notes (test/before_cancels and
@@ -352,6 +354,7 @@ is reasoned and tested, and not proved.
 - That 200 tills take just the counted portions of the largest menu, while a cook publishes, and that
   nobody is closed for waiting (test/rush.py). Their 600 orders took from 3 to 14 seconds. They then
   race 600 cancels, in about four, and one cancels an order that took 250 counted names.
+- That 600 tills in a rush, and 60 other clients, are all served in 300 MB (test/crowd.py).
 - That 200 clients that stop reading don't stop a cook, with a large menu and 300 MB (test/stalled.py).
 - That what got `OK` survives a crash or a power cut, and that a cook can still publish when other
   files have filled the disk. Publishing when memory is short isn't tested.

@@ -1,33 +1,73 @@
-// A connection that's stuck in a write keeps an old board in memory, and each could keep a
-// different one. So it's closed once too many newer boards have been made.
-import ./latest { board_made, Latest }
+// The writes that are waiting for their clients to read. Each keeps its bytes in memory, and a
+// screen's keeps a board or two. If together they keep too much, those stuck the longest are ended.
+import tasks
+import ./board { Board, Footprint }
+import ./latest { Latest }
 
-// This is about eight of the largest menu's boards, and hundreds of a real menu's.
 const max_bytes = 64 << 20
 
-// Each connection has its own.
-pub shared port Backlog = Mark { pause, resume, bytes }
+// The listener allows each connection more than this, so such a write needn't make room.
+const small_write = 48 << 10
 
-// `bytes_made` is how many bytes of boards had been made when the latest pause ended. It's none
-// during a pause.
-pub type Mark { bytes_made: Int? }
+const write_ended = tasks.Notify.new()
 
-pub fn Mark.new() -> Mark { Mark { bytes_made: Latest.bytes_made() } }
+pub shared port Backlog = Writes { add, remove, waiting }
 
-// For a wait that isn't a write. In a rush, any number of boards can be made before it's this
-// connection's turn.
-fn Mark.pause(edit self) { @bytes_made = none }
+data Write { id: Int, bytes: Int, boards: List<Frozen<Board>> }
 
-fn Mark.resume(edit self) {
-  if @bytes_made is none { @bytes_made = Latest.bytes_made() }
+// `writes` has the oldest first. A screen that keeps reading begins a new one for each batch.
+pub type Writes { writes: List<Write> = [], last_id: Int = 0 }
+
+pub fn Writes.new() -> Writes { Writes {} }
+
+fn Writes.add(edit self, bytes: Int, take boards: List<Frozen<Board>>) -> Int {
+  @last_id += 1
+  @writes.push(Write { id: @last_id, bytes, boards })
+  @last_id
 }
 
-fn Mark.bytes(self) -> Int {
-  if @bytes_made is some(earlier) { Latest.bytes_made() - earlier } else { 0 }
+fn Writes.remove(edit self, id: Int) { @writes.retain(write => write.id != id) }
+
+fn Writes.waiting(self) -> List<Write> { @writes }
+
+unique type Place { id: Int } cleanup Backlog.remove(id)
+
+// Runs a write that keeps these bytes and boards in memory, and cancels it if it has to make room.
+pub fn while_holding<E>(bytes: Int, boards: [Frozen<Board>], write: fn() fails E) {
+  place = Place { id: Backlog.add(bytes, boards) }
+  if bytes > small_write { make_room() }
+  tasks.cancel_on_wake(write_ended.derive(place.id), write)
 }
 
-pub fn wait_until_too_large() {
-  if board_made.wait_until(() => Backlog.bytes() > max_bytes) {
+// The boards that the writes are keeping, each once.
+pub fn boards() -> List<Frozen<Board>> {
+  Map
+    .of(Backlog.waiting().flat_map(write => write.boards), board => (board.revision, board))
+    .values()
+}
+
+pub fn make_room() {
+  for id in excess(Backlog.waiting(), Latest.get(), max_bytes) {
     Log.line("closing a connection that has fallen too far behind")
+    Backlog.remove(id)
+    write_ended.derive(id).wake_all()
   }
+}
+
+// The writes that don't fit in `room` beside the newer ones. What's in the current board is free.
+fn excess(writes: [Write], current: Frozen<Board>?, room: Int) -> List<Int> {
+  var kept = Footprint(), ended = List<Int>(), used = 0
+  if current is some(board) { kept.add(board) }
+  for write in reverse writes {
+    bytes = write.bytes + write.boards.sum(board => kept.bytes_to_add(board))
+    if bytes > room - used {
+      ended.push(write.id)
+      continue
+    }
+
+    used += bytes
+    for board in write.boards { kept.add(board) }
+  }
+
+  ended
 }

@@ -9,7 +9,8 @@ import ./recipe_rules { can_make, note_breaks, plate_breaks }
 pub type Topic = section(Name) | label(Name)
 
 // `offers` has an entry for each of the menu's dishes, as of one revision of the saved state.
-pub type Board { pub readonly revision: Int, offers: List<Offer?> }
+// `made_at` has the revision of the board that each one's lists were made for.
+pub type Board { pub readonly revision: Int, offers: List<Offer?>, made_at: List<Int> }
 
 // Tells a screen what to show for the dish at this position in the menu. With no offer, it's off.
 pub data Notice { dish: Size, offer: read Offer? }
@@ -17,13 +18,54 @@ pub data Notice { dish: Size, offer: read Offer? }
 pub fn Board.new(menu: Menu, revision: Int, out: Set<Text>, counts: Counts, notes: Notes) -> Board {
   claim result.revision == revision
 
-  Board { revision, offers: kitchen.offers(menu, out, counts, notes) }
+  Board {
+    revision,
+    offers: kitchen.offers(menu, out, counts, notes),
+    made_at: List.filled(menu.dishes.size, revision),
+  }
 }
 
-// Roughly how many bytes of memory it takes.
-pub fn Board.memory_size(self) -> Int {
-  @offers.sum(offer => 64 + 72 * (offer?.labels.size else 0) + 24 * (offer?.changes.size else 0))
+// Uses the earlier board's lists in place of its own wherever they're the same. Most orders only
+// change the numbers left, so a screen that's behind then keeps little of its own.
+pub fn Board.share_lists(edit self, earlier: Board) {
+  claim @revision == old @revision and @offers == old @offers
+
+  for dish, theirs in earlier.offers {
+    if @made_at[dish] != @revision { continue }
+    (some(ours), some(other)) = (@offers[dish], theirs) else continue
+    same = Offer { ..other, left: ours.left }
+    if same != ours { continue }
+    @offers[dish] = same
+    @made_at[dish] = earlier.made_at[dish]
+  }
 }
+
+// What some boards have in memory between them. `lists` has each one's dish and `made_at`.
+pub type Footprint { revisions: Set<Int> = Set(), lists: Set<(Int, Int)> = Set() }
+
+pub fn Footprint.new() -> Footprint { Footprint {} }
+
+pub fn Footprint.add(edit self, board: Board) {
+  if not @revisions.add(board.revision) { return }
+  for dish, revision in board.made_at { @lists.add((dish, revision)) }
+}
+
+// Roughly how much more memory they would take with this board among them.
+pub fn Footprint.bytes_to_add(self, board: Board) -> Int {
+  if @revisions.has(board.revision) { return 0 }
+  var bytes = bytes_per_dish * board.offers.size
+  for dish, offer in board.offers {
+    if offer is some(own) and not @lists.has((dish, board.made_at[dish])) {
+      bytes += list_bytes(own.labels.size, own.changes.size)
+    }
+  }
+
+  bytes
+}
+
+const bytes_per_dish = 48
+
+fn list_bytes(labels: Int, changes: Int) -> Int { 128 + 72 * labels + 24 * changes }
 
 // A label that no dish has yet is still a topic.
 pub fn Topic.is_on(self, menu: Menu) -> Bool {

@@ -12,8 +12,9 @@ import ./recipe_rules {
 pub data Change { usual: ItemId, substitute: ItemId? }
 
 // A dish that can be served. It's altered if it has any changes, or has lost a label. `left` is how
-// many more can be made just this way, if anything on its plate is counted.
-pub data Offer { labels: List<Name>, changes: List<Change>, left: Count? }
+// many more can be made just this way, if anything on its plate is counted. The lists are frozen so
+// that boards can share them.
+pub data Offer { labels: Frozen<List<Name>>, changes: Frozen<List<Change>>, left: Count? }
 
 // Each plate of a dish takes one portion of each of the names in `counted`.
 pub data Plate { offer: Offer, counted: Set<Text> }
@@ -275,8 +276,8 @@ fn Kitchen.plate(self, dish: Dish) -> Plate? {
 
   whole = try @follow(dish.recipe)
   offer = Offer {
-    labels: whole.keeps(dish.labels, @notes),
-    changes: whole.changes.keys(),
+    labels: Frozen.of(whole.keeps(dish.labels, @notes)),
+    changes: Frozen.of(whole.changes.keys()),
     left: whole.smallest_count(@counts),
   }
 

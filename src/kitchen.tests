@@ -110,10 +110,10 @@ test "on a random menu, every set of shortages gives what the plain model does" 
     for index, served in offers(menu, Set.of(out), counts, Map()) {
       dish = menu.dishes[index]
       expect served == plate_plainly(menu, out, dish.recipe).map(plating => Offer {
-        labels: dish.labels.filter(label => {
+        labels: Frozen.of(dish.labels.filter(label => {
           plating.items.all(id => not menu.items[id].breaks.has(label))
-        }),
-        changes: Set.of(plating.changes).into_list(),
+        })),
+        changes: Frozen.of(Set.of(plating.changes).into_list()),
         left: plating.items.filter_map(id => counts.get(menu.items[id].name)).min(),
       })
     }

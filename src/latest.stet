@@ -1,29 +1,20 @@
 // The board for the saved shortages and counts. It's worked out when a screen first asks for it
 // after a change, and all the screens share it.
-import tasks
 import server/saved_state
+import ./backlog
 import ./board { Board }
 import ./menu { Menu }
 import ./state { database, State }
 
-pub const board_made = tasks.Notify.new()
+pub shared port Latest = Cache { get, put }
 
-pub shared port Latest = Cache { get, put, bytes_made }
-
-// `total_bytes` counts every board that has been made so far.
-pub type Cache { board: Frozen<Board>? = none, total_bytes: Int = 0 }
+pub type Cache { board: Frozen<Board>? = none }
 
 pub fn Cache.new() -> Cache { Cache {} }
 
 fn Cache.get(self) -> Frozen<Board>? { @board }
 
-fn Cache.put(edit self, take board: Frozen<Board>) {
-  @total_bytes += board.memory_size()
-  @board = board
-  board_made.wake_all()
-}
-
-fn Cache.bytes_made(self) -> Int { @total_bytes }
+fn Cache.put(edit self, take board: Frozen<Board>) { @board = board }
 
 pub fn current_board(menu: Menu) -> Frozen<Board> {
   // Whether it's cached or not, the board has the revision that's saved now.
@@ -47,9 +38,12 @@ pub fn current_board(menu: Menu) -> Frozen<Board> {
   if Latest.get() is some(cached) and cached.revision == state.revision { return cached }
 
   // This is done outside the port, where a panic would end the whole broker.
-  fresh = Frozen.of(
+  var made =
     Board(menu, state.revision, state.out_names(), state.counts_by_name(), state.notes_by_name())
-  )
+  if Latest.get() is some(previous) { made.share_lists(previous) }
+  for held in backlog.boards() { made.share_lists(held) }
+  fresh = Frozen.of(made)
   Latest.put(fresh)
+  backlog.make_room()
   fresh
 }

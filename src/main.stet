@@ -9,6 +9,7 @@ import system
 import tasks
 import server/listener
 import server/saved_state
+import ./backlog { Backlog }
 import ./board
 import ./cooks
 import ./latest { Latest }
@@ -130,7 +131,9 @@ fn main() {
   menu = read_menu(options.menu.path())
   tokens = tokens.from_env()
   data: Path = options.data?.path() else "data"
-  with saved_state.Store = database.open_in(data), Latest = latest.Cache() {
+  with saved_state.Store = database.open_in(data),
+      Latest = latest.Cache(),
+      Backlog = backlog.Writes() {
     check_saved_names(menu)
     sauces.note_older_counts(menu)
     database.upkeep().run(() => run_listener(options.listen, menu, tokens))

@@ -6,6 +6,7 @@ import sim
 import tasks
 import server/scenarios { power_loss, set_disk_fault, start, wait, write_bytes }
 import ./menu_file { MenuFile }
+import ./name { Name }
 import ./plain_broker
 import ./samples { menu_json }
 
@@ -1794,41 +1795,55 @@ test "a screen that stops reading holds up nobody, and then skips ahead" {
   })
 }
 
-// Each of this menu's boards takes about 2 MB.
+const herbs: List<Text> = ["chives", "dill", "mint", "parsley", "sage", "thyme"]
+
+// Each of this menu's boards takes about 2.5 MB, and each herb is a garnish for all 999 mains.
 fn large_menu() -> Text {
-  labels = json.encode(List.filled_by(32, at => "label-{at}"))
-  rice = `"section": "mains", "needs": [["rice"]], "labels": ` + labels
-  dishes = List.filled_by(999, at => `{"name": "` + "main-{at}" + `", ` + rice + "}")
-    + [`{"name": "sorbet", "section": "desserts", "needs": [["lemon"]]}`]
-  `{"labels": `
-    + labels
-    + `, "ingredients": {"lemon": [], "rice": `
-    + labels
-    + "}, "
-    + `"dishes": [`
-    + dishes.join(", ")
-    + "]}"
+  labels: List<Name> = List.filled_by(32, at => "label-{at}")
+  mains = List.filled_by(999, at => menu_file.DishEntry {
+    name: "main-{at}",
+    section: "mains",
+    labels,
+    needs: [["rice"]],
+    garnishes: herbs.map(herb => [herb]),
+  })
+
+  sorbet = menu_file.DishEntry { name: "sorbet", section: "desserts", needs: [["lemon"]] }
+  var file = MenuFile { labels, ingredients: Map(), dishes: mains + [sorbet] }
+  for name in herbs + ["lemon", "rice"] { file.ingredients[name] = labels }
+  json.encode(file)
 }
 
-test "on a large menu, a screen that falls far behind is closed, and one that keeps up isn't" {
+// Stalls a screen in its subscription, on a board whose mains differ from every other round's.
+fn stall_screen(round: Int) {
+  for at, herb in herbs {
+    if round % (1 << at) == 0 {
+      publish("{if ((round >> at) & 1) == 1 { "OUT" } else { "BACK" }} {herb}")
+    }
+  }
+
+  _ = write_bytes("stalled {round}", "SUB section:mains\n", 0s)
+}
+
+test "when stalled screens keep too many boards, the longest stuck are closed, and nobody else" {
   with_server(() => {
-    scenarios.write_file("menu.json", large_menu())
-    start([])
-    sign_in("bo", bo_token)
-    for screen in ["stalled", "screen"] { subscribe(screen, "section:desserts") }
+    restart_with_menu(large_menu())
+    subscribe("screen", "section:desserts")
     expect send("quiet", "PING") == ["OK"]
 
     since = scenarios.checkpoint()
-    _ = write_bytes("stalled", "SUB section:mains\n", 0s)
-    for round in 1..=20 {
-      expect send("bo", "OUT lemon\nBACK lemon") == ["OK", "OK"]
-      if round == 10 { expect not since.was_logged("too far behind") }
+    for round in 1..=32 {
+      stall_screen(round)
+      if round == 20 { expect not since.was_logged("too far behind") }
     }
 
-    expect since.log_lines().count(line => line.contains("too far behind")) == 1
-    reply = write_bytes("stalled", "", 1s)
+    expect since.was_logged("too far behind")
+    reply = write_bytes("stalled 1", "", 1s)
     expect reply.is_closed() and not lines_of(reply).has("OK")
-    expect receive("screen").last() == "AVAILABLE section:desserts sorbet labels="
+    expect receive("stalled 20").has("OK")
+
+    publish("OUT lemon")
+    expect receive("screen") == ["OFF section:desserts sorbet"]
     expect send("screen", "PING") == ["OK"] and send("quiet", "PING") == ["OK"]
   })
 }
@@ -1838,14 +1853,12 @@ test "on a large menu, a till that stops reading after its order is saved is sti
     restart_with_menu(large_menu())
     restart_till()
     subscribe("web", "section:mains")
-    subscribe("screen", "section:desserts")  // Boards are only made for a screen that's listening.
 
-    since = scenarios.checkpoint()
     publish("COUNT rice 9")
     expect send("web", "PING").last() == "OK"
     _ = write_bytes("web", "ORDER a1 main-0 1\n", 0s)
-    for _ in 0..20 { expect send("ann", "OUT lemon\nBACK lemon") == ["OK", "OK"] }
-    expect since.log_lines().count(line => line.contains("too far behind")) == 1
+    expect counts() == ["LEFT rice 8"]
+    for round in 1..=32 { stall_screen(round) }
     expect write_bytes("web", "", 1s).is_closed() and counts() == ["LEFT rice 8"]
   })
 }

@@ -25,10 +25,6 @@ pub type Request =
   | unsubscribe(Topic)
   | ping
 
-pub fn Request.waits_for_disk(self) -> Bool {
-  self is :out(_) | :back(_) | :count(_, _) | :order(_) | :cancel(_)
-}
-
 // Why a request was refused. A refused request changes nothing.
 pub type Refusal =
   | unknown        // There's no such command.
@@ -118,7 +114,7 @@ pub fn notice_line(menu: Menu, topic: Topic, notice: Notice) -> Text {
   offer = notice.offer else return "OFF {subject}\n"
   labels = offer.labels.join(",")
   left = if offer.left is some(count) { " left={count}" } else { "" }
-  if offer.changes.is_empty() and offer.labels == dish.labels {
+  if offer.changes.is_empty() and offer.labels.value == dish.labels {
     return "AVAILABLE {subject} labels={labels}{left}\n"
   }
 
@@ -191,7 +187,9 @@ pub spec fn is_line_for(menu: Menu, topic: Topic, notice: Notice, line: [u8]) ->
 }
 
 spec fn is_unaltered(menu: Menu, dish: Size, offer: Offer) -> Bool {
-  dish < menu.dishes.size and offer.changes.is_empty() and offer.labels == menu.dishes[dish].labels
+  dish < menu.dishes.size
+    and offer.changes.is_empty()
+    and offer.labels.value == menu.dishes[dish].labels
 }
 
 pub spec fn is_taken_line(menu: Menu, id: Name, offer: Offer, line: [u8]) -> Bool {

@@ -4,13 +4,13 @@ import ./samples { sample_menu }
 test "a notice's lists have commas, and keep the order of the changes" {
   menu = sample_menu()
   offer = Offer {
-    labels: ["vegan", "nut-free"],
-    changes: [
+    labels: Frozen.of(["vegan", "nut-free"]),
+    changes: Frozen.of([
       Change { usual: 0, substitute: 1 },
       Change { usual: 3, substitute: none },
       Change { usual: 9, substitute: 8 },
       Change { usual: 2, substitute: none },
-    ],
+    ]),
     left: none,
   }
 
@@ -19,7 +19,7 @@ test "a notice's lists have commas, and keep the order of the changes" {
 }
 
 test "a dish with no labels left is altered, and has an empty list of them" {
-  offer = Offer { labels: [], changes: [], left: none }
+  offer = Offer { labels: Frozen.of([]), changes: Frozen.of([]), left: none }
   expect notice_line(sample_menu(), :section("desserts"), Notice { dish: 3, offer })
     == "ALTERED section:desserts sorbet labels= swapped= without=\n"
 }

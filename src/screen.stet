@@ -1,6 +1,7 @@
 // One connection's subscriptions. A screen has no queue of notices. It remembers the board that it
 // was last told about, so a slow one skips ahead to the latest, and holds up nobody else.
 import server/listener
+import ./backlog
 import ./board { Board, Notice, Topic }
 import ./latest { current_board }
 import ./menu { Menu }
@@ -15,12 +16,14 @@ pub fn Screen.new(menu: Menu) -> Screen { Screen { told: current_board(menu) } }
 // The revision of the shortages and counts that this screen knows about.
 pub fn Screen.revision(self) -> Int { @told.revision }
 
+pub fn Screen.board(self) -> Frozen<Board> { @told }
+
 pub fn Screen.is_subscribed(self) -> Bool { not @topics.is_empty() }
 
 pub fn Screen.subscribe(edit self, edit connection: listener.Connection, menu: Menu, topic: Topic) {
   // It's sent the topic from the board that it will next be compared with, so it misses nothing.
   claim if succeeds {
-    last send_notices(_, _, sent_topic, notices) returned _
+    last send_notices(_, _, sent_topic, notices, _) returned _
       and sent_topic == topic
       and notices == @told.snapshot(menu, topic)
   }
@@ -38,7 +41,7 @@ pub fn Screen.subscribe(edit self, edit connection: listener.Connection, menu: M
 
   @catch_up(edit connection, menu)
   @topics.push_unique(topic)
-  send_notices(edit connection, menu, topic, @told.snapshot(menu, topic))
+  send_notices(edit connection, menu, topic, @told.snapshot(menu, topic), [@told])
 }
 
 pub fn Screen.unsubscribe(edit self, topic: Topic) {
@@ -54,7 +57,7 @@ pub fn Screen.unsubscribe(edit self, topic: Topic) {
 // Sends what has changed on this screen since it was last told.
 pub fn Screen.catch_up(edit self, edit connection: listener.Connection, menu: Menu) {
   // It's only sent the news for its own topics, from the board that it knew to the current one.
-  claim before send_notices(_, _, topic, notices) {
+  claim before send_notices(_, _, topic, notices, _) {
     last current_board returned latest
       and (old @topics).has(topic)
       and notices == latest.news_since(old @told, menu, topic)
@@ -76,18 +79,26 @@ pub fn Screen.catch_up(edit self, edit connection: listener.Connection, menu: Me
   current = current_board(menu)
   if current.revision == @told.revision { return }
   for topic in @topics {
-    send_notices(edit connection, menu, topic, current.news_since(@told, menu, topic))
+    news = current.news_since(@told, menu, topic)
+    send_notices(edit connection, menu, topic, news, [@told, current])
   }
 
   @told = current
 }
 
-fn send_notices(edit connection: listener.Connection, menu: Menu, topic: Topic, notices: [Notice]) {
+// `held` are the boards that the screen keeps meanwhile.
+fn send_notices(
+  edit connection: listener.Connection,
+  menu: Menu,
+  topic: Topic,
+  notices: [Notice],
+  held: [Frozen<Board>],
+) {
   var batch = ""
   for index, notice in notices {
     batch.add(protocol.notice_line(menu, topic, notice))
     if batch.size >= batch_size or index == notices.size - 1 {
-      connection.send(batch)
+      backlog.while_holding(batch.size, held, () => connection.send(batch))
       batch.clear()
     }
   }

@@ -1,10 +1,9 @@
 // Handles one connection. A change gets its reply only once it's on disk.
 import error
 import net
-import tasks
 import server/listener
-import ./backlog { Backlog }
-import ./board { Topic }
+import ./backlog
+import ./board { Board, Topic }
 import ./cooks { Cook }
 import ./menu { Menu }
 import ./portions { Counts }
@@ -36,15 +35,6 @@ pub fn options() -> listener.Options {
 type Client { screen: Screen? = none, cook: Cook? = none, till: Till? = none }
 
 pub fn handle_connection(edit connection: listener.Connection, menu: Menu, tokens: Tokens) {
-  with Backlog = backlog.Mark() {
-    tasks.cancel_when(
-      () => answer_requests(edit connection, menu, tokens),
-      backlog.wait_until_too_large,
-    )
-  }
-}
-
-fn answer_requests(edit connection: listener.Connection, menu: Menu, tokens: Tokens) {
   var client = Client {}
   loop {
     line = client.wait_for_line(edit connection, menu)
@@ -60,12 +50,14 @@ fn answer_requests(edit connection: listener.Connection, menu: Menu, tokens: Tok
       }
     }
 
-    Backlog.resume()
-
     // A client that has a reply has also heard of all that was confirmed before its request.
     if edit client.screen is some(screen) { screen.catch_up(edit connection, menu) }
-    connection.send(reply)
+    backlog.while_holding(reply.size, client.boards(), () => connection.send(reply))
   }
+}
+
+fn Client.boards(self) -> List<Frozen<Board>> {
+  if @screen is some(screen) { [screen.board()] } else { [] }
 }
 
 // Sends the screen its notices until a request arrives.
@@ -75,15 +67,9 @@ fn Client.wait_for_line(edit self, edit connection: listener.Connection, menu: M
   connection.idle_timeout = if may_be_silent { forever } else { base_options.idle_timeout }
   loop {
     // With nothing left to write, it can't get stuck until a line or a change wakes it.
-    connection.flush()
-    Backlog.pause()
+    backlog.while_holding(0, @boards(), () => connection.flush())
     connection.mark_idle()  // A shutdown doesn't wait for a connection that is between requests.
-    edit screen = @screen else {
-      line = connection.read_line(max_line_size)
-      Backlog.resume()
-      return line
-    }
-
+    edit screen = @screen else return connection.read_line(max_line_size)
     known = screen.revision()
     news = database.watch(state => state.revision != known) catch e {
       Log.line("can't watch the shortages: {e}")
@@ -91,7 +77,6 @@ fn Client.wait_for_line(edit self, edit connection: listener.Connection, menu: M
     }
 
     received = connection.read_line_or(max_line_size, news.key, () => news.is_due())
-    Backlog.resume()
     if received is some(line) { return line }
     screen.catch_up(edit connection, menu)
   }
@@ -121,7 +106,6 @@ fn Client.respond(
   claim before Till.place_order(_, _, order) { request == :order(order) }
   claim before Till.cancel_order(_, id) { request == :cancel(id) }
 
-  if request.waits_for_disk() { Backlog.pause() }
   match request {
     :sign_in_cook(token) => @cook = cooks.sign_in(connection.socket, token, tokens)
     :sign_in_till(token) => @till = tills.sign_in(connection.socket, token, tokens)

@@ -9,12 +9,12 @@ with broker("300M"):
 
     # Each of these arrives after a different order, and then says nothing.
     bystanders = []
-    for at, request in enumerate([f"COOK {COOK}", f"TILL {TILL}", f"SUB section:{DISHES[0]}"] * 20):
+    for at, request in enumerate([f"COOK {COOK}", f"TILL {TILL}", f"SUB section:{DISHES[500]}"] * 20):
         assert till.order(f"a{at}")[-1] == "OK"
         bystanders.append(Client(request))
 
     tills = [Client(f"TILL {TILL}") for _ in range(600)]
     for each in tills[::3]:
-        assert each.ask(f"SUB section:{DISHES[0]}")[-1] == "OK"
+        assert each.ask(f"SUB section:{DISHES[500]}")[-1] == "OK"
     assert set(rush(cook, tills, seconds=10, most_orders=1500)) == {"OK"}
     assert all(client.ask("PING")[-1] == "OK" for client in bystanders)

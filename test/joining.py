@@ -2,6 +2,7 @@
 """Screens subscribe to the whole of the largest menu while tills order without a pause."""
 import concurrent.futures
 import contextlib
+import os
 import threading
 import time
 
@@ -16,14 +17,13 @@ def tills_running(count, step):
     """Each till calls `step` with a new id, over and over, until the block ends."""
     stop = threading.Event()
 
-    def repeat(number):
-        till, at = Client(f"TILL {TILL}"), 0
+    def repeat():
+        till = Client(f"TILL {TILL}")
         while not stop.is_set():
-            at += 1
-            step(till, f"{step.__name__}-{number}-{at}")
+            step(till, os.urandom(8).hex())
 
     with concurrent.futures.ThreadPoolExecutor(count) as pool:
-        running = [pool.submit(repeat, number) for number in range(count)]
+        running = [pool.submit(repeat) for _ in range(count)]
         try:
             yield
         finally:

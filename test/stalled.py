@@ -10,6 +10,7 @@ TOKEN = os.urandom(16).hex()
 MEMORY = "300M"  # It's too little to keep a board for each of the stalled screens.
 LABELS = [f"label-{number}-".ljust(40, "x") for number in range(32)]
 SPICES = [f"spice-{number}-".ljust(40, "x") for number in range(99)]
+HERBS = [f"herb-{number}" for number in range(8)]
 
 
 class Client:
@@ -54,17 +55,23 @@ def exercise(stall):
         stalled.append(Client())
         stall(stalled[-1])
 
+        # The mains are never garnished the same way twice, so no two boards can share them.
+        for bit, herb in enumerate(HERBS):
+            if number % (1 << bit) == 0:
+                cook.ask(f"{'OUT' if number >> bit & 1 else 'BACK'} {herb}")
+
         is_out = number % 2 == 0
         cook.ask("OUT lemon" if is_out else "BACK lemon")
         assert screen.ask("PING") == ["OFF section:desserts sorbet" if is_out else available]
 
 
 def write_menu():
-    main = {"section": "mains", "labels": LABELS, "needs": [["rice"]], "garnishes": [["lemon"]]}
+    garnishes = [[name] for name in ["lemon", *HERBS]]
+    main = {"section": "mains", "labels": LABELS, "needs": [["rice"]], "garnishes": garnishes}
     sorbet = {"name": "sorbet", "section": "desserts", "needs": [["lemon"]]}
     menu = {
         "labels": LABELS,
-        "ingredients": {name: LABELS for name in ["rice", "lemon", *SPICES]},
+        "ingredients": {name: LABELS for name in ["rice", "lemon", *SPICES, *HERBS]},
         "dishes": [{"name": f"main-{number}", **main} for number in range(999)] + [sorbet],
     }
     with open("menu.json", "w") as file:
