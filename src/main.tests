@@ -1,6 +1,7 @@
 // These tests run the real main on a simulated network, disk and clock.
 import json
 import random
+import runtime
 import shlex
 import sim
 import tasks
@@ -2080,6 +2081,33 @@ test "cancels leave a full disk's reserve to the cooks" {
     replies = send_all("web", List.filled_by(2_000, at => "CANCEL soup-{at}"))
     expect replies.last() == "ERR down"
     publish("OUT lemon")
+  })
+}
+
+// This shortage is past even the store's reserve, so cooks can only end things, and add nothing.
+test "while memory is short, a new order gets ERR down, but a retry, a cancel and a return don't" {
+  with_till(() => {
+    publish("COUNT lemon 5")
+    expect order("a1 sorbet 2") == taken("a1")
+    runtime.simulate_memory_shortage(true)
+    expect order("a2 sorbet 1") == ["ERR down"] and order("a1 sorbet 2") == taken("a1")
+    expect cancel("a1") == ["LEFT lemon 5", "OK"]
+
+    subscribe("screen", "section:desserts")
+    publish("BACK lemon")
+    expect receive("screen") == ["AVAILABLE section:desserts sorbet labels={all_labels}"]
+  })
+}
+
+test "the broker doesn't start while memory is short, and keeps its data" {
+  with_server(() => {
+    for request in ["OUT basil", "COUNT lemon 5"] { publish(request) }
+    runtime.simulate_memory_shortage(true)
+    expect refused_start().contains("STET_MEMORY")
+
+    runtime.simulate_memory_shortage(false)
+    start([])
+    expect shortages() == ["basil"] and counts() == ["LEFT lemon 5"]
   })
 }
 
