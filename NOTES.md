@@ -26,6 +26,8 @@ None.
 15. A till can cancel only its own orders.
 16. A counted sauce's portions are never offered or sold under a label that it broke when they were
     counted.
+17. No number or pace of orders stops a cook from publishing a shortage, or a screen that keeps reading
+    from hearing of it.
 
 ## Other rules
 - A shortage never earns a dish a label. Pesto made with sunflower seeds has no nuts, but the last batch
@@ -56,15 +58,16 @@ None.
 - A cancel gives back what the order took, even if the recipe has changed or the dish has left the menu.
 - A second `TILL` on a connection replaces the first, as a second `COOK` does.
 - A screen that falls behind skips to the latest menu, so it may never hear of a brief shortage.
-- A client that reads nothing for a minute while it has lines waiting is closed. If such clients
-  together keep more than 64 MB of replies and of dishes as they used to be, those that have been stuck
-  the longest are closed sooner. A dish counts once for each way of making it, whatever its number left.
+- A client that reads nothing for a minute while it has lines waiting is closed. If clients that are
+  behind together keep too much memory, those whose writes have been stuck the longest are closed
+  sooner. They may keep a 32nd of the memory, up to 64 MB, and always enough for one screen of the whole
+  menu. A dish counts once for each way of making it, whatever its number left.
 - A label's screen isn't told why a dish is off, and hears no more of it until it can be offered there.
 - A dish that's in two of a connection's topics gets a notice for each.
 - An ingredient or a sauce that no recipe uses is still on the menu, so it can be out. A dish with the
   same name doesn't count. A shortage goes by its name, so it stays if a sauce becomes an ingredient.
 - A start reports one kind of fault at a time: first in the menu file, then in `COOKS`, then in
-  `TILLS`, and then a lost shortage or count. An empty `TILLS` is the same as none.
+  `TILLS`, then a lost shortage or count, and then too little memory. An empty `TILLS` is the same as none.
 - A connection that has neither subscribed nor signed in is closed after a minute of silence.
 - Wrong tokens aren't limited on the local network, since one stuck tablet could lock out the kitchen.
 - Cooks and screens share one port, and the broker can't tell them apart until a cook signs in. So a cook
@@ -74,8 +77,10 @@ None.
   last eighth are for addresses that hold fewer than eight. With 1,024 open files allowed, there are
   704 places, and one address can have 528. Connections that have sent nothing count until they time out.
 - A broker that's full drops no screen or cook to make room.
-- When the disk or the memory fills up, shortages, returns and counts use the store's small reserve for
-  as long as it lasts, and then get `ERR down`. New orders and cancels get `ERR down` without using
-  the reserve.
+- When the disk fills up, shortages, returns and counts use the store's small reserve for as long as it
+  lasts, and then get `ERR down`. New orders and cancels get `ERR down` without using the reserve.
+- When orders have filled their share of the memory, only an order that would have been taken gets
+  `ERR down`. Other refusals, retries and cancels are answered as usual.
+- In a rush, orders and cancels wait their turn, and a cook's change goes ahead of those that are waiting.
 - The log says which cook published each shortage, return and count, which till's order took the last
   of something, and which till's cancel brought it back, in a line for each name.

@@ -151,11 +151,6 @@ it takes nothing more, and unless it has been cancelled it gets the first reply,
 since. Ids belong to the till's name. The broker remembers the latest 10,000 confirmed orders, and
 takes an older id for a new order.
 
-Those orders are kept in memory, each with its reply. On the largest menu, 10,000 of the longest
-brought the broker to 350 MB. With all 250 of the dish's parts counted, 200 tills ordering and
-cancelling, and `STET_MEMORY=500M`, it peaked at 510 MB, so allow it 600 MB for such a menu. With only
-300 MB, it ran out of memory and dropped connections, including the cook's.
-
 ### Cancels
 `CANCEL id` cancels the whole of one of this till's confirmed orders. The portions that it took go back
 on sale, so counts rise and what had sold out returns. After any notices, the reply gives `LEFT name n`
@@ -174,6 +169,23 @@ A refused cancel gets the first of these that applies:
 
 An order that was saved before the broker had `CANCEL` can be cancelled, but gives nothing back. Such a
 broker refuses the data once this one has saved a cancel, or an order for something that's counted.
+
+## Memory
+`STET_MEMORY`, as in `STET_MEMORY=600M`, limits the broker's memory. Without it, the limit is the
+container's or the machine's. The latest 10,000 orders are kept in memory, each with its reply.
+
+**Allow 600 MB for the largest menu.** That was measured with 10,000 of the longest orders saved, all 250
+of their dish's parts counted, and 200 tills ordering and cancelling. Every request got `OK`, and the
+broker peaked at 380 MB. The sample menu runs in 16 MB.
+
+The broker keeps room for the most that the menu could ever need to serve cooks and screens. New orders
+get `ERR down` before they would take any of it, and go on getting that until the limit is raised. On the
+largest menu, 400 MB holds about 6,600 of the longest orders.
+
+If the menu and the saved data don't leave that room, the broker exits with 2 before it listens. Its
+error names `STET_MEMORY`, and no shortage, count or order changes. The largest menu needs about 125 MB
+with no orders. It has to load the data to find that out, so a container that's smaller than the data
+may kill it first.
 
 ## The menu file
 Start from menu.json. To change the menu, edit the file and restart. The broker won't start if the
@@ -272,6 +284,7 @@ delivered are only tested.
   the counts or the notes.
 - The screens share one list of what's on offer. Each list is worked out from the saved shortages,
   counts and notes, and is marked with their revision.
+- A connection makes no list until it has asked to subscribe.
 - A screen that catches up uses a list with the revision that's saved at that moment.
 
 So a screen never catches up to a stale list. That last step is reasoned and not proved. It needs the
@@ -354,10 +367,14 @@ is reasoned and tested, and not proved.
 - That 200 tills take just the counted portions of the largest menu, while a cook publishes, and that
   nobody is closed for waiting (test/rush.py). Their 600 orders took from 3 to 14 seconds. They then
   race 600 cancels, in about four, and one cancels an order that took 250 counted names.
-- That 600 tills in a rush, and 60 other clients, are all served in 300 MB (test/crowd.py).
+- That 300 tills in a rush, and 60 other clients, are all served in 300 MB (test/crowd.py), and the rush
+  that the advised memory was measured on (slow/long_rush.py, which isn't run with the other tests).
+- That cooks and screens are served once orders have filled the memory, and after a restart
+  (test/memory.py), even with the least memory that the broker starts in (test/least_memory.py). The
+  room that's kept for them comes from measured sizes, and nothing about it is proved.
 - That 200 clients that stop reading don't stop a cook, with a large menu and 300 MB (test/stalled.py).
 - That what got `OK` survives a crash or a power cut, and that a cook can still publish when other
-  files have filled the disk. Publishing when memory is short isn't tested.
+  files have filled the disk.
 - That the broker starts just when every token is allowed, that each one then signs its cook or till in,
   and that a refusal shows no token or name, on drawn tokens in both forms of `COOKS` and `TILLS`.
 - What wrong tokens get, from local and public addresses, and that no token is logged or saved.

@@ -3,8 +3,7 @@
 import tasks
 import ./board { Board, Footprint }
 import ./latest { Latest }
-
-const max_bytes = 64 << 20
+import ./memory { Memory }
 
 // The listener allows each connection more than this, so such a write needn't make room.
 const small_write = 48 << 10
@@ -47,7 +46,7 @@ pub fn boards() -> List<Frozen<Board>> {
 }
 
 pub fn make_room() {
-  for id in excess(Backlog.waiting(), Latest.get(), max_bytes) {
+  for id in excess(Backlog.waiting(), Latest.get(), Memory.backlog_bytes()) {
     Log.line("closing a connection that has fallen too far behind")
     Backlog.remove(id)
     write_ended.derive(id).wake_all()

@@ -63,6 +63,9 @@ pub fn Footprint.bytes_to_add(self, board: Board) -> Int {
   bytes
 }
 
+// The most that a dish with this many labels and parts can take in a board.
+pub fn max_dish_bytes(labels: Int, parts: Int) -> Int { bytes_per_dish + list_bytes(labels, parts) }
+
 const bytes_per_dish = 48
 
 fn list_bytes(labels: Int, changes: Int) -> Int { 128 + 72 * labels + 24 * changes }

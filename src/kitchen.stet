@@ -139,8 +139,9 @@ pub spec fn substitute_breaks(items: [Item], change: Change, label: Name) -> Boo
   change.substitute is some(id) and id < items.size and items[id].breaks.has(label)
 }
 
-// An ingredient, a sauce or a dish as it's made now, counting all that goes into it.
-data Portion { breaks: Set<Name> = Set(), changes: Set<Change> = Set(), counted: Set<Text> = Set() }
+// An ingredient, a sauce or a dish as it's made now, counting all that goes into it. It borrows
+// its names from the menu, since copies would double the memory that making a board takes.
+data Portion { breaks: Set<Str> = Set(), changes: Set<Change> = Set(), counted: Set<Str> = Set() }
 
 // Those of the labels that nothing in it breaks, or broke when it was counted.
 fn Portion.keeps(self, labels: [Name], notes: Notes) -> List<Name> {
@@ -281,7 +282,7 @@ fn Kitchen.plate(self, dish: Dish) -> Plate? {
     left: whole.smallest_count(@counts),
   }
 
-  Plate { offer, counted: whole.counted }
+  Plate { offer, counted: Set.of<Text>(whole.counted.map(name => name)) }
 }
 
 // Makes each part with its first available choice. Returns none if a required part has none.

@@ -4,6 +4,7 @@
 // protocol.
 import cli
 import net
+import semaphore
 import settings
 import system
 import tasks
@@ -13,6 +14,7 @@ import ./backlog { Backlog }
 import ./board
 import ./cooks
 import ./latest { Latest }
+import ./memory { Memory }
 import ./menu { Menu }
 import ./menu_file { MenuFile }
 import ./orders
@@ -20,7 +22,7 @@ import ./protocol
 import ./sauces
 import ./state { database, State }
 import ./talk
-import ./tills
+import ./tills { Turns }
 import ./tokens { Tokens }
 
 // The saved data is only changed for a connection that has signed in, as a till for an order or a
@@ -60,6 +62,9 @@ claim never uses orders.cancel except [tills.Till.cancel_order]
 // saved before the start, and Cook's cover what's added afterward.
 claim before run_listener(_, menu, _) { check_saved_names(menu) returned _ }
 claim never uses listener.serve except [run_listener]
+
+// A start changes nothing, and doesn't listen, until it has found room to serve the kitchen.
+claim before sauces.note_older_counts { memory.check_room_to_serve returned _ }
 
 // No sauce is served before it has a note.
 claim before run_listener(_, menu, _) { sauces.note_older_counts(menu) returned _ }
@@ -123,18 +128,23 @@ fn run_listener(address: net.Address, menu: Menu, tokens: Tokens) {
   if not has_listened { tasks.quit(1) }
 }
 
-// The exit code is 2 for a bad setting or menu, or a menu that lacks a shortage or a count. It's 3
-// if the data is in use, 4 if it's damaged, and 1 for any other failure.
+// The exit code is 2 for a bad setting or menu, a menu that lacks a shortage or a count, or too
+// little memory. It's 3 if the data is in use, 4 if it's damaged, and 1 for any other failure.
 fn main() {
   system.private_file_modes()  // so that this machine's other users can't read what it saves
   options = cli.read<Options>("soldout")
   menu = read_menu(options.menu.path())
   tokens = tokens.from_env()
+  budget = memory.Budget(menu)
+  turns = budget.till_turns()
   data: Path = options.data?.path() else "data"
   with saved_state.Store = database.open_in(data),
       Latest = latest.Cache(),
-      Backlog = backlog.Writes() {
+      Backlog = backlog.Writes(),
+      Memory = take budget,
+      Turns = semaphore.Semaphore(turns) {
     check_saved_names(menu)
+    memory.check_room_to_serve()
     sauces.note_older_counts(menu)
     database.upkeep().run(() => run_listener(options.listen, menu, tokens))
   }

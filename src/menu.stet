@@ -22,6 +22,14 @@ pub data Menu { labels: List<Name>, items: List<Item>, dishes: List<Dish> }
 
 pub fn Menu.has_item(self, name: Str) -> Bool { @items.any(item => item.name == name) }
 
+// The most parts that a recipe can bring to a plate, given that number for each item that it uses.
+pub fn count_parts(recipe: [Part], part_counts: [Int]) -> Int {
+  recipe.sum(part => {
+    largest = part.choices.map(id => part_counts[id]).max() else panic("a part has a choice")
+    1 + largest
+  })
+}
+
 pub fn items_are_in_order(items: [Item]) -> Bool {
   every id in 0..items.size { uses_only_first(id, items[id].recipe) }
 }

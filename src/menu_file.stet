@@ -1,7 +1,7 @@
 // Checks the operator's menu file, and turns its names into links. README.md has the format.
 import json { Json }
 import ./kitchen
-import ./menu { Dish, Item, ItemId, Menu, Part }
+import ./menu { count_parts, Dish, Item, ItemId, Menu, Part }
 import ./menu_rules {
   are_named, has_ingredients, has_sauces, is_dish_for, is_menu_for, is_recipe_for,
   keeps_labels_as_usual,
@@ -147,7 +147,7 @@ type Pantry { items: List<Item> = [], ids: Map<Text, ItemId> = Map(), part_count
 
 fn Pantry.add(edit self, take item: Item) {
   if @ids.has(item.name) { fail Mistake { at: item.name, problem: :listed_twice } }
-  @part_counts.push(@count_parts(item.recipe))
+  @part_counts.push(count_parts(item.recipe, @part_counts))
   @ids[item.name] = @items.size
   @items.push(item)
 }
@@ -157,7 +157,7 @@ fn Pantry.link_recipe(self, at: Name, needs: [Choices], garnishes: [Choices]) ->
 
   recipe = needs.map(choices => Part { choices: @link_choices(at, choices), is_garnish: false })
     + garnishes.map(choices => Part { choices: @link_choices(at, choices), is_garnish: true })
-  if @count_parts(recipe) > max_parts { fail Mistake { at, problem: :too_many_parts } }
+  if count_parts(recipe, @part_counts) > max_parts { fail Mistake { at, problem: :too_many_parts } }
   recipe
 }
 
@@ -165,11 +165,4 @@ fn Pantry.link_choices(self, at: Name, choices: Choices) -> List<ItemId> {
   claim if succeeds { are_named(@items, result, choices) }
 
   choices.map(name => @ids.get(name) else fail Mistake { at, problem: :unknown_item(name) })
-}
-
-fn Pantry.count_parts(self, recipe: [Part]) -> Int {
-  recipe.sum(part => {
-    largest = part.choices.map(id => @part_counts[id]).max() else panic("a part has a choice")
-    1 + largest
-  })
 }

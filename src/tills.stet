@@ -1,8 +1,12 @@
 // What ordering pages may do. Only `sign_in` can make a Till.
+import error
 import net
+import semaphore
+import tasks
 import server/auth_throttle
 import server/rules
 import server/saved_state
+import ./memory { Memory }
 import ./menu { Menu }
 import ./name { Name }
 import ./orders
@@ -12,6 +16,15 @@ import ./state { database, State }
 import ./tokens { Tokens }
 
 pub type Till { name: Text }
+
+// Orders and cancels take turns here, so that a cook's change never has many ahead of it.
+pub shared port Turns = semaphore.Semaphore
+
+fn in_turn<R: Any, E>(save: fn() -> R fails E) -> R {
+  semaphore.with_permit(Turns, save) catch tasks.CancelReason(_) {
+    fail error.new(503, "the broker is stopping")
+  }
+}
 
 pub fn sign_in(socket: net.Conn, token: Str, tokens: Tokens) -> Till {
   claim succeeds
@@ -43,21 +56,28 @@ pub fn Till.place_order(self, menu: Menu, order: Order) -> Text {
 
   // The order is decided inside the change, and not from the screens' board, which lacks the
   // orders that are still on their way to the disk.
-  database.change(rules.no_caller(), (state, tx) => {
-    // The change does just what `orders.place` does, once, and passes its reply on.
-    claim orders.place.calls.size == 1
-    claim if succeeds {
-      any orders.place(after, _, _, _, _) returned placed {
-        identical(after, state) and result == placed.reply
+  in_turn(() => {
+    has_room = Memory.has_room_for_orders()
+    database.change(rules.no_caller(), (state, tx) => {
+      // The change does just what `orders.place` does, once, and passes its reply on.
+      claim orders.place.calls.size == 1
+      claim if succeeds {
+        any orders.place(after, _, _, _, _) returned placed {
+          identical(after, state) and result == placed.reply
+        }
       }
-    }
 
-    confirmation = orders.place(edit state, menu, @name, order, tx.now)
-    for name in confirmation.sold_out {
-      tx.log_after_commit("{@name} took the last in order {order.id}: {name}")
-    }
+      confirmation = orders.place(edit state, menu, @name, order, tx.now)
+      if not has_room {
+        fail error.new(507, "the memory that's left is kept for the kitchen")
+      }
 
-    confirmation.reply
+      for name in confirmation.sold_out {
+        tx.log_after_commit("{@name} took the last in order {order.id}: {name}")
+      }
+
+      confirmation.reply
+    })
   })
 }
 
@@ -76,7 +96,7 @@ pub fn Till.cancel_order(self, id: Name) -> Counts {
   // A cancel that's already on disk gets its OK even while the store can't take changes.
   if database.state().has_cancelled((@name, id)) { return Counts() }
 
-  database.change(rules.no_caller(), (state, tx) => {
+  in_turn(() => database.change(rules.no_caller(), (state, tx) => {
     // The change does just what `orders.cancel` does, once, and passes its counts on.
     claim orders.cancel.calls.size == 1
     claim if succeeds {
@@ -91,5 +111,5 @@ pub fn Till.cancel_order(self, id: Name) -> Counts {
     }
 
     cancellation.raised
-  })
+  }))
 }

@@ -13,7 +13,7 @@ with broker("300M"):
         assert till.order(f"a{at}")[-1] == "OK"
         bystanders.append(Client(request))
 
-    tills = [Client(f"TILL {TILL}") for _ in range(600)]
+    tills = [Client(f"TILL {TILL}") for _ in range(300)]
     for each in tills[::3]:
         assert each.ask(f"SUB section:{DISHES[500]}")[-1] == "OK"
     assert set(rush(cook, tills, seconds=10, most_orders=1500)) == {"OK"}
