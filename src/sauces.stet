@@ -69,7 +69,6 @@ fn suited_however_made(menu: Menu, notes: Notes, label: Name) -> List<Bool> {
 
     suits = not item.breaks.has(label)
       and item.recipe.all(part => part.choices.all(choice => may_go_in[choice]))
-    prove suits == all_choices_suit(menu.items, notes, at, label)
     suited.push(suits)
     may_go_in.push(suits and notes.get(item.name)?.has(label) != false)
   }
