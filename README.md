@@ -207,7 +207,8 @@ with 2, and the data stays as it was. Put the old file back, and follow these st
 longer have it, undo any rename throughout, and list any dropped name in `ingredients`, as `"lemon": []`.
 
 If it's counted, or orders took the last of it, first have a cook mark it `OUT`, so that no order takes
-it and no cancel brings it back along the way. After a rename, `COUNT` it under its new name.
+it and no cancel brings it back along the way. After a rename, `COUNT` it under its new name. That
+declares a fresh batch, so don't rename a sauce while portions are left that lack one of its usual labels.
 
 To drop `lemon` while it's out:
 1. Take it out of every recipe, and remove the dishes and sauces that can't be made without it. Where a
@@ -249,8 +250,8 @@ tested.
 
 **The dishes** (src/kitchen.stet)
 - A dish is offered exactly when each required part has an available choice, at every depth of sauce.
-- It has exactly those of its labels that nothing on its plate breaks, and that no counted sauce on its
-  plate has a note without.
+- It has exactly those of its labels that nothing on its plate breaks, and that are in the note of each
+  counted sauce on it.
 - It lists every substitute that's in use and every garnish that's left off, and nothing else. The
   substitute is the first available choice, so it hasn't run out.
 - It has no changes exactly when nothing that usually goes into it has run out.
