@@ -84,8 +84,13 @@ fn counts() -> List<Text> {
 }
 
 // Stops the broker, and expects it to refuse to start again. Returns its error.
-fn refused_start(cooks: Str = "ann:{ann_token}", tills: Str = "web:{web_token}") -> Text {
+fn refused_restart(cooks: Str = "ann:{ann_token}", tills: Str = "web:{web_token}") -> Text {
   scenarios.send_sigterm()
+  refused_start(cooks, tills)
+}
+
+// The same, for a broker that has already stopped.
+fn refused_start(cooks: Str = "ann:{ann_token}", tills: Str = "web:{web_token}") -> Text {
   tokens = "COOKS={shlex.quote(cooks)} TILLS={shlex.quote(tills)}"
   broker = scenarios.start_command("{tokens} --listen 127.0.0.1:8090 --menu menu.json")
   expect broker.wait_for_exit(10s) == 2
@@ -252,6 +257,15 @@ test "the log says who published, and has no token" {
   })
 }
 
+test "a second cook on a connection replaces the first" {
+  with_server(() => {
+    since = scenarios.checkpoint()
+    sign_in("ann", bo_token)
+    publish("OUT basil")
+    expect since.was_logged(`"bo" says out: basil`) and not since.was_logged(`"ann" says`)
+  })
+}
+
 test "the log has the last name of a long request" {
   with_server(() => {
     since = scenarios.checkpoint()
@@ -312,7 +326,7 @@ test "a stranger's replies don't depend on the cooks' names or tokens" {
 
 // Expects an error that says what a token must be, and has none of these names and tokens.
 fn expect_bad_token(cooks: Str, secrets: [Text]) {
-  message = refused_start(cooks)
+  message = refused_restart(cooks)
   expect message.contains(
     "COOKS: each token must have at least 16 bytes and at most 4091, with no spaces"
   )
@@ -462,7 +476,7 @@ test "the broker doesn't start with a till's token that's short, malformed, repe
   with_server(() => {
     short = "0123456789abcde"
     tills = each("web:{short}", web_token, "web:{web_token},bar:{web_token}", "web:{ann_token}")
-    message = refused_start(tills: tills)
+    message = refused_restart(tills: tills)
     expect message.contains("TILLS")
     expect [short, web_token, ann_token].filter(token => message.contains(token)) == []
   })
@@ -476,7 +490,7 @@ test "the broker starts just when every till's token is long enough and signs it
   setting = cooks_setting(form, tills)
   with_server(() => {
     if tills.any((token, _) => not is_good_token(token)) {
-      message = refused_start(tills: setting)
+      message = refused_restart(tills: setting)
       expect message.contains("TILLS: each token must have at least 16 bytes and at most 4091")
       expect (tills.keys() + tills.values()).filter(secret => message.contains(secret)) == []
       return
@@ -541,7 +555,7 @@ test "the broker doesn't start if an ingredient that's out was renamed, and keep
     report = send("ann", "SHORTAGES")
     wait(5s)
     scenarios.write_file("menu.json", menu_json.replace("oat-cream", "oat-milk"))
-    message = refused_start()
+    message = refused_restart()
     expect message.contains("oat-cream")
     expect message.contains("each in the file until a cook has sent BACK for it")
 
@@ -555,7 +569,7 @@ test "the broker doesn't start if an ingredient that's counted was renamed, and 
   with_server(() => {
     publish("COUNT oat-cream 2")
     scenarios.write_file("menu.json", menu_json.replace("oat-cream", "oat-milk"))
-    expect refused_start().contains("oat-cream")
+    expect refused_restart().contains("oat-cream")
 
     restart_with_menu(menu_json)
     expect counts() == ["LEFT oat-cream 2"]
@@ -566,7 +580,7 @@ test "one error names both the lost shortages and the lost counts" {
   with_server(() => {
     for request in ["OUT lemon", "COUNT pesto 2", "COUNT basil 2"] { publish(request) }
     scenarios.write_file("menu.json", menu_json.replace("lemon", "lime").replace("pesto", "pistou"))
-    message = refused_start()
+    message = refused_restart()
     expect message.contains("lemon") and message.contains("pesto") and not message.contains("basil")
   })
 }
@@ -576,8 +590,28 @@ test "the error names just the lost shortages, even one whose name is now a dish
     publish("OUT basil lemon pesto")
     renamed = menu_json.replace("lemon", "lime").replace("pesto", "pistou")
     scenarios.write_file("menu.json", renamed.replace("sorbet", "lemon"))
-    message = refused_start()
+    message = refused_restart()
     expect message.contains("lemon") and message.contains("pesto") and not message.contains("basil")
+  })
+}
+
+test "a start reports one kind of fault at a time: the menu, COOKS, TILLS, and then a lost name" {
+  faults: List<Text> = ["lime", "COOKS", "TILLS", "lemon"]
+  with_server(() => {
+    publish("OUT lemon")
+    scenarios.send_sigterm()
+    scenarios.write_file("menu.json", menu_json.replace(`["lemon"]`, `["lime"]`))
+    var messages: List<Text> = [refused_start("ann:1234", "web:1234")]
+    scenarios.write_file("menu.json", menu_json.replace("lemon", "lime"))
+    messages.push(refused_start("ann:1234", "web:1234"))
+    messages.push(refused_start(tills: "web:1234"))
+    messages.push(refused_start())
+    for at, message in messages {
+      expect faults.filter(fault => message.contains(fault)) == [faults[at]]
+    }
+
+    restart_with_menu(menu_json)
+    expect shortages() == ["lemon"]
   })
 }
 
@@ -588,7 +622,7 @@ test "the error names every lost shortage, however many there are" {
     restart_with_menu(menu_json.replace(`"basil": `, added + `"basil": `))
     for batch in names.chunks(99) { publish("OUT {batch.join(" ")}") }
     scenarios.write_file("menu.json", menu_json)
-    words = Set.of(refused_start().words().map(word => "{word}"))
+    words = Set.of(refused_restart().words().map(word => "{word}"))
     expect names.filter(name => not words.has(name)) == []
   })
 }
@@ -825,6 +859,17 @@ test "a topic has to be on the menu" {
     for request in ["SUB", "SUB vegan", "SUB dish:sorbet", "SUB label:", "PING me"] {
       expect send("screen", request) == ["ERR bad"]
     }
+  })
+}
+
+test "a label that no dish has is still on the menu" {
+  var file = json.decode<MenuFile>(menu_json)
+  file.labels.push("halal")
+  with_till(() => {
+    restart_with_menu(json.encode(file))
+    restart_till()
+    expect send("screen", "SUB label:halal") == ["OK"]
+    expect order("a1 sorbet 1 halal") == ["ERR not halal"]
   })
 }
 
@@ -1260,6 +1305,16 @@ test "a refused cancel gets the first reason that applies, and changes nothing" 
   })
 }
 
+test "a cancel that arrives before its order isn't remembered" {
+  with_till(() => {
+    publish("COUNT lemon 5")
+    expect cancel("a1") == ["ERR missing a1"]
+    expect order("a1 sorbet 2") == taken("a1") and counts() == ["LEFT lemon 3"]
+    expect order("a1 sorbet 2") == taken("a1")
+    expect cancel("a1") == ["LEFT lemon 5", "OK"]
+  })
+}
+
 test "a cancelled order keeps its id, and its place among the latest 10,000" {
   with_till(() => {
     for id in ["a1", "a2"] { expect order("{id} sorbet 1") == taken(id) }
@@ -1431,6 +1486,62 @@ test "a sauce that's made from a dairy batch is dairy too, even once that batch 
     count_dairy_batch()
     for request in ["COUNT glaze 2", "BACK green-cream"] { publish(request) }
     expect order("a1 green-pasta 1 vegan") == ["ERR not vegan"]
+  })
+}
+
+test "a sauce that can't be made is dairy if a dairy batch is among its choices" {
+  var file = json.decode<MenuFile>(menu_json.replace(`["oat-cream", "cream"]`, `["oat-cream"]`))
+  file.sauces.push(menu_file.SauceEntry { name: "glaze", needs: [["green-cream"], ["lemon"]] })
+  file.dishes[1].needs = [["pasta"], ["glaze"]]
+  with_till(() => {
+    count_dairy_batch()
+    restart_with_menu(json.encode(file))
+    restart_till()
+    for request in ["OUT lemon", "COUNT glaze 2", "BACK lemon green-cream"] { publish(request) }
+    expect order("a1 green-pasta 1 vegan") == ["ERR not vegan"]
+    expect order("a1 green-pasta 1") == taken("a1", "vegetarian")
+  })
+}
+
+test "a label that's added to the menu after a sauce was counted needs a fresh batch" {
+  var file = json.decode<MenuFile>(menu_json)
+  file.labels.push("halal")
+  for name in file.ingredients.keys() { file.ingredients[name].push("halal") }
+  file.dishes[1].labels.push("halal")
+  with_till(() => {
+    publish("COUNT green-cream 4")
+    restart_with_menu(json.encode(file))
+    restart_till()
+    expect send("screen", "SUB label:halal") == ["OFF label:halal green-pasta", "OK"]
+    expect order("a1 green-pasta 1 halal") == ["ERR not halal"]
+    for request in ["COUNT green-cream 3", "OUT green-cream"] {
+      publish(request)
+      expect receive("screen") == []
+    }
+
+    publish("COUNT green-cream 8")
+    expect receive("screen")
+      == ["AVAILABLE label:halal green-pasta labels=vegan,vegetarian,halal left=8"]
+  })
+}
+
+test "a counted ingredient that becomes a sauce goes by all of its choices" {
+  var file = json.decode<MenuFile>(menu_json)
+  file.sauces.retain(sauce => sauce.name != "green-cream")
+  file.ingredients["green-cream"] = ["vegan", "vegetarian"]
+  with_till(() => {
+    restart_with_menu(json.encode(file))
+    restart_till()
+    publish("COUNT green-cream 4")
+    first = taken("a1", "vegan,vegetarian")
+    expect order("a1 green-pasta 1 vegan") == first
+
+    restart_with_menu(menu_json)
+    restart_till()
+    expect order("a2 green-pasta 1 vegan") == ["ERR not vegan"]
+    expect order("a1 green-pasta 1 vegan") == first
+    expect cancel("a1") == ["LEFT green-cream 4", "OK"]
+    expect send("screen", "SUB section:mains")[0] == dairy_pasta
   })
 }
 
@@ -1903,6 +2014,16 @@ test "the shortages are kept in the folder that --data names" {
   })
 }
 
+test "a second broker on the same data exits with 3, and the first carries on" {
+  with_server(() => {
+    publish("OUT lemon")
+    second =
+      scenarios.start_command("COOKS=ann:{ann_token} --listen 127.0.0.1:8091 --menu menu.json")
+    expect second.wait_for_exit(60s) == 3 and second.stdout() == ""
+    expect shortages() == ["lemon"]
+  })
+}
+
 test "a cook is told when a shortage can't be saved" {
   with_server(() => {
     set_disk_fault(:full)
@@ -2103,7 +2224,7 @@ test "the broker doesn't start while memory is short, and keeps its data" {
   with_server(() => {
     for request in ["OUT basil", "COUNT lemon 5"] { publish(request) }
     runtime.simulate_memory_shortage(true)
-    expect refused_start().contains("STET_MEMORY")
+    expect refused_restart().contains("STET_MEMORY")
 
     runtime.simulate_memory_shortage(false)
     start([])
