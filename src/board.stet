@@ -1,5 +1,6 @@
 // What's on offer at one moment, and what a screen has to be told about it.
 import ./kitchen { is_right_offer, Offer }
+import ./memory/sizes
 import ./menu { Dish, Menu }
 import ./name { Name }
 import ./portions { Counts, Notes }
@@ -53,22 +54,15 @@ pub fn Footprint.add(edit self, board: Board) {
 // Roughly how much more memory they would take with this board among them.
 pub fn Footprint.bytes_to_add(self, board: Board) -> Int {
   if @revisions.has(board.revision) { return 0 }
-  var bytes = bytes_per_dish * board.offers.size
+  var bytes = sizes.offer_bytes * board.offers.size
   for dish, offer in board.offers {
     if offer is some(own) and not @lists.has((dish, board.made_at[dish])) {
-      bytes += list_bytes(own.labels.size, own.changes.size)
+      bytes += sizes.list_bytes(own.labels.size, own.changes.size)
     }
   }
 
   bytes
 }
-
-// The most that a dish with this many labels and parts can take in a board.
-pub fn max_dish_bytes(labels: Int, parts: Int) -> Int { bytes_per_dish + list_bytes(labels, parts) }
-
-const bytes_per_dish = 48
-
-fn list_bytes(labels: Int, changes: Int) -> Int { 128 + 72 * labels + 24 * changes }
 
 // A label that no dish has yet is still a topic.
 pub fn Topic.is_on(self, menu: Menu) -> Bool {

@@ -1,8 +1,8 @@
 // The board for the saved shortages and counts. It's worked out when a screen first asks for it
 // after a change, and all the screens share it.
 import server/saved_state
-import ./backlog
 import ./board { Board }
+import ./memory/backlog
 import ./menu { Menu }
 import ./state { database, State }
 

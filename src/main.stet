@@ -10,11 +10,11 @@ import system
 import tasks
 import server/listener
 import server/saved_state
-import ./backlog { Backlog }
 import ./board
 import ./cooks
 import ./latest { Latest }
-import ./memory { Memory }
+import ./memory/backlog { Backlog }
+import ./memory/budget { Budget, Memory }
 import ./menu { Menu }
 import ./menu_file { MenuFile }
 import ./orders
@@ -64,7 +64,7 @@ claim before run_listener(_, menu, _) { check_saved_names(menu) returned _ }
 claim never uses listener.serve except [run_listener]
 
 // A start changes nothing, and doesn't listen, until it has found room to serve the kitchen.
-claim before sauces.note_older_counts { memory.check_room_to_serve returned _ }
+claim before sauces.note_older_counts { budget.check_room_to_serve returned _ }
 
 // No sauce is served before it has a note.
 claim before run_listener(_, menu, _) { sauces.note_older_counts(menu) returned _ }
@@ -135,16 +135,16 @@ fn main() {
   options = cli.read<Options>("soldout")
   menu = read_menu(options.menu.path())
   tokens = tokens.from_env()
-  budget = memory.Budget(menu)
-  turns = budget.till_turns()
+  memory = Budget(menu)
+  turns = memory.till_turns()
   data: Path = options.data?.path() else "data"
   with saved_state.Store = database.open_in(data),
       Latest = latest.Cache(),
       Backlog = backlog.Writes(),
-      Memory = take budget,
+      Memory = take memory,
       Turns = semaphore.Semaphore(turns) {
     check_saved_names(menu)
-    memory.check_room_to_serve()
+    budget.check_room_to_serve()
     sauces.note_older_counts(menu)
     database.upkeep().run(() => run_listener(options.listen, menu, tokens))
   }

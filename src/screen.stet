@@ -1,9 +1,9 @@
 // One connection's subscriptions. A screen has no queue of notices. It remembers the board that it
 // was last told about, so a slow one skips ahead to the latest, and holds up nobody else.
 import server/listener
-import ./backlog
 import ./board { Board, Notice, Topic }
 import ./latest { current_board }
+import ./memory/backlog
 import ./menu { Menu }
 import ./protocol
 

@@ -2,9 +2,9 @@
 import error
 import net
 import server/listener
-import ./backlog
 import ./board { Board, Topic }
 import ./cooks { Cook }
+import ./memory/backlog
 import ./menu { Menu }
 import ./portions { Counts }
 import ./protocol { max_line_size, Refusal, Request }

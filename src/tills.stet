@@ -6,7 +6,7 @@ import tasks
 import server/auth_throttle
 import server/rules
 import server/saved_state
-import ./memory { Memory }
+import ./memory/budget { Memory }
 import ./menu { Menu }
 import ./name { Name }
 import ./orders

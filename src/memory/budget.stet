@@ -1,11 +1,10 @@
 // Keeps enough memory free for the kitchen: for what cooks save, for making a board, and for
-// screens that are behind. The sizes are the most that the menu could ever need, and were measured.
+// screens that are behind. It allows for the most that the menu could ever need.
 import runtime
 import serving
 import settings
-import ./board
-import ./menu { count_parts, Item, Menu }
-import ./protocol { max_line_size }
+import ../menu { count_parts, Menu }
+import ./sizes
 
 // Only this many bytes of orders are saved at a time, so no more can be on their way when memory
 // runs short.
@@ -23,11 +22,13 @@ pub fn Budget.new(menu: Menu) -> Budget {
   var part_counts = List<Int>()
   for item in menu.items { part_counts.push(count_parts(item.recipe, part_counts)) }
   one_board = menu.dishes.sum(
-    dish => board.max_dish_bytes(dish.labels.size, count_parts(dish.recipe, part_counts))
+    dish => sizes.max_dish_bytes(dish.labels.size, count_parts(dish.recipe, part_counts))
   )
-  stock = menu.items.sum(item => stock_bytes(menu, item))
+  stock = menu.items.sum(item => sizes.max_stock_bytes(menu, item))
   var portions = 0
-  for id, item in menu.items { portions += portion_bytes(menu, item, part_counts[id]) }
+  for id, item in menu.items {
+    portions += sizes.max_portion_bytes(menu, item, part_counts[id])
+  }
 
   // One screen can keep two old boards. The connections themselves get a share too.
   share = min(limit() / 32, max_backlog_bytes)
@@ -37,22 +38,8 @@ pub fn Budget.new(menu: Menu) -> Budget {
   to_serve = stock + portions + 2 * one_board + backlog
   for_orders = to_serve + stock + max_saving_bytes + share
 
-  // An order keeps its request, and its reply has two names for each part and one for each label.
   most_parts = menu.dishes.map(dish => count_parts(dish.recipe, part_counts)).max() else 0
-  one_order = max_line_size + 96 * most_parts + 48 * menu.labels.size
-  Budget { backlog, to_serve, for_orders, one_order }
-}
-
-// Its shortage or count, and a sauce's note.
-fn stock_bytes(menu: Menu, item: Item) -> Int {
-  160 + if item.is_sauce() { 96 * menu.labels.size } else { 0 }
-}
-
-// What the kitchen keeps about an item while it makes a board.
-fn portion_bytes(menu: Menu, item: Item, parts: Int) -> Int {
-  labels = if item.is_sauce() { menu.labels.size } else { item.breaks.size }
-  capacity = 1 << parts.bit_width()  // A set doubles as it grows.
-  256 + 56 * labels + 100 * capacity
+  Budget { backlog, to_serve, for_orders, one_order: sizes.max_order_bytes(menu, most_parts) }
 }
 
 fn limit() -> Int { runtime.read(:memory_limit) else Int.max_value() }

@@ -1,9 +1,9 @@
 // The writes that are waiting for their clients to read. Each keeps its bytes in memory, and a
 // screen's keeps a board or two. If together they keep too much, those stuck the longest are ended.
 import tasks
-import ./board { Board, Footprint }
-import ./latest { Latest }
-import ./memory { Memory }
+import ../board { Board, Footprint }
+import ../latest { Latest }
+import ./budget { Memory }
 
 // The listener allows each connection more than this, so such a write needn't make room.
 const small_write = 48 << 10
