@@ -1,6 +1,5 @@
 // What's on offer at one moment, and what a screen has to be told about it.
 import ./kitchen { is_right_offer, Offer }
-import ./memory/sizes
 import ./menu { Dish, Menu }
 import ./name { Name }
 import ./portions { Counts, Notes }
@@ -10,8 +9,7 @@ import ./recipe_rules { can_make, note_breaks, plate_breaks }
 pub type Topic = section(Name) | label(Name)
 
 // `offers` has an entry for each of the menu's dishes, as of one revision of the saved state.
-// `made_at` has the revision of the board that each one's lists were made for.
-pub type Board { pub readonly revision: Int, offers: List<Offer?>, made_at: List<Int> }
+pub type Board { pub readonly revision: Int, pub readonly offers: List<Offer?> }
 
 // Tells a screen what to show for the dish at this position in the menu. With no offer, it's off.
 pub data Notice { dish: Size, offer: read Offer? }
@@ -19,49 +17,16 @@ pub data Notice { dish: Size, offer: read Offer? }
 pub fn Board.new(menu: Menu, revision: Int, out: Set<Text>, counts: Counts, notes: Notes) -> Board {
   claim result.revision == revision
 
-  Board {
-    revision,
-    offers: kitchen.offers(menu, out, counts, notes),
-    made_at: List.filled(menu.dishes.size, revision),
-  }
+  Board { revision, offers: kitchen.offers(menu, out, counts, notes) }
 }
 
-// Uses the earlier board's lists in place of its own wherever they're the same. Most orders only
-// change the numbers left, so a screen that's behind then keeps little of its own.
-pub fn Board.share_lists(edit self, earlier: Board) {
+// Keeps this offer in place of the dish's own, but only if no screen could tell them apart.
+pub fn Board.replace_if_equal(edit self, dish: Size, take offer: Offer) -> Bool {
   claim @revision == old @revision and @offers == old @offers
 
-  for dish, theirs in earlier.offers {
-    if @made_at[dish] != @revision { continue }
-    (some(ours), some(other)) = (@offers[dish], theirs) else continue
-    same = Offer { ..other, left: ours.left }
-    if same != ours { continue }
-    @offers[dish] = same
-    @made_at[dish] = earlier.made_at[dish]
-  }
-}
-
-// What some boards have in memory between them. `lists` has each one's dish and `made_at`.
-pub type Footprint { revisions: Set<Int> = Set(), lists: Set<(Int, Int)> = Set() }
-
-pub fn Footprint.new() -> Footprint { Footprint {} }
-
-pub fn Footprint.add(edit self, board: Board) {
-  if not @revisions.add(board.revision) { return }
-  for dish, revision in board.made_at { @lists.add((dish, revision)) }
-}
-
-// Roughly how much more memory they would take with this board among them.
-pub fn Footprint.bytes_to_add(self, board: Board) -> Int {
-  if @revisions.has(board.revision) { return 0 }
-  var bytes = sizes.offer_bytes * board.offers.size
-  for dish, offer in board.offers {
-    if offer is some(own) and not @lists.has((dish, board.made_at[dish])) {
-      bytes += sizes.list_bytes(own.labels.size, own.changes.size)
-    }
-  }
-
-  bytes
+  if @offers[dish] != offer { return false }
+  @offers[dish] = offer
+  true
 }
 
 // A label that no dish has yet is still a topic.

@@ -3,23 +3,14 @@
 import server/saved_state
 import ./board { Board }
 import ./memory/backlog
+import ./memory/shared_board { Latest, SharedBoard }
 import ./menu { Menu }
 import ./state { database, State }
 
-pub shared port Latest = Cache { get, put }
-
-pub type Cache { board: Frozen<Board>? = none }
-
-pub fn Cache.new() -> Cache { Cache {} }
-
-fn Cache.get(self) -> Frozen<Board>? { @board }
-
-fn Cache.put(edit self, take board: Frozen<Board>) { @board = board }
-
-pub fn current_board(menu: Menu) -> Frozen<Board> {
+pub fn current_board(menu: Menu) -> Frozen<SharedBoard> {
   // Whether it's cached or not, the board has the revision that's saved now.
   claim any saved_state.Database<State>.state(_) returned state {
-    result.revision == state.revision
+    result.board.revision == state.revision
   }
 
   // A board is only made from the shortages, counts and notes that were saved under its revision.
@@ -35,11 +26,12 @@ pub fn current_board(menu: Menu) -> Frozen<Board> {
   }
 
   state = database.state()
-  if Latest.get() is some(cached) and cached.revision == state.revision { return cached }
+  if Latest.get() is some(cached) and cached.board.revision == state.revision { return cached }
 
   // This is done outside the port, where a panic would end the whole broker.
-  var made =
+  var made = SharedBoard(
     Board(menu, state.revision, state.out_names(), state.counts_by_name(), state.notes_by_name())
+  )
   if Latest.get() is some(previous) { made.share_lists(previous) }
   for held in backlog.boards() { made.share_lists(held) }
   fresh = Frozen.of(made)

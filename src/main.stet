@@ -12,9 +12,10 @@ import server/listener
 import server/saved_state
 import ./board
 import ./cooks
-import ./latest { Latest }
+import ./latest
 import ./memory/backlog { Backlog }
 import ./memory/budget { Budget, Memory }
+import ./memory/shared_board { Latest }
 import ./menu { Menu }
 import ./menu_file { MenuFile }
 import ./orders
@@ -139,7 +140,7 @@ fn main() {
   turns = memory.till_turns()
   data: Path = options.data?.path() else "data"
   with saved_state.Store = database.open_in(data),
-      Latest = latest.Cache(),
+      Latest = shared_board.Cache(),
       Backlog = backlog.Writes(),
       Memory = take memory,
       Turns = semaphore.Semaphore(turns) {

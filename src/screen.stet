@@ -1,22 +1,23 @@
 // One connection's subscriptions. A screen has no queue of notices. It remembers the board that it
 // was last told about, so a slow one skips ahead to the latest, and holds up nobody else.
 import server/listener
-import ./board { Board, Notice, Topic }
+import ./board { Notice, Topic }
 import ./latest { current_board }
 import ./memory/backlog
+import ./memory/shared_board { SharedBoard }
 import ./menu { Menu }
 import ./protocol
 
 const batch_size = 16 << 10  // Notices are sent whenever this many bytes of them are ready.
 
-pub type Screen { topics: List<Topic> = [], told: Frozen<Board> }
+pub type Screen { topics: List<Topic> = [], told: Frozen<SharedBoard> }
 
 pub fn Screen.new(menu: Menu) -> Screen { Screen { told: current_board(menu) } }
 
 // The revision of the shortages and counts that this screen knows about.
-pub fn Screen.revision(self) -> Int { @told.revision }
+pub fn Screen.revision(self) -> Int { @told.board.revision }
 
-pub fn Screen.board(self) -> Frozen<Board> { @told }
+pub fn Screen.held_board(self) -> Frozen<SharedBoard> { @told }
 
 pub fn Screen.is_subscribed(self) -> Bool { not @topics.is_empty() }
 
@@ -25,7 +26,7 @@ pub fn Screen.subscribe(edit self, edit connection: listener.Connection, menu: M
   claim if succeeds {
     last send_notices(_, _, sent_topic, notices, _) returned _
       and sent_topic == topic
-      and notices == @told.snapshot(menu, topic)
+      and notices == @told.board.snapshot(menu, topic)
   }
 
   // Its other topics have been brought up to that board.
@@ -41,7 +42,7 @@ pub fn Screen.subscribe(edit self, edit connection: listener.Connection, menu: M
 
   @catch_up(edit connection, menu)
   @topics.push_unique(topic)
-  send_notices(edit connection, menu, topic, @told.snapshot(menu, topic), [@told])
+  send_notices(edit connection, menu, topic, @told.board.snapshot(menu, topic), [@told])
 }
 
 pub fn Screen.unsubscribe(edit self, topic: Topic) {
@@ -60,13 +61,13 @@ pub fn Screen.catch_up(edit self, edit connection: listener.Connection, menu: Me
   claim before send_notices(_, _, topic, notices, _) {
     last current_board returned latest
       and (old @topics).has(topic)
-      and notices == latest.news_since(old @told, menu, topic)
+      and notices == latest.board.news_since(old @told.board, menu, topic)
   }
 
   // It only moves on to that board once every one of its topics has been sent.
   claim if succeeds {
     last current_board returned latest
-      and if latest.revision == old @told.revision {
+      and if latest.board.revision == old @told.board.revision {
         identical(@told, old @told)
       } else {
         identical(@told, latest)
@@ -77,9 +78,9 @@ pub fn Screen.catch_up(edit self, edit connection: listener.Connection, menu: Me
   claim @topics == old @topics
 
   current = current_board(menu)
-  if current.revision == @told.revision { return }
+  if current.board.revision == @revision() { return }
   for topic in @topics {
-    news = current.news_since(@told, menu, topic)
+    news = current.board.news_since(@told.board, menu, topic)
     send_notices(edit connection, menu, topic, news, [@told, current])
   }
 
@@ -92,7 +93,7 @@ fn send_notices(
   menu: Menu,
   topic: Topic,
   notices: [Notice],
-  held: [Frozen<Board>],
+  held: [Frozen<SharedBoard>],
 ) {
   var batch = ""
   for index, notice in notices {

@@ -2,9 +2,10 @@
 import error
 import net
 import server/listener
-import ./board { Board, Topic }
+import ./board { Topic }
 import ./cooks { Cook }
 import ./memory/backlog
+import ./memory/shared_board { SharedBoard }
 import ./menu { Menu }
 import ./portions { Counts }
 import ./protocol { max_line_size, Refusal, Request }
@@ -56,8 +57,8 @@ pub fn handle_connection(edit connection: listener.Connection, menu: Menu, token
   }
 }
 
-fn Client.boards(self) -> List<Frozen<Board>> {
-  if @screen is some(screen) { [screen.board()] } else { [] }
+fn Client.boards(self) -> List<Frozen<SharedBoard>> {
+  if @screen is some(screen) { [screen.held_board()] } else { [] }
 }
 
 // Sends the screen its notices until a request arrives.

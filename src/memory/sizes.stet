@@ -6,7 +6,7 @@ import ../protocol { max_line_size }
 
 // ## A board
 
-// A dish's `Offer?` and its entry in `Board.made_at`, which no two boards share.
+// A dish's `Offer?` and its entry in `SharedBoard.made_at`, which no two boards share.
 pub const offer_bytes = 48
 
 const empty_lists_bytes = 128   // `Offer.labels` and `Offer.changes`, with nothing in them
