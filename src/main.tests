@@ -18,7 +18,7 @@ const bo_token = "c42a9be07f6d1835"
 const web_token = "9c2e41b7d0a85f36"
 const bar_token = "47a0e3c9b1d6285f"
 
-// Starts the broker, and signs Ann in on the connection named "ann".
+// Starts the broker, and signs in a cook on the connection "ann", and a till on "web".
 fn with_server(scenario: fn()) {
   scenarios.run(
     main,
@@ -33,6 +33,7 @@ fn with_server(scenario: fn()) {
     files: [("menu.json", menu_json)],
     () => {
       sign_in("ann", ann_token)
+      open_till("web", web_token)
       scenario()
     },
   )
@@ -96,6 +97,24 @@ fn refused_start(cooks: Str = "ann:{ann_token}", tills: Str = "web:{web_token}")
   expect broker.wait_for_exit(10s) == 2
   expect broker.stdout() == ""
   broker.stderr()
+}
+
+// Starts the broker again, stopping it first if need be, and signs "ann" and "web" back in.
+fn restart(settings: [Text] = []) {
+  start(settings)
+  for connection in ["ann", "web"] { scenarios.close(connection) }
+  sign_in("ann", ann_token)
+  open_till("web", web_token)
+}
+
+fn restart_with_menu(contents: [u8]) {
+  scenarios.write_file("menu.json", contents)
+  restart()
+}
+
+fn restart_with_data(files: [(Str, [u8])]) {
+  for (name, contents) in files { scenarios.write_file("old/{name}", contents) }
+  restart(["--listen", "127.0.0.1:8090", "--menu", "menu.json", "--data", "old"])
 }
 
 // ## Shortages and returns
@@ -443,7 +462,6 @@ test "the broker starts just when every token is long enough and signs its cook 
 
 test "a till may subscribe or stay silent, but can't publish" {
   with_server(() => {
-    open_till("web", web_token)
     open_till("bar", bar_token)
     subscribe("bar", "section:desserts")
     wait(12h)
@@ -541,13 +559,6 @@ test "the broker doesn't start if an ingredient is listed twice" {
 }
 
 // ## Changing the menu while something is out
-
-fn restart_with_menu(contents: [u8]) {
-  scenarios.write_file("menu.json", contents)
-  start([])
-  scenarios.close("ann")
-  sign_in("ann", ann_token)
-}
 
 test "the broker doesn't start if an ingredient that's out was renamed, and keeps the shortage" {
   with_server(() => {
@@ -865,9 +876,8 @@ test "a topic has to be on the menu" {
 test "a label that no dish has is still on the menu" {
   var file = json.decode<MenuFile>(menu_json)
   file.labels.push("halal")
-  with_till(() => {
+  with_server(() => {
     restart_with_menu(json.encode(file))
-    restart_till()
     expect send("screen", "SUB label:halal") == ["OK"]
     expect order("a1 sorbet 1 halal") == ["ERR not halal"]
   })
@@ -893,14 +903,6 @@ test "a screen or a cook may be silent for hours, but a stranger may not" {
 
 // ## Orders
 
-// Starts the broker as `with_server` does, and signs a till in on the connection named "web".
-fn with_till(scenario: fn()) {
-  with_server(() => {
-    open_till("web", web_token)
-    scenario()
-  })
-}
-
 fn order(arguments: Str) -> List<Text> { send("web", "ORDER {arguments}") }
 
 // The reply to an order that's taken.
@@ -909,7 +911,7 @@ fn taken(id: Str, labels: Str = all_labels, swapped: Str = "", without: Str = ""
 }
 
 test "orders take the last sorbets, and then it's out" {
-  with_till(() => {
+  with_server(() => {
     for section in ["desserts", "mains"] { subscribe(section, "section:{section}") }
     sorbet = "AVAILABLE section:desserts sorbet labels={all_labels}"
     publish("COUNT lemon 3")
@@ -932,7 +934,7 @@ test "orders take the last sorbets, and then it's out" {
 }
 
 test "once the last oat cream is taken, the pasta isn't sold as vegan" {
-  with_till(() => {
+  with_server(() => {
     publish("COUNT oat-cream 2")
     for label in ["vegan", "vegetarian"] { subscribe(label, "label:{label}") }
     expect order("a1 green-pasta 3") == ["ERR only 2"]
@@ -950,7 +952,7 @@ test "once the last oat cream is taken, the pasta isn't sold as vegan" {
 }
 
 test "dishes share their counts, and an unused substitute keeps its own" {
-  with_till(() => {
+  with_server(() => {
     for count in ["basil 5", "pesto 3", "rocket 1"] { publish("COUNT {count}") }
     soup = "AVAILABLE label:vegan tomato-soup labels={all_labels}"
     expect send("screen", "SUB label:vegan") == [
@@ -978,7 +980,6 @@ test "a plate takes one portion of what's on it twice, and none of what's left o
     restart_with_menu(
       menu_json.replace(`"garnishes": [["pesto"]]`, `"garnishes": [["pesto"], ["basil"]]`)
     )
-    open_till("web", web_token)
     for count in ["basil 2", "pine-nuts 4"] { publish("COUNT {count}") }
     labels = "vegan,vegetarian,gluten-free"
     expect order("a1 risotto 1") == taken("a1", labels)
@@ -993,7 +994,7 @@ test "a plate takes one portion of what's on it twice, and none of what's left o
 }
 
 test "a refused order gets the first reason that applies, and changes nothing" {
-  with_till(() => {
+  with_server(() => {
     for request in ["COUNT rice 1", "OUT tomato"] { publish(request) }
     for connection in ["screen", "ann"] {
       expect send(connection, "ORDER a1 sorbet 0") == ["ERR bad"]
@@ -1025,7 +1026,7 @@ test "a refused order gets the first reason that applies, and changes nothing" {
 }
 
 test "an order's notices come before its reply, and the log says which till took the last" {
-  with_till(() => {
+  with_server(() => {
     for count in ["tomato 2", "basil 3"] { publish("COUNT {count}") }
     subscribe("web", "section:starters")
     since = scenarios.checkpoint()
@@ -1036,7 +1037,7 @@ test "an order's notices come before its reply, and the log says which till took
 }
 
 test "orders don't keep a silent stranger's connection open" {
-  with_till(() => {
+  with_server(() => {
     publish("COUNT lemon 99")
     _ = write_bytes("stranger", each("PING\n", "PING\nPI"), 1s)
     for at in 0..8 {
@@ -1049,7 +1050,7 @@ test "orders don't keep a silent stranger's connection open" {
 }
 
 test "a connection that has signed in both ways can publish and order" {
-  with_till(() => {
+  with_server(() => {
     sign_in("web", bo_token)
     open_till("ann", bar_token)
     connection = each("web", "ann")
@@ -1059,18 +1060,12 @@ test "a connection that has signed in both ways can publish and order" {
 
 // ## Retries
 
-fn restart_till() {
-  scenarios.close("web")
-  open_till("web", web_token)
-}
-
 test "a retry gets the first reply whatever has changed, until 10,000 later orders are taken" {
-  with_till(() => {
+  with_server(() => {
     publish("COUNT lemon 5")
     expect order("a1 sorbet 2") == taken("a1")
     scenarios.kill()
-    start([])
-    restart_till()
+    restart()
     expect order("a1 sorbet 2") == taken("a1") and counts() == ["LEFT lemon 3"]
     expect order("a1 sorbet 1") == ["ERR reused"]
 
@@ -1080,14 +1075,12 @@ test "a retry gets the first reply whatever has changed, until 10,000 later orde
     var file = json.decode<MenuFile>(menu_json)
     file.dishes.retain(dish => dish.name != "sorbet")
     restart_with_menu(json.encode(file))
-    restart_till()
     expect order("a1 sorbet 2") == taken("a1")
     expect order("a2 sorbet 1") == ["ERR missing sorbet"]
 
     order_soups(9_998)
     expect order("a1 sorbet 2") == taken("a1")
-    start([])
-    restart_till()
+    restart()
     expect order("one-more tomato-soup 1") == taken("one-more")
     expect order("a1 sorbet 2") == ["ERR missing sorbet"]
 
@@ -1097,7 +1090,7 @@ test "a retry gets the first reply whatever has changed, until 10,000 later orde
 }
 
 test "an id that's used again for anything else gets ERR reused, before any other reason" {
-  with_till(() => {
+  with_server(() => {
     publish("COUNT lemon 5")
     expect order("a1 sorbet 2 vegan nut-free") == taken("a1")
     for other in [
@@ -1117,7 +1110,7 @@ test "an id that's used again for anything else gets ERR reused, before any othe
 }
 
 test "a retry takes nothing from a later count, and is answered after the dish has changed" {
-  with_till(() => {
+  with_server(() => {
     publish("COUNT oat-cream 1")
     first = taken("a1", "vegan,vegetarian")
     expect order("a1 green-pasta 1 vegan") == first
@@ -1128,7 +1121,7 @@ test "a retry takes nothing from a later count, and is answered after the dish h
 }
 
 test "ids go by the till's name, whichever of its tokens it signs in with" {
-  with_till(() => {
+  with_server(() => {
     expect order("a1 sorbet 2") == taken("a1")
     start(["TILLS=web:{bar_token},bar:{web_token}"])
     open_till("new web", bar_token)
@@ -1150,7 +1143,7 @@ fn order_soups(count: Int) {
 }
 
 test "when a card is declined, the last vegan pastas go back on sale" {
-  with_till(() => {
+  with_server(() => {
     subscribe("vegan", "label:vegan")
     subscribe("desserts", "section:desserts")
     pasta = "AVAILABLE label:vegan green-pasta labels=vegan,vegetarian left=2"
@@ -1169,7 +1162,7 @@ test "when a card is declined, the last vegan pastas go back on sale" {
 const risotto_labels = "vegan,vegetarian,gluten-free"
 
 test "each cancel gives back just what its own order took" {
-  with_till(() => {
+  with_server(() => {
     for count in ["basil 5", "pesto 3"] { publish("COUNT {count}") }
     expect order("a1 risotto 2") == taken("a1", risotto_labels)
     expect order("a2 green-pasta 1") == taken("a2", "vegan,vegetarian")
@@ -1181,7 +1174,7 @@ test "each cancel gives back just what its own order took" {
 }
 
 test "a cancel gives back the substitute that was used, even once the usual choice is back" {
-  with_till(() => {
+  with_server(() => {
     for request in ["OUT basil", "COUNT rocket 4"] { publish(request) }
     expect order("a1 risotto 3") == taken("a1", risotto_labels, "basil:rocket")
     publish("BACK basil")
@@ -1191,14 +1184,13 @@ test "a cancel gives back the substitute that was used, even once the usual choi
 }
 
 test "an order is cancelled once, across restarts" {
-  with_till(() => {
+  with_server(() => {
     publish("COUNT lemon 5")
     expect order("a1 sorbet 2") == taken("a1")
     replies: List<List<Text>> = [["LEFT lemon 5", "OK"], ["OK"]]
     for reply in replies {
       scenarios.kill()
-      start([])
-      restart_till()
+      restart()
       expect cancel("a1") == reply
     }
 
@@ -1211,7 +1203,7 @@ test "a cancel leaves alone whatever a cook has reported since the order, and gi
   portions = each(2, 5)  // The order takes the last of the tomato, or leaves some.
   report =
     each("OUT tomato", "BACK tomato", "COUNT tomato 0", "COUNT tomato 3", "COUNT tomato 9999")
-  with_till(() => {
+  with_server(() => {
     for count in ["tomato {portions}", "basil 4"] { publish("COUNT {count}") }
     expect order("a1 tomato-soup 2") == taken("a1")
     publish(report)
@@ -1223,7 +1215,7 @@ test "a cancel leaves alone whatever a cook has reported since the order, and gi
 }
 
 test "when a later count sells out, only the orders that took from it bring it back" {
-  with_till(() => {
+  with_server(() => {
     expect order("a0 sorbet 1") == taken("a0")
     for id in ["a1", "a2"] {
       publish("COUNT lemon 2")
@@ -1236,28 +1228,26 @@ test "when a later count sells out, only the orders that took from it bring it b
 }
 
 test "a cancel gives back what was taken, in name order, even if the dish has left the menu" {
-  with_till(() => {
+  with_server(() => {
     for count in ["tomato 9999", "basil 99"] { publish("COUNT {count}") }
     expect order("a1 tomato-soup 99") == taken("a1")
     restart_with_menu(menu_json.replace("tomato-soup", "red-soup"))
-    restart_till()
     expect cancel("a1") == ["LEFT basil 99", "LEFT tomato 9999", "OK"]
   })
 }
 
 test "a cancel doesn't count something that has been dropped from the menu" {
-  with_till(() => {
+  with_server(() => {
     publish("COUNT lemon 2")
     expect order("a1 sorbet 2") == taken("a1")
     publish("BACK lemon")
     restart_with_menu(menu_json.replace("lemon", "lime"))
-    restart_till()
     expect cancel("a1") == ["OK"] and counts() == []
   })
 }
 
 test "a cancel's notices come before its reply, and the log says which till brought what back" {
-  with_till(() => {
+  with_server(() => {
     for count in ["tomato 2", "basil 3"] { publish("COUNT {count}") }
     expect order("a1 tomato-soup 2") == taken("a1")
     subscribe("web", "section:starters")
@@ -1274,7 +1264,7 @@ test "a cancel's notices come before its reply, and the log says which till brou
 }
 
 test "two tills with the same id each cancel their own order" {
-  with_till(() => {
+  with_server(() => {
     publish("COUNT lemon 5")
     open_till("bar", bar_token)
     expect order("a1 sorbet 1") == taken("a1") and send("bar", "ORDER a1 sorbet 3") == taken("a1")
@@ -1284,7 +1274,7 @@ test "two tills with the same id each cancel their own order" {
 }
 
 test "a refused cancel gets the first reason that applies, and changes nothing" {
-  with_till(() => {
+  with_server(() => {
     publish("COUNT lemon 5")
     expect order("a1 sorbet 1") == taken("a1")
     open_till("bar", bar_token)
@@ -1306,7 +1296,7 @@ test "a refused cancel gets the first reason that applies, and changes nothing" 
 }
 
 test "a cancel that arrives before its order isn't remembered" {
-  with_till(() => {
+  with_server(() => {
     publish("COUNT lemon 5")
     expect cancel("a1") == ["ERR missing a1"]
     expect order("a1 sorbet 2") == taken("a1") and counts() == ["LEFT lemon 3"]
@@ -1316,7 +1306,7 @@ test "a cancel that arrives before its order isn't remembered" {
 }
 
 test "a cancelled order keeps its id, and its place among the latest 10,000" {
-  with_till(() => {
+  with_server(() => {
     for id in ["a1", "a2"] { expect order("{id} sorbet 1") == taken(id) }
     order_soups(9_998)
     expect cancel("a2") == ["OK"] and cancel("a1") == ["OK"] and cancel("a1") == ["OK"]
@@ -1332,14 +1322,8 @@ test "a cancelled order keeps its id, and its place among the latest 10,000" {
 // The zeros at the end of state.1 have been cut off.
 const data_before_cancels = embed "../test/before_cancels/"
 
-fn restart_with_data(files: [(Str, [u8])]) {
-  for (name, contents) in files { scenarios.write_file("old/{name}", contents) }
-  start(["--listen", "127.0.0.1:8090", "--menu", "menu.json", "--data", "old"])
-  restart_till()
-}
-
 test "an order that was saved before there were cancels can be cancelled, and gives nothing back" {
-  with_till(() => {
+  with_server(() => {
     restart_with_data(data_before_cancels)
     expect order("a1 sorbet 2") == taken("a1")
     expect cancel("a1") == ["OK"]
@@ -1348,7 +1332,7 @@ test "an order that was saved before there were cancels can be cancelled, and gi
 }
 
 test "a count that was saved before there were cancels gets back only what new orders took" {
-  with_till(() => {
+  with_server(() => {
     restart_with_data(data_before_cancels)
     expect order("a2 sorbet 3") == taken("a2")
     expect cancel("a1") == ["OK"] and shortages() == ["lemon"]
@@ -1365,7 +1349,7 @@ fn count_dairy_batch() {
 const dairy_pasta = "ALTERED section:mains green-pasta labels=vegetarian swapped= without= left=4"
 
 test "a sauce that was made with dairy isn't sold as vegan until a cook declares a fresh batch" {
-  with_till(() => {
+  with_server(() => {
     subscribe("vegan", "label:vegan")
     subscribe("mains", "section:mains")
     count_dairy_batch()
@@ -1374,8 +1358,7 @@ test "a sauce that was made with dairy isn't sold as vegan until a cook declares
     expect order("a1 green-pasta 3 vegan") == ["ERR not vegan"]
 
     scenarios.kill()
-    restart_with_menu(menu_json)
-    restart_till()
+    restart()
     expect order("a1 green-pasta 3 vegan") == ["ERR not vegan"]
     publish("COUNT green-cream 3")
     expect order("a1 green-pasta 3 vegan") == ["ERR not vegan"]
@@ -1388,7 +1371,7 @@ test "a sauce that was made with dairy isn't sold as vegan until a cook declares
 }
 
 test "a dairy batch stays one through orders and cancels, and a count once it's sold out is fresh" {
-  with_till(() => {
+  with_server(() => {
     publish("COUNT oat-cream 1")
     expect order("a1 green-pasta 1 vegan") == taken("a1", "vegan,vegetarian")
     publish("COUNT green-cream 2")
@@ -1432,7 +1415,7 @@ test "a vegan batch is off the vegan screen only while the oat cream is out" {
 const counted_before_notes = embed "../test/before_notes/counted/"
 
 test "a sauce that was counted before there were notes goes by all of its choices" {
-  with_till(() => {
+  with_server(() => {
     restart_with_data(counted_before_notes)
     expect order("a2 green-pasta 1 vegan") == ["ERR not vegan"]
     expect cancel("a1") == ["LEFT lemon 5", "OK"]
@@ -1445,11 +1428,10 @@ test "a sauce that was counted before there were notes goes by all of its choice
 const sold_out_before_notes = embed "../test/before_notes/sold_out/"
 
 test "an older dairy batch isn't vegan when a cancel returns it, even once the recipe has no cream" {
-  with_till(() => {
+  with_server(() => {
     restart_with_data(sold_out_before_notes)
     if each(false, true) {
       restart_with_menu(menu_json.replace(`["oat-cream", "cream"]`, `["oat-cream"]`))
-      restart_till()
     }
 
     expect cancel("a1") == ["LEFT green-cream 2", "OK"]
@@ -1464,10 +1446,9 @@ test "a dairy batch stays one when the menu drops the cream, or makes the sauce 
     file.ingredients["green-cream"] = ["vegan", "vegetarian"]
   }
 
-  with_till(() => {
+  with_server(() => {
     count_dairy_batch()
     restart_with_menu(json.encode(file))
-    restart_till()
     expect order("a1 green-pasta 1 vegan") == ["ERR not vegan"]
     publish("COUNT green-cream 5")
     expect order("a1 green-pasta 1 vegan") == ["ERR not vegan"]
@@ -1480,9 +1461,8 @@ test "a sauce that's made from a dairy batch is dairy too, even once that batch 
   var file = json.decode<MenuFile>(menu_json)
   file.sauces.push(menu_file.SauceEntry { name: "glaze", needs: [["green-cream"]] })
   file.dishes[1].needs = [["pasta"], ["glaze"]]
-  with_till(() => {
+  with_server(() => {
     restart_with_menu(json.encode(file))
-    restart_till()
     count_dairy_batch()
     for request in ["COUNT glaze 2", "BACK green-cream"] { publish(request) }
     expect order("a1 green-pasta 1 vegan") == ["ERR not vegan"]
@@ -1493,10 +1473,9 @@ test "a sauce that can't be made is dairy if a dairy batch is among its choices"
   var file = json.decode<MenuFile>(menu_json.replace(`["oat-cream", "cream"]`, `["oat-cream"]`))
   file.sauces.push(menu_file.SauceEntry { name: "glaze", needs: [["green-cream"], ["lemon"]] })
   file.dishes[1].needs = [["pasta"], ["glaze"]]
-  with_till(() => {
+  with_server(() => {
     count_dairy_batch()
     restart_with_menu(json.encode(file))
-    restart_till()
     for request in ["OUT lemon", "COUNT glaze 2", "BACK lemon green-cream"] { publish(request) }
     expect order("a1 green-pasta 1 vegan") == ["ERR not vegan"]
     expect order("a1 green-pasta 1") == taken("a1", "vegetarian")
@@ -1508,10 +1487,9 @@ test "a label that's added to the menu after a sauce was counted needs a fresh b
   file.labels.push("halal")
   for name in file.ingredients.keys() { file.ingredients[name].push("halal") }
   file.dishes[1].labels.push("halal")
-  with_till(() => {
+  with_server(() => {
     publish("COUNT green-cream 4")
     restart_with_menu(json.encode(file))
-    restart_till()
     expect send("screen", "SUB label:halal") == ["OFF label:halal green-pasta", "OK"]
     expect order("a1 green-pasta 1 halal") == ["ERR not halal"]
     for request in ["COUNT green-cream 3", "OUT green-cream"] {
@@ -1529,15 +1507,13 @@ test "a counted ingredient that becomes a sauce goes by all of its choices" {
   var file = json.decode<MenuFile>(menu_json)
   file.sauces.retain(sauce => sauce.name != "green-cream")
   file.ingredients["green-cream"] = ["vegan", "vegetarian"]
-  with_till(() => {
+  with_server(() => {
     restart_with_menu(json.encode(file))
-    restart_till()
     publish("COUNT green-cream 4")
     first = taken("a1", "vegan,vegetarian")
     expect order("a1 green-pasta 1 vegan") == first
 
     restart_with_menu(menu_json)
-    restart_till()
     expect order("a2 green-pasta 1 vegan") == ["ERR not vegan"]
     expect order("a1 green-pasta 1 vegan") == first
     expect cancel("a1") == ["LEFT green-cream 4", "OK"]
@@ -1547,7 +1523,7 @@ test "a counted ingredient that becomes a sauce goes by all of its choices" {
 
 // The shortage also ends any count of the sauce, so a count that's left was saved after it.
 test "a count that's saved just after the oat cream's shortage is of a dairy batch" {
-  with_till(() => {
+  with_server(() => {
     sign_in("bo", bo_token)
     _ = simulate(
       only: [],
@@ -1577,7 +1553,7 @@ type PotStep =
 test "whatever happens, counted portions that had dairy are never offered or sold as vegan" (
   steps: List<PotStep>,
 ) {
-  with_till(() => {
+  with_server(() => {
     count_dairy_batch()
     var has_dairy = true
     for at, step in steps {
@@ -1598,8 +1574,7 @@ test "whatever happens, counted portions that had dairy are never offered or sol
         :cancel(id) => _ = cancel("a{id}")
         :power_cut => {
           power_loss()
-          restart_with_menu(menu_json)
-          restart_till()
+          restart()
         }
       }
 
@@ -1615,17 +1590,15 @@ test "whatever happens, counted portions that had dairy are never offered or sol
 test "on a random menu, screens and tills hear just what the plain version says" (seed: u16) {
   var rng = random.new(seed)
   file = plain_broker.random_file(edit rng)
-  with_till(() => {
+  with_server(() => {
     open_till("bar", bar_token)
     scenarios.write_file("menu.json", json.encode(file))
     var stock = plain_broker.Stock {}, topics = List<Text>()
     for step in 0..80 {
       if step % 40 == 0 {
         power_loss()
-        start([])
-        for connection in ["ann", "web", "bar"] { scenarios.close(connection) }
-        sign_in("ann", ann_token)
-        open_till("web", web_token)
+        restart()
+        scenarios.close("bar")
         open_till("bar", bar_token)
         topics.clear()
       }
@@ -1695,9 +1668,8 @@ test "on a random menu, sauces that are counted in shortages keep what the plain
   var rng = random.new(seed)
   file = plain_broker.random_file(edit rng)
   ingredients = file.ingredients.keys()
-  with_till(() => {
+  with_server(() => {
     restart_with_menu(json.encode(file))
-    restart_till()
     var stock = plain_broker.Stock {}
     for round in 0..20 {
       short = ingredients.filter(_ => rng.below(3) == 0)
@@ -1733,7 +1705,7 @@ type SmallCount = Int where 0 <= it <= 5
 test "whatever is cancelled, no more sorbets are sold or on sale than the cook last counted" (
   steps: List<SorbetStep>,
 ) {
-  with_till(() => {
+  with_server(() => {
     publish("COUNT lemon 5")
     var counted = 5, sold_since = Map<Int, Int>()
     for step in steps {
@@ -1814,7 +1786,7 @@ test "in a rush, just the counted portions are taken, and each retry gets the sa
 }
 
 test "an order that races its own retry, and another till's order, is taken once" {
-  with_till(() => {
+  with_server(() => {
     publish("COUNT lemon 3")
     open_till("retry", web_token)
     open_till("bar", bar_token)
@@ -1833,7 +1805,7 @@ test "an order that races its own retry, and another till's order, is taken once
 }
 
 test "an order that races a cook's shortage is either made before it or refused" {
-  with_till(() => {
+  with_server(() => {
     for count in ["oat-cream 5", "pasta 5"] { publish("COUNT {count}") }
     (reply, _) = simulate(
       only: [],
@@ -1847,7 +1819,7 @@ test "an order that races a cook's shortage is either made before it or refused"
 }
 
 test "of twenty cancels at once, one gives the portions back" {
-  with_till(() => {
+  with_server(() => {
     publish("COUNT lemon 5")
     expect order("a1 sorbet 5") == taken("a1")
     for page in 0..20 { open_till("page {page}", web_token) }
@@ -1858,7 +1830,7 @@ test "of twenty cancels at once, one gives the portions back" {
 }
 
 test "a cancel that races its own repeat, its order's retry and a new order is done once" {
-  with_till(() => {
+  with_server(() => {
     publish("COUNT lemon 3")
     expect order("a1 sorbet 3") == taken("a1")
     for connection in ["repeat", "retry"] { open_till(connection, web_token) }
@@ -1881,7 +1853,7 @@ test "a cancel that races its own repeat, its order's retry and a new order is d
 }
 
 test "whichever comes first, a cook's shortage outlasts a cancel" {
-  with_till(() => {
+  with_server(() => {
     publish("COUNT lemon 2")
     expect order("a1 sorbet 2") == taken("a1")
     (reply, _) = simulate(only: [], () => tasks.all(() => cancel("a1"), () => publish("OUT lemon")))
@@ -1961,9 +1933,8 @@ test "when stalled screens keep too many boards, the longest stuck are closed, a
 }
 
 test "on a large menu, a till that stops reading after its order is saved is still closed" {
-  with_till(() => {
+  with_server(() => {
     restart_with_menu(large_menu())
-    restart_till()
     subscribe("web", "section:mains")
 
     publish("COUNT rice 9")
@@ -1977,9 +1948,8 @@ test "on a large menu, a till that stops reading after its order is saved is sti
 
 test "on a large menu, no run of orders closes a screen that's partway through its dishes" {
   portions = each(1, 9_999)  // With one, every order and cancel turns all the mains off or on.
-  with_till(() => {
+  with_server(() => {
     restart_with_menu(large_menu())
-    restart_till()
     publish("COUNT rice {portions}")
     subscribe("screen", "section:desserts")
     _ = write_bytes("slow", "SUB section:mains\n", 0s)
@@ -2098,23 +2068,22 @@ test "whatever fails, a screen isn't told that a dish is back unless that was sa
 }
 
 test "whatever fails, a confirmed order is kept, and a retry leaves it taken exactly once" {
-  with_till(() => {
+  with_server(() => {
     for count in ["tomato 5", "basil 2"] { publish("COUNT {count}") }
     reply = simulate(() => order("a1 tomato-soup 2"))
     if each(true, false) { scenarios.kill() } else { power_loss() }
-    start([])
+    restart()
     after: (List<Text>, List<Text>) = (["LEFT tomato 3"], ["basil"])
     saved = (counts(), shortages())
     expect saved == after
       or (saved == (["LEFT basil 2", "LEFT tomato 5"], []) and reply != taken("a1"))
 
-    restart_till()
     expect order("a1 tomato-soup 2") == taken("a1") and (counts(), shortages()) == after
   })
 }
 
 test "an order that gets ERR down can be sent again" {
-  with_till(() => {
+  with_server(() => {
     publish("COUNT lemon 5")
     set_disk_fault(each(:full, :error))
     expect order("a1 sorbet 2") == ["ERR down"]
@@ -2127,7 +2096,7 @@ test "an order that gets ERR down can be sent again" {
 }
 
 test "while the disk is failing, a confirmed order still gets its first reply" {
-  with_till(() => {
+  with_server(() => {
     expect order("a1 sorbet 2") == taken("a1")
     set_disk_fault(each(:full, :error))
     expect order("a2 sorbet 1") == ["ERR down"]
@@ -2137,7 +2106,7 @@ test "while the disk is failing, a confirmed order still gets its first reply" {
 }
 
 test "orders leave a full disk's reserve to the cooks" {
-  with_till(() => {
+  with_server(() => {
     scenarios.main_host().edit_disk((edit disk) => disk.free_bytes = 0)
     replies = send_all("web", List.filled_by(2_000, at => "ORDER a{at} sorbet 1"))
     expect replies.last() == "ERR down"
@@ -2146,13 +2115,12 @@ test "orders leave a full disk's reserve to the cooks" {
 }
 
 test "whatever fails, a confirmed cancel is kept, and a repeat leaves it done exactly once" {
-  with_till(() => {
+  with_server(() => {
     for count in ["tomato 5", "basil 2"] { publish("COUNT {count}") }
     expect order("a1 tomato-soup 2") == taken("a1")
     reply = simulate(() => cancel("a1"))
     if each(true, false) { scenarios.kill() } else { power_loss() }
-    start([])
-    restart_till()
+    restart()
     raised: List<Text> = ["LEFT basil 2", "LEFT tomato 5"]
     if counts() == raised {
       expect order("a1 tomato-soup 2") == ["ERR cancelled"] and cancel("a1") == ["OK"]
@@ -2166,7 +2134,7 @@ test "whatever fails, a confirmed cancel is kept, and a repeat leaves it done ex
 }
 
 test "nobody is told of a cancel while it's still on its way to the disk" {
-  with_till(() => {
+  with_server(() => {
     publish("COUNT lemon 5")
     expect order("a1 sorbet 2") == taken("a1")
     for connection in ["other", "retry"] { open_till(connection, web_token) }
@@ -2181,7 +2149,7 @@ test "nobody is told of a cancel while it's still on its way to the disk" {
 }
 
 test "a cancel that gets ERR down can be sent again, and a confirmed one still gets OK" {
-  with_till(() => {
+  with_server(() => {
     publish("COUNT lemon 5")
     for id in ["a1", "a2"] { expect order("{id} sorbet 2") == taken(id) }
     expect cancel("a1") == ["LEFT lemon 3", "OK"]
@@ -2196,7 +2164,7 @@ test "a cancel that gets ERR down can be sent again, and a confirmed one still g
 }
 
 test "cancels leave a full disk's reserve to the cooks" {
-  with_till(() => {
+  with_server(() => {
     order_soups(2_000)
     scenarios.main_host().edit_disk((edit disk) => disk.free_bytes = 0)
     replies = send_all("web", List.filled_by(2_000, at => "CANCEL soup-{at}"))
@@ -2207,7 +2175,7 @@ test "cancels leave a full disk's reserve to the cooks" {
 
 // This shortage is past even the store's reserve, so cooks can only end things, and add nothing.
 test "while memory is short, a new order gets ERR down, but a retry, a cancel and a return don't" {
-  with_till(() => {
+  with_server(() => {
     publish("COUNT lemon 5")
     expect order("a1 sorbet 2") == taken("a1")
     runtime.simulate_memory_shortage(true)
