@@ -343,11 +343,17 @@ test "a stranger's replies don't depend on the cooks' names or tokens" {
 
 // ## The tokens that the broker starts with
 
-// Expects an error that says what a token must be, and has none of these names and tokens.
-fn expect_bad_token(cooks: Str, secrets: [Text]) {
-  message = refused_restart(cooks)
+// Restarts with this value for COOKS or TILLS, and expects an error that says what a token must
+// be, and has none of these names and tokens.
+fn expect_bad_token(setting: Str, value: Str, secrets: [Text]) {
+  message = if setting == "COOKS" {
+    refused_restart(cooks: value)
+  } else {
+    refused_restart(tills: value)
+  }
+
   expect message.contains(
-    "COOKS: each token must have at least 16 bytes and at most 4091, with no spaces"
+    "{setting}: each token must have at least 16 bytes and at most 4091, with no spaces"
   )
   expect secrets.filter(secret => message.contains(secret)) == []
 }
@@ -357,7 +363,7 @@ test "the broker doesn't start with a token of 15 bytes, but does with one of 16
     publish("OUT oat-cream")
     report = send("ann", "SHORTAGES")
     short = "0123456789abcde"
-    expect_bad_token("ann:{ann_token},bo:{short}", ["ann", "bo", ann_token, short])
+    expect_bad_token("COOKS", "ann:{ann_token},bo:{short}", ["ann", "bo", ann_token, short])
 
     start(["COOKS=ann:{ann_token},bo:{short}f"])
     sign_in("ann again", ann_token)
@@ -371,20 +377,20 @@ test "the broker doesn't start with a short token in either form, or with a name
     cooks = each("ann:1234", `{"1234":"ann"}`, "{ann_token}:ann", json.encode(Map.of_pairs([
       ("ann", ann_token),
     ])))
-    expect_bad_token(cooks, ["ann", "1234", ann_token])
+    expect_bad_token("COOKS", cooks, ["ann", "1234", ann_token])
   })
 }
 
 test "the broker doesn't start with a space in a token" {
   with_server(() => {
     cooks = each("ann:5d1f0c8e 7a3b49e6x", `{"5d1f0c8e\u00207a3b49e6x":"ann"}`)
-    expect_bad_token(cooks, ["ann", "5d1f0c8e", "7a3b49e6x"])
+    expect_bad_token("COOKS", cooks, ["ann", "5d1f0c8e", "7a3b49e6x"])
   })
 }
 
 test "the broker doesn't start with a token that UTF-8 can't hold" {
   with_server(() => {
-    expect_bad_token(`{"5d1f0c8e7a3b49e6\ud83c":"ann"}`, ["ann", ann_token])
+    expect_bad_token("COOKS", `{"5d1f0c8e7a3b49e6\ud83c":"ann"}`, ["ann", ann_token])
     start([`COOKS={"5d1f0c8e7a3b49e6\ud83c\udf4b":"ann"}`])
     sign_in("tablet", "5d1f0c8e7a3b49e6🍋")
   })
@@ -393,7 +399,7 @@ test "the broker doesn't start with a token that UTF-8 can't hold" {
 test "a token can have 4,091 bytes, and no more" {
   with_server(() => {
     longest = "x".repeat(4_091)
-    expect_bad_token("ann:{longest}x", ["ann", "xxxx"])
+    expect_bad_token("COOKS", "ann:{longest}x", ["ann", "xxxx"])
     start(["COOKS=ann:{longest}"])
     expect send("tablet", "COOK {longest}\nCOOK {longest}\r") == ["OK", "OK"]
   })
@@ -406,11 +412,11 @@ test "the broker can start with no cooks" {
   })
 }
 
-// The ways to write COOKS. In the last, a token takes more bytes to write than it has.
-type CooksForm = pairs | json | escaped_json
-type CookCount = Int where 1 <= it <= 3
+// The ways to write COOKS or TILLS. In the last, a token takes more bytes to write than it has.
+type TokensForm = pairs | json | escaped_json
+type TokenCount = Int where 1 <= it <= 3
 
-fn cooks_setting(form: CooksForm, names_by_token: Map<Text, Text>) -> Text {
+fn tokens_setting(form: TokensForm, names_by_token: Map<Text, Text>) -> Text {
   match form {
     :pairs => names_by_token.map((token, name) => "{name}:{token}").join(",")
     :json => json.encode(names_by_token)
@@ -438,15 +444,15 @@ fn is_good_token(token: Str) -> Bool {
 }
 
 test "the broker starts just when every token is long enough and signs its cook in" (
-  form: CooksForm,
-  count: CookCount,
+  form: TokensForm,
+  count: TokenCount,
 ) {
   // The names are long enough to be tokens themselves.
   cooks = Map.of_pairs(List.filled_by(count, at => (draw_token(at), "the-cook-at-station-{at}")))
-  setting = cooks_setting(form, cooks)
+  setting = tokens_setting(form, cooks)
   with_server(() => {
     if cooks.any((token, _) => not is_good_token(token)) {
-      return expect_bad_token(setting, cooks.keys() + cooks.values())
+      return expect_bad_token("COOKS", setting, cooks.keys() + cooks.values())
     }
 
     start(["COOKS={setting}"])
@@ -501,17 +507,14 @@ test "the broker doesn't start with a till's token that's short, malformed, repe
 }
 
 test "the broker starts just when every till's token is long enough and signs it in" (
-  form: CooksForm,
-  count: CookCount,
+  form: TokensForm,
+  count: TokenCount,
 ) {
   tills = Map.of_pairs(List.filled_by(count, at => (draw_token(at), "the-till-at-table-{at}")))
-  setting = cooks_setting(form, tills)
+  setting = tokens_setting(form, tills)
   with_server(() => {
     if tills.any((token, _) => not is_good_token(token)) {
-      message = refused_restart(tills: setting)
-      expect message.contains("TILLS: each token must have at least 16 bytes and at most 4091")
-      expect (tills.keys() + tills.values()).filter(secret => message.contains(secret)) == []
-      return
+      return expect_bad_token("TILLS", setting, tills.keys() + tills.values())
     }
 
     start(["TILLS={setting}"])
