@@ -131,7 +131,7 @@ fn run_listener(address: net.Address, menu: Menu, tokens: Tokens) {
 
 // The exit code is 2 for a bad setting or menu, a menu that lacks a shortage or a count, or too
 // little memory. It's 3 if the data is in use, 4 if it's damaged, and 1 for any other failure.
-fn main() {
+pub fn main() {
   system.private_file_modes()  // so that this machine's other users can't read what it saves
   options = cli.read<Options>("soldout")
   menu = read_menu(options.menu.path())

@@ -1,8 +1,8 @@
 // These tests run the real main on a simulated network, disk and clock.
 import json
+import net
 import random
 import runtime
-import shlex
 import sim
 import tasks
 import server/scenarios { power_loss, set_disk_fault, start, wait, write_bytes }
@@ -10,112 +10,14 @@ import ./menu_file { MenuFile }
 import ./name { Name }
 import ./plain_broker
 import ./samples { menu_json }
+import ./scenes/helpers {
+  all_labels, ann_token, bar_token, bo_token, cancel, counts, display, fresh_display, guess,
+  lines_of, open_till, order, order_soups, publish, receive, refused_restart, refused_start,
+  restart, restart_with_data, restart_with_menu, risotto_labels, send, send_all, shortages, sign_in,
+  SmallCount, subscribe, taken, web_token, with_server,
+}
 
 with scenarios
-
-const ann_token = "5d1f0c8e7a3b49e6"
-const bo_token = "c42a9be07f6d1835"
-const web_token = "9c2e41b7d0a85f36"
-const bar_token = "47a0e3c9b1d6285f"
-
-// Starts the broker, and signs in a cook on the connection "ann", and a till on "web".
-fn with_server(scenario: fn()) {
-  scenarios.run(
-    main,
-    settings: [
-      "--listen",
-      "127.0.0.1:8090",
-      "--menu",
-      "menu.json",
-      "COOKS=ann:{ann_token},bo:{bo_token}",
-      "TILLS=web:{web_token},bar:{bar_token}",
-    ],
-    files: [("menu.json", menu_json)],
-    () => {
-      sign_in("ann", ann_token)
-      open_till("web", web_token)
-      scenario()
-    },
-  )
-}
-
-// Sends a request on the named connection, which stays open, and returns the lines that arrive.
-fn send(connection: Str, request: Str) -> List<Text> {
-  lines_of(write_bytes(connection, "{request}\n", 10s))
-}
-
-// Sends the requests together, and reads on through any pauses until each has its reply.
-fn send_all(connection: Str, requests: [Text]) -> List<Text> {
-  lines_of(scenarios.write_bytes_until(connection, requests.join("\n") + "\n", 60s, reply => {
-    reply.bytes().ends_with("\n") and lines_of(reply).count(ends_reply) == requests.size
-  }))
-}
-
-fn ends_reply(line: Text) -> Bool { line == "OK" or line.starts_with("ERR ") }
-
-// Returns the lines that arrive without a request.
-fn receive(connection: Str) -> List<Text> { lines_of(write_bytes(connection, "", 1s)) }
-
-fn lines_of(reply: scenarios.Reply) -> List<Text> {
-  reply.bytes().utf8_lossy().lines().map(line => "{line}")
-}
-
-fn sign_in(connection: Str, token: Str) { expect send(connection, "COOK {token}") == ["OK"] }
-
-fn open_till(connection: Str, token: Str) { expect send(connection, "TILL {token}") == ["OK"] }
-
-fn publish(request: Str) { expect send("ann", request) == ["OK"] }
-
-fn subscribe(connection: Str, topic: Str) { expect send(connection, "SUB {topic}").last() == "OK" }
-
-// The names that SHORTAGES lists.
-fn shortages() -> List<Text> {
-  lines = send("auditor", "SHORTAGES")
-  scenarios.close("auditor")
-  expect lines.last() == "OK"
-  lines[..lines.size - 1].map(line => "{line.words().list()[1]}")
-}
-
-// The lines that COUNTS gives before its OK.
-fn counts() -> List<Text> {
-  var lines = send("auditor", "COUNTS")
-  scenarios.close("auditor")
-  expect lines.pop() == "OK"
-  lines
-}
-
-// Stops the broker, and expects it to refuse to start again. Returns its error.
-fn refused_restart(cooks: Str = "ann:{ann_token}", tills: Str = "web:{web_token}") -> Text {
-  scenarios.send_sigterm()
-  refused_start(cooks, tills)
-}
-
-// The same, for a broker that has already stopped.
-fn refused_start(cooks: Str = "ann:{ann_token}", tills: Str = "web:{web_token}") -> Text {
-  tokens = "COOKS={shlex.quote(cooks)} TILLS={shlex.quote(tills)}"
-  broker = scenarios.start_command("{tokens} --listen 127.0.0.1:8090 --menu menu.json")
-  expect broker.wait_for_exit(10s) == 2
-  expect broker.stdout() == ""
-  broker.stderr()
-}
-
-// Starts the broker again, stopping it first if need be, and signs "ann" and "web" back in.
-fn restart(settings: [Text] = []) {
-  start(settings)
-  for connection in ["ann", "web"] { scenarios.close(connection) }
-  sign_in("ann", ann_token)
-  open_till("web", web_token)
-}
-
-fn restart_with_menu(contents: [u8]) {
-  scenarios.write_file("menu.json", contents)
-  restart()
-}
-
-fn restart_with_data(files: [(Str, [u8])]) {
-  for (name, contents) in files { scenarios.write_file("old/{name}", contents) }
-  restart(["--listen", "127.0.0.1:8090", "--menu", "menu.json", "--data", "old"])
-}
 
 // ## Shortages and returns
 
@@ -236,14 +138,6 @@ test "a wrong token closes the connection, and the lines after it aren't run" {
     expect reply.bytes() == "ERR denied\n" and reply.is_closed()
     expect shortages() == []
   })
-}
-
-// Tries a token on a new connection, with a shortage right behind it, and expects to be cut off.
-fn guess(token: Str) -> Text {
-  reply = write_bytes("guesser", "COOK {token}\nOUT basil\n", 1s)
-  expect reply.is_closed()
-  scenarios.close("guesser")
-  reply.bytes().utf8_lossy()
 }
 
 test "a local address may try any number of wrong tokens" {
@@ -794,8 +688,6 @@ test "a screen hears nothing when its own dishes are unaffected" {
   })
 }
 
-const all_labels = "vegan,vegetarian,gluten-free,nut-free"
-
 test "a screen hears when the number left changes or goes away, and only then" {
   with_server(() => {
     subscribe("screen", "section:starters")
@@ -905,13 +797,6 @@ test "a screen or a cook may be silent for hours, but a stranger may not" {
 }
 
 // ## Orders
-
-fn order(arguments: Str) -> List<Text> { send("web", "ORDER {arguments}") }
-
-// The reply to an order that's taken.
-fn taken(id: Str, labels: Str = all_labels, swapped: Str = "", without: Str = "") -> List<Text> {
-  ["TAKEN {id} labels={labels} swapped={swapped} without={without}", "OK"]
-}
 
 test "orders take the last sorbets, and then it's out" {
   with_server(() => {
@@ -1136,15 +1021,6 @@ test "ids go by the till's name, whichever of its tokens it signs in with" {
 
 // ## Cancels
 
-fn cancel(id: Str) -> List<Text> { send("web", "CANCEL {id}") }
-
-fn order_soups(count: Int) {
-  for ids in List.filled_by(count, at => "soup-{at}").chunks(500) {
-    requests = ids.map(id => "ORDER {id} tomato-soup 1")
-    expect send_all("web", requests) == ids.flat_map(id => taken(id))
-  }
-}
-
 test "when a card is declined, the last vegan pastas go back on sale" {
   with_server(() => {
     subscribe("vegan", "label:vegan")
@@ -1161,8 +1037,6 @@ test "when a card is declined, the last vegan pastas go back on sale" {
     expect receive("desserts") == []
   })
 }
-
-const risotto_labels = "vegan,vegetarian,gluten-free"
 
 test "each cancel gives back just what its own order took" {
   with_server(() => {
@@ -1703,7 +1577,6 @@ test "on a random menu, sauces that are counted in shortages keep what the plain
 
 // This knows nothing of batches, or of what a cancel should give back.
 type SorbetStep = count(SmallCount) | out | order(SmallCount) | cancel(SmallCount)
-type SmallCount = Int where 0 <= it <= 5
 
 test "whatever is cancelled, no more sorbets are sold or on sale than the cook last counted" (
   steps: List<SorbetStep>,
@@ -1734,24 +1607,6 @@ test "whatever is cancelled, no more sorbets are sold or on sale than the cook l
 }
 
 // ## Several clients at once
-
-// What a screen shows after these lines, which is the last notice for each topic and dish.
-fn display(lines: [Text]) -> Map<Text, Text> {
-  var shown = Map<Text, Text>()
-  for line in lines {
-    [_, topic, dish, ..] = line.words().list() else continue
-    expect shown.get("{topic} {dish}") != line  // Each notice is news.
-    shown["{topic} {dish}"] = line
-  }
-
-  shown
-}
-
-fn fresh_display(requests: Str) -> Map<Text, Text> {
-  lines = send("fresh", requests)
-  scenarios.close("fresh")
-  display(lines)
-}
 
 test "a screen that subscribes while two cooks publish misses nothing" {
   with_server(() => {
