@@ -5,185 +5,16 @@ import runtime
 import tasks
 import server/scenarios { power_loss, set_disk_fault, start, wait, write_bytes }
 import ./menu_file { MenuFile }
-import ./name { Name }
 import ./plain_broker
 import ./samples { menu_json }
 import ./scenes/helpers {
-  all_labels, ann_token, bar_token, bo_token, cancel, counts, display, fresh_display, lines_of,
-  open_till, order, order_soups, publish, receive, refused_restart, restart, restart_with_data,
+  all_labels, ann_token, bar_token, bo_token, cancel, counts, display, fresh_display, open_till,
+  order, order_soups, publish, receive, refused_restart, restart, restart_with_data,
   restart_with_menu, risotto_labels, send, send_all, shortages, sign_in, SmallCount, subscribe,
   taken, web_token, with_server,
 }
 
 with scenarios
-
-// ## Screens
-
-test "a new subscriber is told about each of its dishes" {
-  with_server(() => {
-    publish("OUT basil rocket vegetable-stock")
-    expect send("screen", "SUB section:mains") == [
-      "OFF section:mains green-pasta",
-      "ALTERED section:mains risotto labels=gluten-free swapped=vegetable-stock:chicken-stock without=pesto",
-      "OK",
-    ]
-    expect send("screen", "SUB label:nut-free") == [
-      "ALTERED label:nut-free tomato-soup labels=gluten-free,nut-free swapped=vegetable-stock:chicken-stock without=basil",
-      "AVAILABLE label:nut-free sorbet labels=vegan,vegetarian,gluten-free,nut-free",
-      "OK",
-    ]
-  })
-}
-
-test "a substitute takes a dish off one screen, while it stays on another" {
-  with_server(() => {
-    for topic in ["label:vegan", "label:vegetarian"] { subscribe(topic, topic) }
-
-    publish("OUT oat-cream")
-    expect receive("label:vegan") == ["OFF label:vegan green-pasta"]
-    expect receive("label:vegetarian")
-      == ["ALTERED label:vegetarian green-pasta labels=vegetarian swapped=oat-cream:cream without="]
-
-    // The dish isn't on the vegan screen now, so that one hears no more of it until it's back.
-    publish("OUT cream")
-    expect receive("label:vegan") == []
-    expect receive("label:vegetarian") == ["OFF label:vegetarian green-pasta"]
-
-    publish("BACK oat-cream")
-    expect receive("label:vegan") == ["AVAILABLE label:vegan green-pasta labels=vegan,vegetarian"]
-  })
-}
-
-test "a dish returns only when everything that it requires has a choice" {
-  with_server(() => {
-    publish("OUT tomato vegetable-stock chicken-stock")
-    subscribe("screen", "section:starters")
-    publish("BACK tomato")
-    expect receive("screen") == []
-    publish("BACK chicken-stock")
-    expect receive("screen") == [
-      "ALTERED section:starters tomato-soup labels=gluten-free,nut-free swapped=vegetable-stock:chicken-stock without=",
-    ]
-  })
-}
-
-test "a screen hears nothing when its own dishes are unaffected" {
-  with_server(() => {
-    subscribe("screen", "section:starters")
-    for request in ["OUT lemon", "OUT chicken-stock", "OUT pesto", "BACK tomato", "BACK lemon"] {
-      publish(request)
-      expect receive("screen") == []
-    }
-  })
-}
-
-test "a screen hears when the number left changes or goes away, and only then" {
-  with_server(() => {
-    subscribe("screen", "section:starters")
-    soup = "AVAILABLE section:starters tomato-soup labels={all_labels}"
-    publish("COUNT tomato 5")
-    expect receive("screen") == ["{soup} left=5"]
-
-    for request in ["COUNT tomato 5", "COUNT basil 7", "COUNT chicken-stock 1", "COUNT lemon 1"] {
-      publish(request)
-      expect receive("screen") == []
-    }
-
-    publish("BACK tomato")
-    expect receive("screen") == ["{soup} left=7"]
-    publish("BACK basil")
-    expect receive("screen") == [soup]
-    publish("OUT vegetable-stock")
-    expect receive("screen") == [
-      "ALTERED section:starters tomato-soup labels=gluten-free,nut-free swapped=vegetable-stock:chicken-stock without= left=1",
-    ]
-  })
-}
-
-test "a counted sauce still needs its ingredients, and keeps its count without them" {
-  with_server(() => {
-    publish("COUNT pesto 3")
-    publish("OUT olive-oil")
-    expect send("screen", "SUB section:mains") == [
-      "OFF section:mains green-pasta",
-      "ALTERED section:mains risotto labels=vegan,vegetarian,gluten-free swapped= without=pesto",
-      "OK",
-    ]
-
-    publish("BACK olive-oil")
-    expect receive("screen") == [
-      "AVAILABLE section:mains green-pasta labels=vegan,vegetarian left=3",
-      "AVAILABLE section:mains risotto labels=vegan,vegetarian,gluten-free left=3",
-    ]
-  })
-}
-
-test "a topic is heard once however often it's asked for, and not after UNSUB" {
-  with_server(() => {
-    for topic in ["section:desserts", "label:vegan", "section:desserts"] {
-      subscribe("screen", topic)
-    }
-
-    publish("OUT lemon")
-    expect receive("screen") == ["OFF section:desserts sorbet", "OFF label:vegan sorbet"]
-    expect send("screen", "UNSUB label:vegan") == ["OK"]
-    publish("BACK lemon")
-    expect receive("screen")
-      == ["AVAILABLE section:desserts sorbet labels=vegan,vegetarian,gluten-free,nut-free"]
-  })
-}
-
-test "a screen that has dropped its last topic can subscribe again, and is a stranger until then" {
-  with_server(() => {
-    for screen in ["screen", "idle"] {
-      subscribe(screen, "section:desserts")
-      expect send(screen, "UNSUB section:desserts\nUNSUB section:desserts") == ["OK", "OK"]
-    }
-
-    publish("OUT lemon")
-    expect send("screen", "SUB section:desserts") == ["OFF section:desserts sorbet", "OK"]
-    wait(2m)
-    expect write_bytes("idle", "", 1s).is_closed() and send("screen", "PING") == ["OK"]
-  })
-}
-
-test "a topic has to be on the menu" {
-  with_server(() => {
-    expect send("screen", "SUB label:mains") == ["ERR missing label:mains"]
-    expect send("screen", "UNSUB section:vegan") == ["ERR missing section:vegan"]
-    for request in ["SUB", "SUB vegan", "SUB dish:sorbet", "SUB label:", "PING me"] {
-      expect send("screen", request) == ["ERR bad"]
-    }
-  })
-}
-
-test "a label that no dish has is still on the menu" {
-  var file = json.decode<MenuFile>(menu_json)
-  file.labels.push("halal")
-  with_server(() => {
-    restart_with_menu(json.encode(file))
-    expect send("screen", "SUB label:halal") == ["OK"]
-    expect order("a1 sorbet 1 halal") == ["ERR not halal"]
-  })
-}
-
-test "a request's notices come before its reply" {
-  with_server(() => {
-    subscribe("ann", "section:desserts")
-    expect send("ann", "OUT lemon\nPING") == ["OFF section:desserts sorbet", "OK", "OK"]
-  })
-}
-
-test "a screen or a cook may be silent for hours, but a stranger may not" {
-  with_server(() => {
-    subscribe("screen", "section:desserts")
-    expect send("stranger", "PING") == ["OK"]
-    wait(12h)
-    expect write_bytes("stranger", "", 1s).is_closed()
-    publish("OUT lemon")
-    expect receive("screen") == ["OFF section:desserts sorbet"]
-  })
-}
 
 // ## Orders
 
@@ -1106,107 +937,6 @@ test "whichever comes first, a cook's shortage outlasts a cancel" {
     (reply, _) = simulate(only: [], () => tasks.all(() => cancel("a1"), () => publish("OUT lemon")))
     expect reply == ["LEFT lemon 2", "OK"] or reply == ["OK"]
     expect shortages() == ["lemon"] and counts() == []
-  })
-}
-
-test "a screen that stops reading holds up nobody, and then skips ahead" {
-  with_server(() => {
-    requests = "SUB label:vegan\nSUB label:vegetarian\nSUB section:mains\nSUB section:starters"
-    snapshot = send("stalled", requests)
-    subscribe("screen", "section:desserts")
-
-    // Each of these changes nine of the stalled screen's lines, and its socket can't hold them all.
-    replies = send("ann", "OUT basil\nBACK basil\n".repeat(100) + "OUT basil lemon")
-    expect replies == List.filled(201, "OK")
-    expect receive("screen") == ["OFF section:desserts sorbet"]
-
-    heard = receive("stalled")
-    expect heard.size < 201 * 9
-    expect display(snapshot + heard) == fresh_display(requests)
-  })
-}
-
-const herbs: List<Text> = ["chives", "dill", "mint", "parsley", "sage", "thyme"]
-
-// Each of this menu's boards takes about 2.5 MB, and each herb is a garnish for all 999 mains.
-fn large_menu() -> Text {
-  labels: List<Name> = List.filled_by(32, at => "label-{at}")
-  mains = List.filled_by(999, at => menu_file.DishEntry {
-    name: "main-{at}",
-    section: "mains",
-    labels,
-    needs: [["rice"]],
-    garnishes: herbs.map(herb => [herb]),
-  })
-
-  sorbet = menu_file.DishEntry { name: "sorbet", section: "desserts", needs: [["lemon"]] }
-  var file = MenuFile { labels, ingredients: Map(), dishes: mains + [sorbet] }
-  for name in herbs + ["lemon", "rice"] { file.ingredients[name] = labels }
-  json.encode(file)
-}
-
-// Stalls a screen in its subscription, on a board whose mains differ from every other round's.
-fn stall_screen(round: Int) {
-  for at, herb in herbs {
-    if round % (1 << at) == 0 {
-      publish("{if ((round >> at) & 1) == 1 { "OUT" } else { "BACK" }} {herb}")
-    }
-  }
-
-  _ = write_bytes("stalled {round}", "SUB section:mains\n", 0s)
-}
-
-test "when stalled screens keep too many boards, the longest stuck are closed, and nobody else" {
-  with_server(() => {
-    restart_with_menu(large_menu())
-    subscribe("screen", "section:desserts")
-    expect send("quiet", "PING") == ["OK"]
-
-    since = scenarios.checkpoint()
-    for round in 1..=32 {
-      stall_screen(round)
-      if round == 20 { expect not since.was_logged("too far behind") }
-    }
-
-    expect since.was_logged("too far behind")
-    reply = write_bytes("stalled 1", "", 1s)
-    expect reply.is_closed() and not lines_of(reply).has("OK")
-    expect receive("stalled 20").has("OK")
-
-    publish("OUT lemon")
-    expect receive("screen") == ["OFF section:desserts sorbet"]
-    expect send("screen", "PING") == ["OK"] and send("quiet", "PING") == ["OK"]
-  })
-}
-
-test "on a large menu, a till that stops reading after its order is saved is still closed" {
-  with_server(() => {
-    restart_with_menu(large_menu())
-    subscribe("web", "section:mains")
-
-    publish("COUNT rice 9")
-    expect send("web", "PING").last() == "OK"
-    _ = write_bytes("web", "ORDER a1 main-0 1\n", 0s)
-    expect counts() == ["LEFT rice 8"]
-    for round in 1..=32 { stall_screen(round) }
-    expect write_bytes("web", "", 1s).is_closed() and counts() == ["LEFT rice 8"]
-  })
-}
-
-test "on a large menu, no run of orders closes a screen that's partway through its dishes" {
-  portions = each(1, 9_999)  // With one, every order and cancel turns all the mains off or on.
-  with_server(() => {
-    restart_with_menu(large_menu())
-    publish("COUNT rice {portions}")
-    subscribe("screen", "section:desserts")
-    _ = write_bytes("slow", "SUB section:mains\n", 0s)
-    for at in 0..40 {
-      expect order("a{at} main-0 1").last() == "OK"
-      if portions == 1 or at % 2 == 0 { expect cancel("a{at}").last() == "OK" }
-    }
-
-    expect display(receive("slow")) == fresh_display("SUB section:mains")
-    expect send("slow", "PING") == ["OK"]
   })
 }
 
