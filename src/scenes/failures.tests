@@ -1,16 +1,14 @@
-// These tests run the real main on a simulated network, disk and clock.
+// Crashes, power cuts, a failing disk and short memory.
 import runtime
 import tasks
 import server/scenarios { power_loss, set_disk_fault, start, wait, write_bytes }
-import ./scenes/helpers {
+import ./helpers {
   all_labels, ann_token, bo_token, cancel, counts, open_till, order, order_soups, publish, receive,
   refused_restart, restart, send, send_all, shortages, sign_in, subscribe, taken, web_token,
   with_server,
 }
 
 with scenarios
-
-// ## Failures
 
 test "confirmed shortages and returns survive a power cut" {
   with_server(() => {
