@@ -8,13 +8,14 @@ import shutil
 import sys
 
 sys.path.insert(0, os.path.join(os.path.dirname(__file__), "..", "test"))
-from largest import FIRST_PARTS, TILL, Client, broker, cook_with_usuals_out, rush, write_menu
+from harness import TILL, Client, broker
+from largest_menu import FIRST_PARTS, cook_with_usuals_out, longest_order, rush, write_menu
 
 write_menu()
 for memory, allowed in [("600M", {"OK"}), ("500M", {"OK", "ERR down"})]:
     with broker(memory):
         cook, tills = cook_with_usuals_out(), [Client(f"TILL {TILL}") for _ in range(200)]
-        assert {tills[0].order(f"a{at}")[-1] for at in range(10_000)} <= allowed
+        assert {tills[0].ask(longest_order(f"a{at}"))[-1] for at in range(10_000)} <= allowed
         cook.count(FIRST_PARTS, 9999)
         assert set(rush(cook, tills, seconds=100, most_orders=9000)) <= allowed
     shutil.rmtree("data")

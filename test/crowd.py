@@ -1,6 +1,7 @@
 #!/usr/bin/env python3
 """Whoever is connected during a rush on the largest menu, a small memory serves them all."""
-from largest import COOK, DISHES, FIRST_PARTS, TILL, Client, broker, cook_with_usuals_out, rush, write_menu
+from harness import COOK, TILL, Client, broker
+from largest_menu import DISHES, FIRST_PARTS, cook_with_usuals_out, longest_order, rush, write_menu
 
 write_menu()
 with broker("300M"):
@@ -10,7 +11,7 @@ with broker("300M"):
     # Each of these arrives after a different order, and then says nothing.
     bystanders = []
     for at, request in enumerate([f"COOK {COOK}", f"TILL {TILL}", f"SUB section:{DISHES[500]}"] * 20):
-        assert till.order(f"a{at}")[-1] == "OK"
+        assert till.ask(longest_order(f"a{at}"))[-1] == "OK"
         bystanders.append(Client(request))
 
     tills = [Client(f"TILL {TILL}") for _ in range(300)]

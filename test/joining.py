@@ -6,8 +6,8 @@ import os
 import threading
 import time
 
-from largest import DISHES, FIRST_PARTS, LABELS, SAUCES, TILL
-from largest import Client, broker, cook_with_usuals_out, write_menu
+from harness import TILL, Client, broker
+from largest_menu import DISHES, FIRST_PARTS, LABELS, SAUCES, cook_with_usuals_out, write_menu
 
 TOPIC = f"label:{LABELS[0]}"
 
@@ -63,7 +63,7 @@ def join_slowly(cook):
         assert till.ask(f"CANCEL {id}")[-1] == "OK"
 
     def read_until_off(screen):
-        screen.socket.sendall(f"SUB {TOPIC}\n".encode())
+        screen.send(f"SUB {TOPIC}")
         for at, line in enumerate(screen.lines):
             if line == f"OFF {TOPIC} {DISHES[500]}\n":
                 return True

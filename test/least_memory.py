@@ -2,22 +2,22 @@
 """With any memory that the broker starts in, it serves the most that a kitchen can ask of it,
 however many tills have raced to fill that memory, and it starts again."""
 import concurrent.futures
-import subprocess
 
-from largest import COMMAND, COOK, DISHES, LABELS, SAUCES, SUBSTITUTES, TILL, USUALS
-from largest import Client, broker, cook_with_usuals_out, settings, write_menu
+from harness import COOK, TILL, Client, broker, logged, process
+from largest_menu import DISHES, LABELS, SAUCES, SUBSTITUTES, USUALS
+from largest_menu import cook_with_usuals_out, longest_order, write_menu
 
 TOPIC = f"label:{LABELS[0]}"
 
 
 def starts(megabytes):
-    pipes = {"stdout": subprocess.PIPE, "stderr": subprocess.PIPE, "text": True}
-    with subprocess.Popen(COMMAND, env=settings(f"{megabytes}M"), **pipes) as server:
+    with process(f"{megabytes}M") as server:
         if server.stdout.readline():
             server.terminate()
+            server.wait()
             return True
-        assert "STET_MEMORY" in server.stderr.read().splitlines()[-1]
         assert server.wait() == 2
+        assert "STET_MEMORY" in logged()[-1]
         return False
 
 
@@ -36,7 +36,7 @@ def stampede():
 
     def order_until_refused(number, till):
         at = 0
-        while (ending := till.order(f"a{number}-{at}")[-1]) == "OK":
+        while (ending := till.ask(longest_order(f"a{number}-{at}"))[-1]) == "OK":
             at += 1
         assert ending == "ERR down"
         return at
@@ -52,7 +52,7 @@ def change_every_dish(usuals, times):
     cook, screen, stalled = Client(f"COOK {COOK}"), Client(f"SUB {TOPIC}"), []
     for at in range(times):
         stalled.append(Client("PING"))
-        stalled[-1].socket.sendall(f"SUB {TOPIC}\n".encode())
+        stalled[-1].send(f"SUB {TOPIC}")
         assert stalled[-1].lines.readline()
         assert cook.ask("BACK " + " ".join(usuals[at::100])) == ["OK"]
         assert len(screen.ask("PING")) == len(DISHES) + 1

@@ -1,9 +1,7 @@
 #!/usr/bin/env python3
 """Orders fill the memory on the largest menu. The kitchen carries on, and so does a restart."""
-import subprocess
-
-from largest import COMMAND, COOK, DISHES, SAUCES, TILL
-from largest import Client, broker, cook_with_usuals_out, settings, write_menu
+from harness import COOK, TILL, Client, broker, refused_start
+from largest_menu import DISHES, SAUCES, cook_with_usuals_out, longest_order, write_menu
 
 TOPIC = f"section:{DISHES[2]}"
 OFF = f"OFF {TOPIC} {DISHES[2]}"
@@ -11,7 +9,7 @@ OFF = f"OFF {TOPIC} {DISHES[2]}"
 
 def fill_memory():
     cook, screen, till = cook_with_usuals_out(), Client(f"SUB {TOPIC}"), Client(f"TILL {TILL}")
-    endings = [till.order(f"a{at}")[-1] for at in range(10_000)]
+    endings = [till.ask(longest_order(f"a{at}"))[-1] for at in range(10_000)]
     print(f"{endings.count('OK')} orders were taken")
     assert set(endings) == {"OK", "ERR down"} and endings.count("OK") > 5_000
     assert cook.ask(f"OUT {SAUCES[2]}") == ["OK"]
@@ -29,15 +27,9 @@ def serve_kitchen():
     assert screen.ask("PING") == [OFF, "OK"]
 
 
-def expect_refusal(memory):
-    start = subprocess.run(COMMAND, env=settings(memory), capture_output=True, text=True, timeout=30)
-    assert (start.returncode, start.stdout) == (2, ""), start.returncode
-    assert "STET_MEMORY" in start.stderr.splitlines()[-1]
-
-
 write_menu()
 with broker("400M"):
     fill_memory()
-expect_refusal("200M")
+assert "STET_MEMORY" in refused_start("200M")[-1]
 with broker("400M"):
     serve_kitchen()

@@ -3,15 +3,16 @@
 import concurrent.futures
 import time
 
-from largest import COOK, DISHES, FIRST_PARTS, KEPT_LABELS, SAUCES, SUBSTITUTES, TILL
-from largest import Client, broker, cook_with_usuals_out, pairs, write_menu
+from harness import COOK, TILL, Client, broker
+from largest_menu import DISHES, FIRST_PARTS, KEPT_LABELS, SAUCES, SUBSTITUTES
+from largest_menu import cook_with_usuals_out, longest_order, pairs, write_menu
 
 TILL_COUNT, ORDERS_EACH, PORTIONS = 200, 3, 400
 
 
 def order_all(number, till):
     ids = [f"a{number}-{at}" for at in range(ORDERS_EACH)]
-    return [(id, till.order(id)) for id in ids]
+    return [(id, till.ask(longest_order(id))) for id in ids]
 
 
 def cancel_all(number, till):
@@ -38,7 +39,7 @@ def cancel_largest_order(cook, till):
     """It has 99 plates, and takes the last of all of its dish's 250 parts."""
     counters = [Client(f"COOK {COOK}") for _ in FIRST_PARTS]  # Counts that arrive together share a board.
     for counter, name in zip(counters, FIRST_PARTS):
-        counter.socket.sendall(f"COUNT {name} 99\n".encode())
+        counter.send(f"COUNT {name} 99")
     assert all(counter.lines.readline() == "OK\n" for counter in counters)
 
     id, left = "x" * 40, [f"LEFT {name} 99" for name in sorted(FIRST_PARTS)] + ["OK"]
