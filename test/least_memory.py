@@ -54,7 +54,7 @@ def change_every_dish(usuals, times):
         stalled.append(Client("PING"))
         stalled[-1].send(f"SUB {TOPIC}")
         assert stalled[-1].lines.readline()
-        assert cook.ask("BACK " + " ".join(usuals[at::100])) == ["OK"]
+        cook.publish("BACK", usuals[at::100])
         assert len(screen.ask("PING")) == len(DISHES) + 1
 
 
