@@ -371,7 +371,7 @@ is reasoned and tested, and not proved.
 - That 300 tills in a rush, and 60 other clients, are all served in 300 MB (test/crowd.py), and the rush
   that the advised memory was measured on (slow/long_rush.py, which isn't run with the other tests).
 - That cooks and screens are served once orders have filled the memory, and after a restart
-  (test/memory.py), even with the least memory that the broker starts in (test/least_memory.py). The
+  (test/memory_full_of_orders.py), even with the least memory that the broker starts in (test/least_memory.py). The
   room that's kept for them comes from measured sizes, and nothing about it is proved.
 - That 200 clients that stop reading don't stop a cook, with a large menu and 300 MB (test/stalled.py).
 - That what got `OK` survives a crash or a power cut, and that a cook can still publish when other
@@ -379,7 +379,7 @@ is reasoned and tested, and not proved.
 - That the broker starts just when every token is allowed, that each one then signs its cook or till in,
   and that a refusal shows no token or name, on drawn tokens in both forms of `COOKS` and `TILLS`.
 - What wrong tokens get, from local and public addresses, and that no token is logged or saved.
-- A broker that's full, and that three greedy devices can't shut out a cook on a fourth (test/full.py).
-- A menu with the most dishes and parts allowed, and 500 screens of ten dishes each (test/run.py).
+- A broker that's full, and that three greedy devices can't shut out a cook on a fourth (test/connection_limit.py).
+- A menu with the most dishes and parts allowed, and 500 screens of ten dishes each (test/many_screens.py).
   There, a shortage holds up the broker for about a tenth of a second. It takes longer the more dishes
   the screens follow: 100 screens that each had all 32 labels took 1.5 seconds.

@@ -1,5 +1,5 @@
 #!/usr/bin/env python3
-"""Runs the built broker over real sockets, with the largest menu and 500 screens."""
+"""500 screens follow the largest menu, and each hears of just its own dishes."""
 import time
 
 from harness import Client, broker, names
