@@ -2,8 +2,8 @@
 import ./kitchen { is_right_offer, Offer }
 import ./menu { Dish, Menu }
 import ./name { Name }
-import ./portions { Counts, Notes }
 import ./recipe_rules { can_make, note_breaks, plate_breaks }
+import ./stock { Stock }
 
 // What a screen subscribes to.
 pub type Topic = section(Name) | label(Name)
@@ -14,10 +14,10 @@ pub type Board { pub readonly revision: Int, pub readonly offers: List<Offer?> }
 // Tells a screen what to show for the dish at this position in the menu. With no offer, it's off.
 pub data Notice { dish: Size, offer: read Offer? }
 
-pub fn Board.new(menu: Menu, revision: Int, out: Set<Text>, counts: Counts, notes: Notes) -> Board {
+pub fn Board.new(menu: Menu, revision: Int, stock: Stock) -> Board {
   claim result.revision == revision
 
-  Board { revision, offers: kitchen.offers(menu, out, counts, notes) }
+  Board { revision, offers: kitchen.offers(menu, stock) }
 }
 
 // Keeps this offer in place of the dish's own, but only if no screen could tell them apart.
@@ -128,22 +128,15 @@ spec fn Board.is_right_notice(self, menu: Menu, topic: Topic, notice: Notice) ->
 
 // Whether the notice offers its dish just if it can be made and, on a label's screen, keeps to it,
 // and whether it then has the right labels, changes and number left.
-spec fn follows_recipe(
-  menu: Menu,
-  out: Set<Text>,
-  counts: Counts,
-  notes: Notes,
-  topic: Topic,
-  notice: Notice,
-) -> Bool {
+spec fn follows_recipe(menu: Menu, stock: Stock, topic: Topic, notice: Notice) -> Bool {
   if notice.dish >= menu.dishes.size { return false }
   recipe = menu.dishes[notice.dish].recipe
   is_broken = topic is :label(label)
-    and (plate_breaks(menu.items, out, recipe, label)
-      or note_breaks(menu.items, out, counts, notes, recipe, label))
-  (notice.offer is not none) == (can_make(menu.items, out, recipe) and not is_broken)
+    and (plate_breaks(menu.items, stock.out, recipe, label)
+      or note_breaks(menu.items, stock, recipe, label))
+  (notice.offer is not none) == (can_make(menu.items, stock.out, recipe) and not is_broken)
     and if notice.offer is some(offer) {
-      is_right_offer(menu.items, out, counts, notes, menu.dishes[notice.dish], offer)
+      is_right_offer(menu.items, stock, menu.dishes[notice.dish], offer)
     }
 }
 
@@ -152,23 +145,19 @@ spec fn follows_recipe(
 pub proof fn notices_follow_recipes(
   menu: Menu,
   revision: Int,
-  out: Set<Text>,
-  counts: Counts,
-  notes: Notes,
+  stock: Stock,
   earlier: Board,
   topic: Topic,
 ) {
   require earlier.offers.size == menu.dishes.size  // Both boards are for the same menu.
 
-  claim if Board.new(menu, revision, out, counts, notes) returns board {
-    every notice in board.snapshot(menu, topic) {
-      follows_recipe(menu, out, counts, notes, topic, notice)
-    }
+  claim if Board.new(menu, revision, stock) returns board {
+    every notice in board.snapshot(menu, topic) { follows_recipe(menu, stock, topic, notice) }
   }
 
-  claim if Board.new(menu, revision, out, counts, notes) returns board {
+  claim if Board.new(menu, revision, stock) returns board {
     every notice in board.news_since(earlier, menu, topic) {
-      follows_recipe(menu, out, counts, notes, topic, notice)
+      follows_recipe(menu, stock, topic, notice)
     }
   }
 }

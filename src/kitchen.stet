@@ -7,6 +7,7 @@ import ./recipe_rules {
   is_ruled_out, item_breaks, item_has_change, note_breaks, plate_breaks, plate_has_change,
   plate_is_as_usual,
 }
+import ./stock { Stock }
 
 // A part that isn't made with its usual choice. With no substitute, it's a garnish that's left off.
 pub data Change { usual: ItemId, substitute: ItemId? }
@@ -20,13 +21,11 @@ pub data Offer { labels: Frozen<List<Name>>, changes: Frozen<List<Change>>, left
 pub data Plate { offer: Offer, counted: Set<Text> }
 
 // Returns an offer for each of the menu's dishes, or none for one that's off.
-pub fn offers(menu: Menu, out: Set<Text>, counts: Counts, notes: Notes) -> List<Offer?> {
+pub fn offers(menu: Menu, stock: Stock) -> List<Offer?> {
   claim result.size == menu.dishes.size
-  claim every index, dish in menu.dishes {
-    is_right_offer(menu.items, out, counts, notes, dish, result[index])
-  }
+  claim every index, dish in menu.dishes { is_right_offer(menu.items, stock, dish, result[index]) }
 
-  var kitchen = Kitchen(menu, out, counts, notes)
+  var kitchen = Kitchen(menu, stock)
   for at in 0..menu.items.size {
     invariant every id in 0..at { kitchen.has_prepared(id) }
 
@@ -37,44 +36,36 @@ pub fn offers(menu: Menu, out: Set<Text>, counts: Counts, notes: Notes) -> List<
 }
 
 // How the dish at this position in the menu is made now, or none if it's off.
-pub fn plate(menu: Menu, out: Set<Text>, counts: Counts, notes: Notes, dish: Size) -> Plate? {
+pub fn plate(menu: Menu, stock: Stock, dish: Size) -> Plate? {
   require dish < menu.dishes.size
-  claim is_right_plate(menu.items, out, counts, notes, menu.dishes[dish], result)
+  claim is_right_plate(menu.items, stock, menu.dishes[dish], result)
 
-  var kitchen = Kitchen(menu, out, counts, notes)
+  var kitchen = Kitchen(menu, stock)
   kitchen.get_ready_for(menu.dishes[dish].recipe)
   kitchen.plate(menu.dishes[dish])
 }
 
 // The menu's labels that the sauce suits as it's made now, or none if it can't be made.
-pub fn labels_suited(
-  menu: Menu,
-  out: Set<Text>,
-  counts: Counts,
-  notes: Notes,
-  sauce: ItemId,
-) -> List<Name>? {
+pub fn labels_suited(menu: Menu, stock: Stock, sauce: ItemId) -> List<Name>? {
   require sauce < menu.items.size
 
   spec recipe = menu.items[sauce].recipe
-  claim (result is not none) == can_make(menu.items, out, recipe)
+  claim (result is not none) == can_make(menu.items, stock.out, recipe)
   claim if result is some(suited) {
-    has_right_labels(menu.items, out, counts, notes, recipe, menu.labels, suited)
+    has_right_labels(menu.items, stock, recipe, menu.labels, suited)
   }
 
-  var kitchen = Kitchen(menu, out, counts, notes)
+  var kitchen = Kitchen(menu, stock)
   kitchen.get_ready_for(menu.items[sauce].recipe)
   whole = try kitchen.follow(menu.items[sauce].recipe)
-  whole.keeps(menu.labels, notes)
+  whole.keeps(menu.labels, stock.notes)
 }
 
 // Of the `wanted` labels, `kept` has just those that nothing on the plate breaks, and that were
 // noted for each of its counted sauces.
 pub spec fn has_right_labels(
   items: [Item],
-  out: Set<Text>,
-  counts: Counts,
-  notes: Notes,
+  stock: Stock,
   recipe: [Part],
   wanted: [Name],
   kept: [Name],
@@ -82,51 +73,38 @@ pub spec fn has_right_labels(
   every label: Name {
     kept.has(label)
       == (wanted.has(label)
-        and not plate_breaks(items, out, recipe, label)
-        and not note_breaks(items, out, counts, notes, recipe, label))
+        and not plate_breaks(items, stock.out, recipe, label)
+        and not note_breaks(items, stock, recipe, label))
   }
 }
 
-pub spec fn is_right_plate(
-  items: [Item],
-  out: Set<Text>,
-  counts: Counts,
-  notes: Notes,
-  dish: Dish,
-  plate: Plate?,
-) -> Bool {
-  made = plate else return is_right_offer(items, out, counts, notes, dish, none)
-  is_right_offer(items, out, counts, notes, dish, made.offer) and every name: Text {
-    made.counted.has(name) == (counts.has(name) and plate_has(items, out, dish.recipe, name))
+pub spec fn is_right_plate(items: [Item], stock: Stock, dish: Dish, plate: Plate?) -> Bool {
+  made = plate else return is_right_offer(items, stock, dish, none)
+  is_right_offer(items, stock, dish, made.offer) and every name: Text {
+    made.counted.has(name)
+      == (stock.counts.has(name) and plate_has(items, stock.out, dish.recipe, name))
   }
 }
 
-pub spec fn is_right_offer(
-  items: [Item],
-  out: Set<Text>,
-  counts: Counts,
-  notes: Notes,
-  dish: Dish,
-  offer: Offer?,
-) -> Bool {
+pub spec fn is_right_offer(items: [Item], stock: Stock, dish: Dish, offer: Offer?) -> Bool {
   // A dish is offered exactly when everything that it requires has an available choice.
-  served = offer else return not can_make(items, out, dish.recipe)
+  served = offer else return not can_make(items, stock.out, dish.recipe)
 
-  can_make(items, out, dish.recipe)
-    and has_right_labels(items, out, counts, notes, dish.recipe, dish.labels, served.labels)
+  can_make(items, stock.out, dish.recipe)
+    and has_right_labels(items, stock, dish.recipe, dish.labels, served.labels)
     // Its labels are the menu's own list unless it has lost one.
     and (served.labels == dish.labels) == dish.labels.all(label => served.labels.has(label))
     and every change in served.changes {
-      is_needed(items, out, change)
+      is_needed(items, stock.out, change)
         and every label in served.labels { not substitute_breaks(items, change, label) }
     }
     // It lists every change to its plate, and no other.
     and every change: Change {
-      served.changes.has(change) == plate_has_change(items, out, dish.recipe, change)
+      served.changes.has(change) == plate_has_change(items, stock.out, dish.recipe, change)
     }
     // So it has no changes exactly when nothing that usually goes into it has run out.
-    and served.changes.is_empty() == plate_is_as_usual(items, out, dish.recipe)
-    and is_smallest_count(items, out, counts, dish.recipe, served.left)
+    and served.changes.is_empty() == plate_is_as_usual(items, stock.out, dish.recipe)
+    and is_smallest_count(items, stock, dish.recipe, served.left)
 }
 
 // Nothing is replaced or left off while it's available, and no substitute has run out.
@@ -176,47 +154,35 @@ spec fn has_right_changes(items: [Item], out: Set<Text>, portion: Portion) -> Bo
   }
 }
 
-spec fn is_right_portion(
-  items: [Item],
-  out: Set<Text>,
-  counts: Counts,
-  id: Int,
-  portion: Portion?,
-) -> Bool {
-  made = portion else return not is_available(items, out, id) and not is_as_usual(items, out, id)
-  is_available(items, out, id)
-    and has_right_changes(items, out, made)
-    and every label: Name { made.breaks.has(label) == item_breaks(items, out, id, label) }
-    and every change: Change {
-      made.changes.has(change) == item_has_change(items, out, id, change)
+spec fn is_right_portion(items: [Item], stock: Stock, id: Int, portion: Portion?) -> Bool {
+  made = portion
+    else return not is_available(items, stock.out, id) and not is_as_usual(items, stock.out, id)
+  is_available(items, stock.out, id)
+    and has_right_changes(items, stock.out, made)
+    and every label: Name {
+      made.breaks.has(label) == item_breaks(items, stock.out, id, label)
     }
-    and made.changes.is_empty() == is_as_usual(items, out, id)
+    and every change: Change {
+      made.changes.has(change) == item_has_change(items, stock.out, id, change)
+    }
+    and made.changes.is_empty() == is_as_usual(items, stock.out, id)
     and every name: Text {
-      made.counted.has(name) == (counts.has(name) and item_has(items, out, id, name))
+      made.counted.has(name) == (stock.counts.has(name) and item_has(items, stock.out, id, name))
     }
 }
 
 // `portions` has one for each item that's been prepared so far, or none if it isn't available.
-type Kitchen {
-  items: [Item],
-  out: read Set<Text>,
-  counts: read Counts,
-  notes: read Notes,
-  is_prepared: List<Bool>,
-  portions: List<Portion?>,
-}
+type Kitchen { items: [Item], stock: read Stock, is_prepared: List<Bool>, portions: List<Portion?> }
   claim items_are_in_order(@items)
   claim @is_prepared.size == @items.size and @portions.size == @items.size
   claim every id, portion in @portions {
-    if @is_prepared[id] { is_right_portion(@items, @out, @counts, id, portion) }
+    if @is_prepared[id] { is_right_portion(@items, @stock, id, portion) }
   }
 
-fn Kitchen.new(menu: Menu, out: Set<Text>, counts: Counts, notes: Notes) -> Kitchen {
+fn Kitchen.new(menu: Menu, stock: Stock) -> Kitchen {
   Kitchen {
     items: menu.items,
-    out,
-    counts,
-    notes,
+    stock,
     is_prepared: List.filled(menu.items.size, false),
     portions: List.filled(menu.items.size, none),
   }
@@ -253,7 +219,7 @@ fn Kitchen.get_ready_for(edit self, recipe: [Part]) {
 }
 
 fn Kitchen.keep(edit self, id: ItemId, take portion: Portion?) {
-  proved require id < @items.size and is_right_portion(@items, @out, @counts, id, portion)
+  proved require id < @items.size and is_right_portion(@items, @stock, id, portion)
 
   @portions[id] = portion
   @is_prepared[id] = true
@@ -261,25 +227,25 @@ fn Kitchen.keep(edit self, id: ItemId, take portion: Portion?) {
 
 fn Kitchen.prepare(self, id: ItemId) -> Portion? {
   proved require id < @items.size and @is_ready_for(@items[id].recipe)
-  claim is_right_portion(@items, @out, @counts, id, result)
+  claim is_right_portion(@items, @stock, id, result)
 
   item = @items[id]
-  if @out.has(item.name) { return none }
+  if @stock.out.has(item.name) { return none }
   var portion = try @follow(item.recipe)
   portion.breaks.extend(item.breaks)
-  if @counts.has(item.name) { portion.counted.add(item.name) }
+  if @stock.counts.has(item.name) { portion.counted.add(item.name) }
   portion
 }
 
 fn Kitchen.plate(self, dish: Dish) -> Plate? {
   proved require @is_ready_for(dish.recipe)
-  claim is_right_plate(@items, @out, @counts, @notes, dish, result)
+  claim is_right_plate(@items, @stock, dish, result)
 
   whole = try @follow(dish.recipe)
   offer = Offer {
-    labels: Frozen.of(whole.keeps(dish.labels, @notes)),
+    labels: Frozen.of(whole.keeps(dish.labels, @stock.notes)),
     changes: Frozen.of(whole.changes.keys()),
-    left: whole.smallest_count(@counts),
+    left: whole.smallest_count(@stock.counts),
   }
 
   Plate { offer, counted: Set.of<Text>(whole.counted.map(name => name)) }
@@ -288,43 +254,45 @@ fn Kitchen.plate(self, dish: Dish) -> Plate? {
 // Makes each part with its first available choice. Returns none if a required part has none.
 fn Kitchen.follow(self, recipe: [Part]) -> Portion? {
   proved require @is_ready_for(recipe)
-  claim (result is not none) == can_make(@items, @out, recipe)
+  claim (result is not none) == can_make(@items, @stock.out, recipe)
   claim if result is some(whole) {
-    has_right_changes(@items, @out, whole) and every label: Name {
-      whole.breaks.has(label) == plate_breaks(@items, @out, recipe, label)
+    has_right_changes(@items, @stock.out, whole) and every label: Name {
+      whole.breaks.has(label) == plate_breaks(@items, @stock.out, recipe, label)
     }
   }
 
   claim if result is some(whole) {
     every change: Change {
-      whole.changes.has(change) == plate_has_change(@items, @out, recipe, change)
+      whole.changes.has(change) == plate_has_change(@items, @stock.out, recipe, change)
     }
   }
 
   claim (result is some(whole) and whole.changes.is_empty())
-    == plate_is_as_usual(@items, @out, recipe)
+    == plate_is_as_usual(@items, @stock.out, recipe)
 
   claim if result is some(whole) {
     every name: Text {
-      whole.counted.has(name) == (@counts.has(name) and plate_has(@items, @out, recipe, name))
+      whole.counted.has(name)
+        == (@stock.counts.has(name) and plate_has(@items, @stock.out, recipe, name))
     }
   }
 
   var made = Portion {}
   for at, part in recipe {
-    invariant can_make(@items, @out, recipe[..at])
-    invariant has_right_changes(@items, @out, made)
+    invariant can_make(@items, @stock.out, recipe[..at])
+    invariant has_right_changes(@items, @stock.out, made)
     invariant every label: Name {
-      made.breaks.has(label) == plate_breaks(@items, @out, recipe[..at], label)
+      made.breaks.has(label) == plate_breaks(@items, @stock.out, recipe[..at], label)
     }
 
     invariant every change: Change {
-      made.changes.has(change) == plate_has_change(@items, @out, recipe[..at], change)
+      made.changes.has(change) == plate_has_change(@items, @stock.out, recipe[..at], change)
     }
 
-    invariant made.changes.is_empty() == plate_is_as_usual(@items, @out, recipe[..at])
+    invariant made.changes.is_empty() == plate_is_as_usual(@items, @stock.out, recipe[..at])
     invariant every name: Text {
-      made.counted.has(name) == (@counts.has(name) and plate_has(@items, @out, recipe[..at], name))
+      made.counted.has(name)
+        == (@stock.counts.has(name) and plate_has(@items, @stock.out, recipe[..at], name))
     }
 
     usual = part.choices[0]
@@ -337,9 +305,9 @@ fn Kitchen.follow(self, recipe: [Part]) -> Portion? {
     if chosen != usual { made.changes.add(Change { usual, substitute: chosen }) }
     portion = @portions[chosen] else panic("it was chosen because it's available")
     prove every label in @items[chosen].breaks { portion.breaks.has(label) }
-    prove has_right_changes(@items, @out, portion)
+    prove has_right_changes(@items, @stock.out, portion)
     made.breaks.add_all(portion.breaks)
-    prove has_right_changes(@items, @out, made)
+    prove has_right_changes(@items, @stock.out, made)
     made.changes.add_all(portion.changes)
     made.counted.add_all(portion.counted)
   }
@@ -349,7 +317,7 @@ fn Kitchen.follow(self, recipe: [Part]) -> Portion? {
 
 fn Kitchen.choose(self, part: Part) -> ItemId? {
   proved require every id in part.choices { @has_prepared(id) }
-  claim result == choice_in_use(@items, @out, part)
+  claim result == choice_in_use(@items, @stock.out, part)
 
   part.choices.first_where(id => @portions[id] is not none)
 }

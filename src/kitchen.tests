@@ -5,7 +5,7 @@ import ./samples { sample_menu }
 fn describe(dish: Str, out: [Text]) -> Text {
   menu = sample_menu()
   index = menu.dishes.find_where(each => each.name == dish) else panic("no such dish")
-  served = offers(menu, Set.of(out), Map(), Map())[index] else return "off"
+  served = offers(menu, Stock { out: Set.of(out) })[index] else return "off"
   changes = served.changes.map(change => match change.substitute {
     some(id) => "{menu.items[id].name} for {menu.items[change.usual].name}"
     none => "no {menu.items[change.usual].name}"
@@ -107,7 +107,7 @@ test "on a random menu, every set of shortages gives what the plain model does" 
       if ((mask >> id) & 1) == 1 { out.push(item.name) }
     }
 
-    for index, served in offers(menu, Set.of(out), counts, Map()) {
+    for index, served in offers(menu, Stock { out: Set.of(out), counts }) {
       dish = menu.dishes[index]
       expect served == plate_plainly(menu, out, dish.recipe).map(plating => Offer {
         labels: Frozen.of(dish.labels.filter(label => {

@@ -7,6 +7,7 @@ import ./menu_rules {
   keeps_labels_as_usual,
 }
 import ./name { Name }
+import ./stock { Stock }
 
 // These limits are far above a real menu's. They bound the work and the notices for one shortage.
 pub const max_bytes = 32 << 20
@@ -125,7 +126,7 @@ pub fn MenuFile.to_menu(self) -> Menu {
 fn check_usual_recipes(menu: Menu) {
   claim succeeds == keeps_labels_as_usual(menu)
 
-  for index, offer in kitchen.offers(menu, Set(), Map(), Map()) {
+  for index, offer in kitchen.offers(menu, Stock {}) {
     dish = menu.dishes[index]
     usual = offer else panic("with nothing out, every dish can be made")
     if dish.labels.first_where(label => not usual.labels.has(label)) is some(label) {

@@ -27,10 +27,10 @@ test "a sauce's garnish is on the plate, so it can break a dish's label" {
   }
 
   menu = read_with(olive_oil, olive_oil + `, "garnishes": [["lemon", "cream"]]`)
-  expect kitchen.offers(menu, Set(), Map(), Map())[1]?.labels.value == ["vegan", "vegetarian"]
-  expect kitchen.offers(menu, Set.of<Text>(["lemon"]), Map(), Map())[1]?.labels.value
+  expect kitchen.offers(menu, Stock {})[1]?.labels.value == ["vegan", "vegetarian"]
+  expect kitchen.offers(menu, Stock { out: Set.of<Text>(["lemon"]) })[1]?.labels.value
     == ["vegetarian"]
-  expect kitchen.offers(menu, Set.of<Text>(["lemon", "cream"]), Map(), Map())[1]?.labels.value
+  expect kitchen.offers(menu, Stock { out: Set.of<Text>(["lemon", "cream"]) })[1]?.labels.value
     == ["vegan", "vegetarian"]
 }
 

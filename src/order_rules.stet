@@ -1,29 +1,22 @@
 // What the claims mean by an order that can be served, and by taking its portions. These functions
 // follow README.md, share no logic with the code that they judge, and never run.
 import ./menu { Dish, Item, Menu }
-import ./portions { Counts, Notes }
 import ./protocol { Order }
 import ./recipe_rules { can_make, note_breaks, plate_breaks, plate_has }
 import ./state { Receipt, State }
+import ./stock { Stock }
 
 // The dish isn't off, has every label that the guest needs, and has enough of all that's counted.
-pub spec fn can_be_served(
-  menu: Menu,
-  out: Set<Text>,
-  counts: Counts,
-  notes: Notes,
-  dish: Dish,
-  order: Order,
-) -> Bool {
-  can_make(menu.items, out, dish.recipe)
+pub spec fn can_be_served(menu: Menu, stock: Stock, dish: Dish, order: Order) -> Bool {
+  can_make(menu.items, stock.out, dish.recipe)
     and every label in order.labels {
       menu.labels.has(label)
         and dish.labels.has(label)
-        and not plate_breaks(menu.items, out, dish.recipe, label)
-        and not note_breaks(menu.items, out, counts, notes, dish.recipe, label)
+        and not plate_breaks(menu.items, stock.out, dish.recipe, label)
+        and not note_breaks(menu.items, stock, dish.recipe, label)
     }
-    and every name, count in counts {
-      if plate_has(menu.items, out, dish.recipe, name) { order.plates <= count }
+    and every name, count in stock.counts {
+      if plate_has(menu.items, stock.out, dish.recipe, name) { order.plates <= count }
     }
 }
 

@@ -3,19 +3,18 @@ import ./kitchen { is_right_offer, is_right_plate, Offer, Plate }
 import ./menu { Menu }
 import ./name { Name }
 import ./order_rules { can_be_served, has_taken, is_receipt_for }
-import ./portions { Counts, Notes }
+import ./portions { Counts }
 import ./protocol { is_taken_line, Order, Refusal }
 import ./recipe_rules { plate_has }
 import ./state { Receipt, Shortage, State }
+import ./stock { Stock }
 
 // `sold_out` has the names whose last portions the order took.
 pub data Confirmation { reply: Text, sold_out: Set<Text> }
 
 pub fn place(edit state: State, menu: Menu, till: Text, order: Order, now: Moment) -> Confirmation {
   spec earlier = (old state).orders.row((till, order.id))
-  spec out = (old state).out_names()
-  spec counts = (old state).counts_by_name()
-  spec notes = (old state).notes_by_name()
+  spec stock = (old state).stock()
   spec named = menu.dishes.first_where(dish => dish.name == order.dish)
 
   // A refusal or a repeat changes nothing, and a repeat gets the first reply.
@@ -32,11 +31,11 @@ pub fn place(edit state: State, menu: Menu, till: Text, order: Order, now: Momen
 
   // A new order is taken exactly when it can be served, and then it takes just its own portions.
   claim if earlier is none {
-    succeeds == (named is some(dish) and can_be_served(menu, out, counts, notes, dish, order))
+    succeeds == (named is some(dish) and can_be_served(menu, stock, dish, order))
   }
 
   claim if earlier is none and succeeds and named is some(dish) {
-    has_taken(old state, state, menu.items, out, dish, order.plates)
+    has_taken(old state, state, menu.items, stock.out, dish, order.plates)
   }
 
   // Cancelling it would give back just those names.
@@ -46,14 +45,14 @@ pub fn place(edit state: State, menu: Menu, till: Text, order: Order, now: Momen
       and (old state).has_valid_batches() {
     every name: Text {
       state.would_refund((till, order.id), name)
-        == (counts.has(name) and plate_has(menu.items, out, dish.recipe, name))
+        == (stock.counts.has(name) and plate_has(menu.items, stock.out, dish.recipe, name))
     }
   }
 
   // Its reply says how the dish was made before that.
   claim if earlier is none and succeeds and named is some(dish) {
     any offer: Offer {
-      is_right_offer(menu.items, out, counts, notes, dish, offer)
+      is_right_offer(menu.items, stock, dish, offer)
         and is_taken_line(menu, order.id, offer, result.reply)
     }
   }
@@ -73,7 +72,7 @@ pub fn place(edit state: State, menu: Menu, till: Text, order: Order, now: Momen
     return Confirmation { reply, sold_out: Set() }
   }
 
-  plate = plate_for(menu, state.out_names(), state.counts_by_name(), state.notes_by_name(), order)
+  plate = plate_for(menu, state.stock(), order)
   batches = state.take_portions(plate.counted, order.plates, Shortage { since: now })
   reply = protocol.taken_line(menu, order.id, plate.offer)
   receipt = Receipt {
@@ -155,12 +154,10 @@ pub fn cancel(edit state: State, till: Text, id: Name) -> Cancellation {
 }
 
 // How each of the order's plates is to be made. It fails with the first reason to refuse the order.
-fn plate_for(menu: Menu, out: Set<Text>, counts: Counts, notes: Notes, order: Order) -> Plate {
+fn plate_for(menu: Menu, stock: Stock, order: Order) -> Plate {
   spec named = menu.dishes.first_where(each => each.name == order.dish)
-  claim succeeds == (named is some(found) and can_be_served(menu, out, counts, notes, found, order))
-  claim if succeeds and named is some(found) {
-    is_right_plate(menu.items, out, counts, notes, found, result)
-  }
+  claim succeeds == (named is some(found) and can_be_served(menu, stock, found, order))
+  claim if succeeds and named is some(found) { is_right_plate(menu.items, stock, found, result) }
 
   dish =
     menu.dishes.find_where(each => each.name == order.dish) else fail Refusal.missing(order.dish)
@@ -168,7 +165,7 @@ fn plate_for(menu: Menu, out: Set<Text>, counts: Counts, notes: Notes, order: Or
     fail Refusal.missing(label)
   }
 
-  plate = kitchen.plate(menu, out, counts, notes, dish) else fail Refusal.off
+  plate = kitchen.plate(menu, stock, dish) else fail Refusal.off
   if order.labels.first_where(label => not plate.offer.labels.has(label)) is some(label) {
     fail Refusal.lacks(label)
   }

@@ -4,7 +4,8 @@
 import ./kitchen { Change }
 import ./menu { Item, Part }
 import ./name { Name }
-import ./portions { Count, Counts, Notes }
+import ./portions { Count, Notes }
+import ./stock { Stock }
 
 // An item is available if it hasn't run out, and each required part has an available choice.
 pub spec fn is_available(items: [Item], out: Set<Text>, id: Int) -> Bool {
@@ -110,16 +111,11 @@ pub spec fn plate_has(items: [Item], out: Set<Text>, recipe: [Part], name: Text)
 }
 
 // Whether something on the plate is counted, and didn't suit the label when it was.
-pub spec fn note_breaks(
-  items: [Item],
-  out: Set<Text>,
-  counts: Counts,
-  notes: Notes,
-  recipe: [Part],
-  label: Name,
-) -> Bool {
+pub spec fn note_breaks(items: [Item], stock: Stock, recipe: [Part], label: Name) -> Bool {
   any name: Text {
-    counts.has(name) and plate_has(items, out, recipe, name) and is_ruled_out(notes, name, label)
+    stock.counts.has(name)
+      and plate_has(items, stock.out, recipe, name)
+      and is_ruled_out(stock.notes, name, label)
   }
 }
 
@@ -141,17 +137,13 @@ pub spec fn all_choices_suit(items: [Item], notes: Notes, id: Int, label: Name) 
 }
 
 // Whether `left` is the smallest count of anything on the plate, or none if nothing there has one.
-pub spec fn is_smallest_count(
-  items: [Item],
-  out: Set<Text>,
-  counts: Counts,
-  recipe: [Part],
-  left: Count?,
-) -> Bool {
-  every name, count in counts {
-    if plate_has(items, out, recipe, name) { left is some(smallest) and smallest <= count }
+pub spec fn is_smallest_count(items: [Item], stock: Stock, recipe: [Part], left: Count?) -> Bool {
+  every name, count in stock.counts {
+    if plate_has(items, stock.out, recipe, name) { left is some(smallest) and smallest <= count }
   }
     and if left is some(smallest) {
-      any name, count in counts { plate_has(items, out, recipe, name) and count == smallest }
+      any name, count in stock.counts {
+        plate_has(items, stock.out, recipe, name) and count == smallest
+      }
     }
 }

@@ -14,10 +14,10 @@ pub fn note_for(state: State, menu: Menu, name: Name) -> Note? {
 
   id = try menu.items.find_where(item => item.name == name)
   if not menu.items[id].is_sauce() { return none }
-  (out, counts, notes) = (state.out_names(), state.counts_by_name(), state.notes_by_name())
-  if kitchen.labels_suited(menu, out, counts, notes, id) is some(labels) { return Set.of(labels) }
+  stock = state.stock()
+  if kitchen.labels_suited(menu, stock, id) is some(labels) { return Set.of(labels) }
 
-  Set.of(menu.labels.filter(label => suited_however_made(menu, notes, label)[id]))
+  Set.of(menu.labels.filter(label => suited_however_made(menu, stock.notes, label)[id]))
 }
 
 // Notes the sauces that were counted by a broker that kept no notes, or while they were
@@ -82,16 +82,16 @@ fn suited_however_made(menu: Menu, notes: Notes, label: Name) -> List<Bool> {
 pub spec fn is_right_note(state: State, menu: Menu, name: Name, note: Note?) -> Bool {
   id = menu.items.find_where(item => item.name == name) else return note is none
   recipe = menu.items[id].recipe
-  (out, counts, notes) = (state.out_names(), state.counts_by_name(), state.notes_by_name())
+  stock = state.stock()
   noted = note else return recipe.is_empty()
   not recipe.is_empty() and every label: Name {
     noted.has(label)
       == (menu.labels.has(label)
-        and if can_make(menu.items, out, recipe) {
-          not plate_breaks(menu.items, out, recipe, label)
-            and not note_breaks(menu.items, out, counts, notes, recipe, label)
+        and if can_make(menu.items, stock.out, recipe) {
+          not plate_breaks(menu.items, stock.out, recipe, label)
+            and not note_breaks(menu.items, stock, recipe, label)
         } else {
-          all_choices_suit(menu.items, notes, id, label)
+          all_choices_suit(menu.items, stock.notes, id, label)
         })
   }
 }

@@ -4,6 +4,7 @@ import server/store
 import ./menu { Menu }
 import ./name { Name }
 import ./portions { Count, Counts, Note, Notes, Plates, Portions }
+import ./stock { Stock }
 
 pub data Shortage { since: Moment }
 
@@ -130,10 +131,13 @@ pub const database = saved_state.Database<State>.new()
 
 fn State.has_both(self, name: Text) -> Bool { @shortages.has(name) and @counts.has(name) }
 
-pub fn State.out_names(self) -> Set<Text> {
-  claim every name: Text { result.has(name) == @is_out(name) }
+// A copy of the shortages, counts and notes, for the kitchen to work from.
+pub fn State.stock(self) -> Stock {
+  claim every name: Text { result.out.has(name) == @is_out(name) }
+  claim every name: Text { result.counts.get(name) == @counts.row(name) }
+  claim every name: Text { result.notes.get(name) == @notes.row(name) }
 
-  Set.of(@shortages.all().keys())
+  Stock { out: Set.of(@shortages.all().keys()), counts: @counts_by_name(), notes: @notes_by_name() }
 }
 
 pub fn State.counts_by_name(self) -> Counts {
