@@ -62,25 +62,13 @@ pub State is saved_state.Stored {
     proved require kept_order
 
     is_unchanged = after.shortages.all_changes(before.shortages, (_, _, _) => false)
+      and after.counts.all_changes(before.counts, (_, _, _) => false)
+      and after.notes.all_changes(before.notes, (_, _, _) => false)
     kept_rise = tx.keeps_rule(
-      "the revision rises when the shortages change",
+      "the revision rises when the stock changes",
       is_unchanged or after.revision > before.revision,
     )
     proved require kept_rise
-
-    has_same_counts = after.counts.all_changes(before.counts, (_, _, _) => false)
-    kept_count_rise = tx.keeps_rule(
-      "the revision rises when the counts change",
-      has_same_counts or after.revision > before.revision,
-    )
-    proved require kept_count_rise
-
-    has_same_notes = after.notes.all_changes(before.notes, (_, _, _) => false)
-    kept_note_rise = tx.keeps_rule(
-      "the revision rises when the notes change",
-      has_same_notes or after.revision > before.revision,
-    )
-    proved require kept_note_rise
 
     kept_apart = tx.keeps_rule(
       "nothing is both out and counted",
@@ -163,8 +151,7 @@ pub fn State.run_out(edit self, names: [Name], shortage: Shortage) {
   claim @has_ended_counts(old self, names)
 
   for name in names {
-    @batches.remove(name)
-    @end_note(name)
+    @forget_portions(name)
     @mark_out(name, shortage)
   }
 }
@@ -186,13 +173,18 @@ pub fn State.bring_back(edit self, names: [Name]) {
   claim @has_ended_counts(old self, names)
 
   for name in names {
-    @batches.remove(name)
-    @end_note(name)
-    @end_count(name)
+    @forget_portions(name)
     if not @shortages.has(name) { continue }
     @shortages.remove(name)
     @revision += 1
   }
+}
+
+// A cook's OUT or BACK ends all that was known of the name's portions.
+fn State.forget_portions(edit self, name: Text) {
+  @batches.remove(name)
+  @end_note(name)
+  @end_count(name)
 }
 
 fn State.end_count(edit self, name: Text) {

@@ -24,8 +24,9 @@ test "the rules allow a shortage, a return and a repeat" {
   expect broken_rule((edit state) => state.bring_back(["basil"])) is none
 }
 
+const must_rise = "the revision rises when the stock changes"
+
 test "the rules refuse a change that the screens would miss" {
-  must_rise = "the revision rises when the shortages change"
   expect broken_rule((edit state) => state.shortages.put("lemon", report)) == must_rise
   expect broken_rule((edit state) => state.shortages.remove("basil")) == must_rise
   expect broken_rule((edit state) => state.revision = 0) == "the revision never goes down"
@@ -37,8 +38,7 @@ test "the rules allow a count, even in place of a shortage" {
 }
 
 test "the rules refuse a count that the screens would miss, or one of something that's out" {
-  expect broken_rule((edit state) => state.counts.put("lemon", 3))
-    == "the revision rises when the counts change"
+  expect broken_rule((edit state) => state.counts.put("lemon", 3)) == must_rise
   expect broken_rule((edit state) => {
     state.counts.put("basil", 3)
     state.revision += 1
@@ -47,8 +47,7 @@ test "the rules refuse a count that the screens would miss, or one of something 
 
 test "the rules refuse a note that the screens would miss" {
   expect broken_rule((edit state) => state.limit_note("pesto", Set())) is none
-  expect broken_rule((edit state) => state.notes.put("pesto", Set()))
-    == "the revision rises when the notes change"
+  expect broken_rule((edit state) => state.notes.put("pesto", Set())) == must_rise
 }
 
 test "the rules refuse to give a counted sauce a label that its note lacks" {
