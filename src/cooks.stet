@@ -7,7 +7,8 @@ import ./menu { Menu }
 import ./name { Name }
 import ./portions { Note, Portions }
 import ./protocol { Refusal }
-import ./sauces { is_right_note }
+import ./sauce_rules { is_right_note }
+import ./sauces
 import ./state { database, Shortage }
 import ./tokens { Tokens }
 

@@ -4,7 +4,8 @@ import ./menu { Menu }
 import ./name { Name }
 import ./order_rules { can_be_served, has_taken, is_receipt_for }
 import ./portions { Counts }
-import ./protocol { is_taken_line, Order, Refusal }
+import ./protocol { Order, Refusal }
+import ./protocol_rules { is_taken_line }
 import ./recipe_rules { plate_has }
 import ./state { Receipt, Shortage, State }
 import ./stock { Stock }
