@@ -169,7 +169,7 @@ fn Kitchen.follow(self, recipe: [Part]) -> Portion? {
   proved require @is_ready_for(recipe)
   claim (result is not none) == can_make(@items, @stock.out, recipe)
   claim if result is some(whole) {
-    has_right_changes(@items, @stock.out, whole) and every label: Name {
+    every label: Name {
       whole.breaks.has(label) == plate_breaks(@items, @stock.out, recipe, label)
     }
   }
@@ -193,7 +193,6 @@ fn Kitchen.follow(self, recipe: [Part]) -> Portion? {
   var made = Portion {}
   for at, part in recipe {
     invariant can_make(@items, @stock.out, recipe[..at])
-    invariant has_right_changes(@items, @stock.out, made)
     invariant every label: Name {
       made.breaks.has(label) == plate_breaks(@items, @stock.out, recipe[..at], label)
     }
@@ -217,10 +216,7 @@ fn Kitchen.follow(self, recipe: [Part]) -> Portion? {
 
     if chosen != usual { made.changes.add(Change { usual, substitute: chosen }) }
     portion = @portions[chosen] else panic("it was chosen because it's available")
-    prove every label in @items[chosen].breaks { portion.breaks.has(label) }
-    prove has_right_changes(@items, @stock.out, portion)
     made.breaks.add_all(portion.breaks)
-    prove has_right_changes(@items, @stock.out, made)
     made.changes.add_all(portion.changes)
     made.counted.add_all(portion.counted)
   }

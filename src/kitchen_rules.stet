@@ -35,10 +35,6 @@ pub spec fn is_right_offer(items: [Item], stock: Stock, dish: Dish, offer: Offer
     and has_right_labels(items, stock, dish.recipe, dish.labels, served.labels)
     // Its labels are the menu's own list unless it has lost one.
     and (served.labels == dish.labels) == dish.labels.all(label => served.labels.has(label))
-    and every change in served.changes {
-      is_needed(items, stock.out, change)
-        and every label in served.labels { not substitute_breaks(items, change, label) }
-    }
     // It lists every change to its plate, and no other.
     and every change: Change {
       served.changes.has(change) == plate_has_change(items, stock.out, dish.recipe, change)
@@ -48,29 +44,10 @@ pub spec fn is_right_offer(items: [Item], stock: Stock, dish: Dish, offer: Offer
     and is_smallest_count(items, stock, dish.recipe, served.left)
 }
 
-// Nothing is replaced or left off while it's available, and no substitute has run out.
-pub spec fn is_needed(items: [Item], out: Set<Text>, change: Change) -> Bool {
-  not is_available(items, out, change.usual)
-    and if change.substitute is some(id) { is_available(items, out, id) }
-}
-
-pub spec fn substitute_breaks(items: [Item], change: Change, label: Name) -> Bool {
-  change.substitute is some(id) and id < items.size and items[id].breaks.has(label)
-}
-
-spec fn has_right_changes(items: [Item], out: Set<Text>, portion: Portion) -> Bool {
-  every change in portion.changes {
-    is_needed(items, out, change) and every label: Name {
-      if substitute_breaks(items, change, label) { portion.breaks.has(label) }
-    }
-  }
-}
-
 spec fn is_right_portion(items: [Item], stock: Stock, id: Int, portion: Portion?) -> Bool {
   made = portion
     else return not is_available(items, stock.out, id) and not is_as_usual(items, stock.out, id)
   is_available(items, stock.out, id)
-    and has_right_changes(items, stock.out, made)
     and every label: Name {
       made.breaks.has(label) == item_breaks(items, stock.out, id, label)
     }
@@ -88,5 +65,53 @@ spec fn Kitchen.has_prepared(self, id: Int) -> Bool { @is_prepared.get(id) == tr
 spec fn Kitchen.is_ready_for(self, recipe: [Part]) -> Bool {
   every part in recipe {
     every id in part.choices { @has_prepared(id) }
+  }
+}
+
+// ## The harm that a right offer rules out
+
+// A dish is never offered under a label that one of its substitutes breaks, and is never changed
+// without need. `is_right_offer` doesn't have to say so, since its labels and changes are exact.
+pub proof fn right_offers_do_no_harm(menu: Menu, stock: Stock, dish: Dish, offer: Offer) {
+  require is_right_offer(menu.items, stock, dish, offer)
+
+  claim every change in offer.changes {
+    is_needed(menu.items, stock.out, change)
+      and every label in offer.labels { not substitute_breaks(menu.items, change, label) }
+  }
+
+  prove every id in 0..menu.items.size { has_sound_changes(menu.items, stock.out, id) } by {
+    changes_are_sound(menu.items, stock.out, id)
+  }
+}
+
+// Nothing is replaced or left off while it's available, and no substitute has run out.
+spec fn is_needed(items: [Item], out: Set<Text>, change: Change) -> Bool {
+  not is_available(items, out, change.usual)
+    and if change.substitute is some(id) { is_available(items, out, id) }
+}
+
+spec fn substitute_breaks(items: [Item], change: Change, label: Name) -> Bool {
+  change.substitute is some(id) and id < items.size and items[id].breaks.has(label)
+}
+
+// Each of the item's changes is needed, and the item breaks whatever their substitutes do.
+spec fn has_sound_changes(items: [Item], out: Set<Text>, id: Int) -> Bool {
+  every change: Change {
+    if item_has_change(items, out, id, change) {
+      is_needed(items, out, change) and every label: Name {
+        if substitute_breaks(items, change, label) { item_breaks(items, out, id, label) }
+      }
+    }
+  }
+}
+
+proof fn changes_are_sound(items: [Item], out: Set<Text>, id: Int) {
+  require items_are_in_order(items) and 0 <= id < items.size
+  claim has_sound_changes(items, out, id)
+  decreases id
+
+  prove every earlier in 0..id { has_sound_changes(items, out, earlier) } by {
+    changes_are_sound(items, out, earlier)
   }
 }
