@@ -43,7 +43,7 @@ pub fn Cook.publish_shortage(self, menu: Menu, names: [Name]) {
       state.is_out(name) == ((old state).is_out(name) or names.any(each => each == name))
     }
 
-    claim state.has_ended_counts(old state, names)
+    claim state.has_forgotten_portions(old state, names)
     claim saved_state.Tx.allow_when_full called
 
     tx.allow_when_full()  // The menu bounds this data, and a diner's safety may depend on it.
@@ -63,7 +63,7 @@ pub fn Cook.publish_return(self, menu: Menu, names: [Name]) {
       state.is_out(name) == ((old state).is_out(name) and not names.any(each => each == name))
     }
 
-    claim state.has_ended_counts(old state, names)
+    claim state.has_forgotten_portions(old state, names)
 
     state.bring_back(names)
     @log_names(edit tx, "back", names)

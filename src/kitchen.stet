@@ -65,10 +65,14 @@ pub fn labels_suited(menu: Menu, stock: Stock, sauce: ItemId) -> List<Name>? {
 
 // An ingredient, a sauce or a dish as it's made now, counting all that goes into it. It borrows
 // its names from the menu, since copies would double the memory that making a board takes.
-data Portion { breaks: Set<Str> = Set(), changes: Set<Change> = Set(), counted: Set<Str> = Set() }
+data Preparation {
+  breaks: Set<Str> = Set(),
+  changes: Set<Change> = Set(),
+  counted: Set<Str> = Set(),
+}
 
 // Those of the labels that nothing in it breaks, or broke when it was counted.
-fn Portion.keeps(self, labels: [Name], notes: Notes) -> List<Name> {
+fn Preparation.keeps(self, labels: [Name], notes: Notes) -> List<Name> {
   claim every label: Name {
     result.has(label)
       == (labels.has(label)
@@ -82,7 +86,7 @@ fn Portion.keeps(self, labels: [Name], notes: Notes) -> List<Name> {
   labels.filter(label => not @breaks.has(label) and noted.all(name => notes[name].has(label)))
 }
 
-fn Portion.smallest_count(self, counts: Counts) -> Count? {
+fn Preparation.smallest_count(self, counts: Counts) -> Count? {
   proved require every name in @counted { counts.has(name) }
   claim every name in @counted { result is some(smallest) and smallest <= counts[name] }
   claim if result is some(smallest) {
@@ -92,12 +96,17 @@ fn Portion.smallest_count(self, counts: Counts) -> Count? {
   @counted.keys().map(name => counts[name]).min()
 }
 
-// `portions` has one for each item that's been prepared so far, or none if it isn't available.
-type Kitchen { items: [Item], stock: read Stock, is_prepared: List<Bool>, portions: List<Portion?> }
+// `preparations` has one for each item that's been prepared so far, or none if it isn't available.
+type Kitchen {
+  items: [Item],
+  stock: read Stock,
+  is_prepared: List<Bool>,
+  preparations: List<Preparation?>,
+}
   claim items_are_in_order(@items)
-  claim @is_prepared.size == @items.size and @portions.size == @items.size
-  claim every id, portion in @portions {
-    if @is_prepared[id] { is_right_portion(@items, @stock, id, portion) }
+  claim @is_prepared.size == @items.size and @preparations.size == @items.size
+  claim every id, preparation in @preparations {
+    if @is_prepared[id] { is_right_preparation(@items, @stock, id, preparation) }
   }
 
 fn Kitchen.new(menu: Menu, stock: Stock) -> Kitchen {
@@ -105,7 +114,7 @@ fn Kitchen.new(menu: Menu, stock: Stock) -> Kitchen {
     items: menu.items,
     stock,
     is_prepared: List.filled(menu.items.size, false),
-    portions: List.filled(menu.items.size, none),
+    preparations: List.filled(menu.items.size, none),
   }
 }
 
@@ -117,7 +126,11 @@ fn Kitchen.get_ready_for(edit self, recipe: [Part]) {
     if (old self).has_prepared(id) { @has_prepared(id) }
   }
 
-  claim identical(self, Kitchen { ..old self, is_prepared: @is_prepared, portions: @portions })
+  claim identical(self, Kitchen {
+    ..old self,
+    is_prepared: @is_prepared,
+    preparations: @preparations,
+  })
 
   items = @items
   for part in recipe {
@@ -131,23 +144,23 @@ fn Kitchen.get_ready_for(edit self, recipe: [Part]) {
   }
 }
 
-fn Kitchen.keep(edit self, id: ItemId, take portion: Portion?) {
-  proved require id < @items.size and is_right_portion(@items, @stock, id, portion)
+fn Kitchen.keep(edit self, id: ItemId, take preparation: Preparation?) {
+  proved require id < @items.size and is_right_preparation(@items, @stock, id, preparation)
 
-  @portions[id] = portion
+  @preparations[id] = preparation
   @is_prepared[id] = true
 }
 
-fn Kitchen.prepare(self, id: ItemId) -> Portion? {
+fn Kitchen.prepare(self, id: ItemId) -> Preparation? {
   proved require id < @items.size and @is_ready_for(@items[id].recipe)
-  claim is_right_portion(@items, @stock, id, result)
+  claim is_right_preparation(@items, @stock, id, result)
 
   item = @items[id]
   if @stock.out.has(item.name) { return none }
-  var portion = try @follow(item.recipe)
-  portion.breaks.extend(item.breaks)
-  if @stock.counts.has(item.name) { portion.counted.add(item.name) }
-  portion
+  var preparation = try @follow(item.recipe)
+  preparation.breaks.extend(item.breaks)
+  if @stock.counts.has(item.name) { preparation.counted.add(item.name) }
+  preparation
 }
 
 fn Kitchen.plate(self, dish: Dish) -> Plate? {
@@ -165,7 +178,7 @@ fn Kitchen.plate(self, dish: Dish) -> Plate? {
 }
 
 // Makes each part with its first available choice. Returns none if a required part has none.
-fn Kitchen.follow(self, recipe: [Part]) -> Portion? {
+fn Kitchen.follow(self, recipe: [Part]) -> Preparation? {
   proved require @is_ready_for(recipe)
   claim (result is not none) == can_make(@items, @stock.out, recipe)
   claim if result is some(whole) {
@@ -190,7 +203,7 @@ fn Kitchen.follow(self, recipe: [Part]) -> Portion? {
     }
   }
 
-  var made = Portion {}
+  var made = Preparation {}
   for at, part in recipe {
     invariant can_make(@items, @stock.out, recipe[..at])
     invariant every label: Name {
@@ -215,10 +228,10 @@ fn Kitchen.follow(self, recipe: [Part]) -> Portion? {
     }
 
     if chosen != usual { made.changes.add(Change { usual, substitute: chosen }) }
-    portion = @portions[chosen] else panic("it was chosen because it's available")
-    made.breaks.add_all(portion.breaks)
-    made.changes.add_all(portion.changes)
-    made.counted.add_all(portion.counted)
+    preparation = @preparations[chosen] else panic("it was chosen because it's available")
+    made.breaks.add_all(preparation.breaks)
+    made.changes.add_all(preparation.changes)
+    made.counted.add_all(preparation.counted)
   }
 
   made
@@ -228,5 +241,5 @@ fn Kitchen.choose(self, part: Part) -> ItemId? {
   proved require every id in part.choices { @has_prepared(id) }
   claim result == choice_in_use(@items, @stock.out, part)
 
-  part.choices.first_where(id => @portions[id] is not none)
+  part.choices.first_where(id => @preparations[id] is not none)
 }

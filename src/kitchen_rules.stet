@@ -44,8 +44,13 @@ pub spec fn is_right_offer(items: [Item], stock: Stock, dish: Dish, offer: Offer
     and is_smallest_count(items, stock, dish.recipe, served.left)
 }
 
-spec fn is_right_portion(items: [Item], stock: Stock, id: Int, portion: Portion?) -> Bool {
-  made = portion
+spec fn is_right_preparation(
+  items: [Item],
+  stock: Stock,
+  id: Int,
+  preparation: Preparation?,
+) -> Bool {
+  made = preparation
     else return not is_available(items, stock.out, id) and not is_as_usual(items, stock.out, id)
   is_available(items, stock.out, id)
     and every label: Name {

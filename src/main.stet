@@ -40,7 +40,7 @@ claim never uses saved_state.Database.change except [
   cooks.Cook.publish_count,
   tills.Till.place_order,
   tills.Till.cancel_order,
-  sauces.note_older_counts,
+  sauces.save_missing_notes,
 ]
 
 // Client.respond's claims tie each of those changes to the request for it.
@@ -65,10 +65,10 @@ claim before run_listener(_, menu, _) { check_saved_names(menu) returned _ }
 claim never uses listener.serve except [run_listener]
 
 // A start changes nothing, and doesn't listen, until it has found room to serve the kitchen.
-claim before sauces.note_older_counts { budget.check_room_to_serve returned _ }
+claim before sauces.save_missing_notes { budget.check_room_to_serve returned _ }
 
 // No sauce is served before it has a note.
-claim before run_listener(_, menu, _) { sauces.note_older_counts(menu) returned _ }
+claim before run_listener(_, menu, _) { sauces.save_missing_notes(menu) returned _ }
 
 // Every board is made from the saved shortages, counts and notes.
 claim never uses board.Board.new except [latest.current_board]
@@ -146,7 +146,7 @@ pub fn main() {
       Turns = semaphore.Semaphore(turns) {
     check_saved_names(menu)
     budget.check_room_to_serve()
-    sauces.note_older_counts(menu)
+    sauces.save_missing_notes(menu)
     database.upkeep().run(() => run_listener(options.listen, menu, tokens))
   }
 }

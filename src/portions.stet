@@ -19,4 +19,4 @@ pub type Note = Set<Name>
 pub type Notes = Map<Text, Note>
 
 // How many plates one order may ask for.
-pub type Plates = Int where 1 <= it <= 99
+pub type PlateCount = Int where 1 <= it <= 99

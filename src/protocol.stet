@@ -3,14 +3,14 @@ import ./board { Notice, Topic }
 import ./kitchen { Change, Offer }
 import ./menu { Menu }
 import ./name { Name }
-import ./portions { Count, Plates, Portions }
+import ./portions { Count, PlateCount, Portions }
 import ./protocol_rules { is_line_for, is_taken_line, is_unaltered, swapped_words, without_words }
 
 pub const max_line_size = 4_096
 pub const max_token_size = max_line_size - "COOK ".size
 
 // `labels` are the ones that the guest needs.
-pub data Order { id: Name, dish: Name, plates: Plates, labels: List<Name> }
+pub data Order { id: Name, dish: Name, plates: PlateCount, labels: List<Name> }
 
 pub type Request =
   | sign_in_cook(token: Text)
@@ -85,7 +85,7 @@ fn parse_number(word: Str) -> u64 { word.to_u64() else fail Refusal.bad }
 
 fn parse_portions(word: Str) -> Portions { Portions.of(parse_number(word)) else fail Refusal.bad }
 
-fn parse_plates(word: Str) -> Plates { Plates.of(parse_number(word)) else fail Refusal.bad }
+fn parse_plates(word: Str) -> PlateCount { PlateCount.of(parse_number(word)) else fail Refusal.bad }
 
 fn parse_topic(word: Str) -> Topic {
   match word.cut(':') {

@@ -21,9 +21,9 @@ pub fn note_for(state: State, menu: Menu, name: Name) -> Note? {
   Set.of(menu.labels.filter(label => suited_however_made(menu, stock.notes, label)[id]))
 }
 
-// Notes the sauces that were counted by a broker that kept no notes, or while they were
-// ingredients. That's saved, so that they can't gain a label when a choice leaves the menu.
-pub fn note_older_counts(menu: Menu) {
+// Notes the sauces that were counted while they were ingredients, or by a broker that kept no
+// notes. That's saved, so that they can't gain a label when a choice leaves the menu.
+pub fn save_missing_notes(menu: Menu) {
   if not menu.items.any(item => lacks_note(database.state(), item)) { return }
   database.change(rules.no_caller(), (state, tx) => {
     tx.allow_when_full()

@@ -5,7 +5,7 @@ import server/saved_state
 import server/store
 import ./menu { Menu }
 import ./name { Name }
-import ./portions { Count, Counts, Note, Notes, Plates, Portions }
+import ./portions { Count, Counts, Note, Notes, PlateCount, Portions }
 import ./stock { Stock }
 
 pub data Shortage { since: Moment }
@@ -27,26 +27,26 @@ pub type Batch = Int
 // none.
 pub data Receipt {
   dish: Text,
-  plates: Plates,
+  plates: PlateCount,
   labels: Text,
   reply: Text,
   batches: List<Batch> = [],
 }
 
-// Orders are numbered from 1 as they're confirmed.
-pub data Numbered { number: Int, receipt: Receipt, is_cancelled: Bool = false }
+// A confirmed order. Orders are numbered from 1 as they're confirmed.
+pub data SavedOrder { number: Int, receipt: Receipt, is_cancelled: Bool = false }
 
 pub data OrderIndexes { number: store.Index<Int> }
 
-pub OrderIndexes is store.Indexes<OrderKey, Numbered> {
-  fn add_keys(edit self, _key: OrderKey, order: Numbered) { @number.add_unique(order.number) }
+pub OrderIndexes is store.Indexes<OrderKey, SavedOrder> {
+  fn add_keys(edit self, _key: OrderKey, order: SavedOrder) { @number.add_unique(order.number) }
 }
 
 pub type State {
   pub readonly shortages: store.Table<Text, Shortage> = store.Table(),
   pub readonly counts: store.Table<Text, Count> = store.Table(),
   pub readonly revision: Int = 0,  // This goes up whenever the shortages, counts or notes change.
-  pub readonly orders: store.Table<OrderKey, Numbered, store.InMemory, OrderIndexes> =
+  pub readonly orders: store.Table<OrderKey, SavedOrder, store.InMemory, OrderIndexes> =
     store.Table(),
   pub readonly orders_taken: Int = 0,
   pub readonly batches: store.Table<Text, Batch> = store.Table(),
@@ -94,7 +94,7 @@ pub State is saved_state.Stored {
       after.orders.all_changes(before.orders, (_, earlier, later) => {
         order = earlier else return true
         order.number + max_receipts <= after.orders_taken
-          or later == Numbered { ..order, is_cancelled: true }
+          or later == SavedOrder { ..order, is_cancelled: true }
       }),
     )
     proved require kept_orders
@@ -150,7 +150,7 @@ pub fn State.run_out(edit self, names: [Name], shortage: Shortage) {
     }
   }
 
-  claim @has_ended_counts(old self, names)
+  claim @has_forgotten_portions(old self, names)
 
   for name in names {
     @forget_portions(name)
@@ -172,7 +172,7 @@ pub fn State.bring_back(edit self, names: [Name]) {
     if not names.any(name => name == other) { @shortages.row(other) == (old @shortages).row(other) }
   }
 
-  claim @has_ended_counts(old self, names)
+  claim @has_forgotten_portions(old self, names)
 
   for name in names {
     @forget_portions(name)
@@ -249,7 +249,7 @@ fn State.set_count(edit self, name: Text, count: Count) {
 pub fn State.take_portions(
   edit self,
   names: Set<Text>,
-  plates: Plates,
+  plates: PlateCount,
   shortage: Shortage,
 ) -> List<Batch> {
   proved require every name in names { @counts.row(name) is some(count) and count >= plates }
@@ -295,7 +295,7 @@ fn State.batch_of(edit self, name: Text) -> Batch {
 }
 
 // Gives one portion for each plate to those of the batches that have lasted. Returns their counts.
-pub fn State.give_back(edit self, batches: [Batch], plates: Plates) -> Counts {
+pub fn State.give_back(edit self, batches: [Batch], plates: PlateCount) -> Counts {
   claim every name: Text {
     if (old self).is_among(batches, name) {
       result.get(name) is some(count)
@@ -325,7 +325,7 @@ pub fn State.remember(edit self, key: OrderKey, take receipt: Receipt) {
   claim @orders_taken == old @orders_taken + 1 and @orders.row(key)?.number == @orders_taken
 
   @orders_taken += 1
-  @orders.insert(key, Numbered { number: @orders_taken, receipt })
+  @orders.insert(key, SavedOrder { number: @orders_taken, receipt })
   if @orders.find(it => it.number, @orders_taken - max_receipts) is some((oldest, _)) {
     @orders.remove(oldest)
   }
@@ -339,7 +339,7 @@ pub fn State.has_cancelled(self, key: OrderKey) -> Bool {
 
 pub fn State.mark_cancelled(edit self, key: OrderKey) {
   order = @orders.get(key) else panic("the order is remembered")
-  @orders.put(key, Numbered { ..order, is_cancelled: true })
+  @orders.put(key, SavedOrder { ..order, is_cancelled: true })
 }
 
 // The names that are out, but aren't among the menu's ingredients and sauces.

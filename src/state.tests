@@ -67,15 +67,15 @@ test "the rules allow a new order, but not forgetting or rewriting a recent one"
   expect broken_rule((edit state) => state.remember(("bar", "a1"), receipt)) is none
 
   expect broken_rule((edit state) => state.orders.remove(("web", "a1"))) == must_keep
-  rewritten = Numbered { number: 1, receipt: Receipt { ..receipt, plates: 2 } }
+  rewritten = SavedOrder { number: 1, receipt: Receipt { ..receipt, plates: 2 } }
   expect broken_rule((edit state) => state.orders.put(("web", "a1"), rewritten)) == must_keep
 }
 
 test "the rules allow a cancel, but not undoing one or changing the order's place" {
   expect broken_rule((edit state) => state.mark_cancelled(("web", "a1"))) is none
 
-  undone = Numbered { number: 2, receipt }
+  undone = SavedOrder { number: 2, receipt }
   expect broken_rule((edit state) => state.orders.put(("web", "a0"), undone)) == must_keep
-  moved = Numbered { number: 3, receipt, is_cancelled: true }
+  moved = SavedOrder { number: 3, receipt, is_cancelled: true }
   expect broken_rule((edit state) => state.orders.put(("web", "a1"), moved)) == must_keep
 }

@@ -44,7 +44,7 @@ pub spec fn State.allows(self, name: Text, label: Name) -> Bool {
 }
 
 // Whether these names have no counts, batches or notes, and the others have the ones that they had.
-pub spec fn State.has_ended_counts(self, earlier: State, names: [Name]) -> Bool {
+pub spec fn State.has_forgotten_portions(self, earlier: State, names: [Name]) -> Bool {
   every name: Text {
     if names.any(each => each == name) {
       not @is_counted(name) and @batches.row(name) is none and @notes.row(name) is none

@@ -25,9 +25,9 @@ pub fn Budget.new(menu: Menu) -> Budget {
     dish => sizes.max_dish_bytes(dish.labels.size, count_parts(dish.recipe, part_counts))
   )
   stock = menu.items.sum(item => sizes.max_stock_bytes(menu, item))
-  var portions = 0
+  var preparations = 0
   for id, item in menu.items {
-    portions += sizes.max_portion_bytes(menu, item, part_counts[id])
+    preparations += sizes.max_preparation_bytes(menu, item, part_counts[id])
   }
 
   // One screen can keep two old boards. The connections themselves get a share too.
@@ -35,7 +35,7 @@ pub fn Budget.new(menu: Menu) -> Budget {
   backlog = max(2 * one_board + stock, share)
 
   // A new board is made from a copy of the stock, while the last one is still there.
-  to_serve = stock + portions + 2 * one_board + backlog
+  to_serve = stock + preparations + 2 * one_board + backlog
   for_orders = to_serve + stock + max_saving_bytes + share
 
   most_parts = menu.dishes.map(dish => count_parts(dish.recipe, part_counts)).max() else 0

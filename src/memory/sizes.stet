@@ -33,15 +33,15 @@ pub fn max_stock_bytes(menu: Menu, item: Item) -> Int {
 
 // ## What the kitchen keeps while it makes a board
 
-const empty_portion_bytes = 256  // a `Portion?`, with nothing in its sets
-const broken_label_bytes = 56    // a label in `Portion.breaks`
-const part_slot_bytes = 100      // room for one in `Portion.changes`, and one in `counted`
+const empty_preparation_bytes = 256  // a `Preparation?`, with nothing in its sets
+const broken_label_bytes = 56        // a label in its `breaks`
+const part_slot_bytes = 100          // a slot in its `changes`, and one in its `counted`
 
 // The most that it can keep about an item with this many parts.
-pub fn max_portion_bytes(menu: Menu, item: Item, parts: Int) -> Int {
+pub fn max_preparation_bytes(menu: Menu, item: Item, parts: Int) -> Int {
   labels = if item.is_sauce() { menu.labels.size } else { item.breaks.size }
   slots = 1 << parts.bit_width()  // A set doubles as it grows.
-  empty_portion_bytes + broken_label_bytes * labels + part_slot_bytes * slots
+  empty_preparation_bytes + broken_label_bytes * labels + part_slot_bytes * slots
 }
 
 // ## An order
