@@ -1,4 +1,5 @@
-// Follows the recipes to decide what the kitchen can serve while some items are out.
+// Follows the recipes to decide what the kitchen can serve from its stock: which dishes can be
+// made, with which changes and labels, and how many of each are left.
 part kitchen_rules
 
 import ./menu { Dish, Item, ItemId, items_are_in_order, Menu, Part }

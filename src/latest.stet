@@ -1,5 +1,5 @@
-// The board for the saved shortages and counts. It's worked out when a screen first asks for it
-// after a change, and all the screens share it.
+// The board for the saved shortages, counts and notes. It's worked out when a screen first asks for
+// it after a change, and all the screens share it.
 import server/saved_state
 import ./board { Board }
 import ./memory/backlog

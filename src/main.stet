@@ -82,7 +82,7 @@ claim before latest.current_board inside talk.handle_connection {
 data Options is cli.Cli {
   listen: net.Address,  // where cooks, tills and screens connect
   menu: cli.File,       // the recipes, in JSON
-  data: cli.File?,      // the folder that holds the shortages (data by default)
+  data: cli.File?,      // the folder for shortages, counts, notes and orders (data by default)
 }
 
 fn read_menu(path: Path) -> Menu {

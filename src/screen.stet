@@ -14,7 +14,7 @@ pub type Screen { topics: List<Topic> = [], told: Frozen<SharedBoard> }
 
 pub fn Screen.new(menu: Menu) -> Screen { Screen { told: current_board(menu) } }
 
-// The revision of the shortages and counts that this screen knows about.
+// The revision of the shortages, counts and notes that this screen knows about.
 pub fn Screen.revision(self) -> Int { @told.board.revision }
 
 pub fn Screen.held_board(self) -> Frozen<SharedBoard> { @told }

@@ -1,4 +1,5 @@
-// The saved data: what the kitchen has run out of, what it has counted, and the latest orders.
+// The saved data: the kitchen's shortages and counts, the labels noted for its counted sauces, the
+// latest orders, and the batches that they took their portions from.
 part state_rules
 
 import server/saved_state
@@ -58,7 +59,7 @@ pub State is store.Tables
 
 pub State is saved_state.Stored {
   // Screens and the shared board look only at the revision to tell whether they're up to date, so
-  // one revision must never stand for two sets of shortages, counts or notes.
+  // one revision must never stand for two different stocks.
   fn rules(before: State, after: State, edit tx: saved_state.Tx) {
     kept_order = tx.keeps_rule("the revision never goes down", after.revision >= before.revision)
     proved require kept_order

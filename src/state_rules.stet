@@ -15,6 +15,7 @@ pub spec fn State.has_portions(self, name: Text, portions: Int) -> Bool {
   }
 }
 
+// Whether the name's shortage, count and note are as they were, and its batch too.
 pub spec fn State.has_same_stock(self, earlier: State, name: Text) -> Bool {
   @shortages.row(name) == earlier.shortages.row(name)
     and @counts.row(name) == earlier.counts.row(name)
