@@ -229,157 +229,48 @@ To rename `oat-cream` to `oat-milk` while it's out:
 name both in their `BACK` or `OUT`. The steps are the same for a sauce, with `sauces` in place of
 `ingredients`, and its copy goes right below it.
 
-## What's proved
-These hold for any menu, shortages, counts and notes. src/menu_rules.stet, src/recipe_rules.stet and
-src/order_rules.stet define the claims' terms. The proofs rely on Stet's libraries, such as the store,
-doing what they say.
+## What is proved, and what is only tested
+Stet's compiler proves the rules in this list for every menu and every state of the kitchen. The proofs
+rely on Stet's libraries, such as the one that saves the data, doing what they say.
 
-They cover what the broker decides, and not the whole way from a request to its reply. For every command,
-these are only tested: reading its line, that a good request isn't turned away before it's decided, which
-`ERR` a refusal gets, and that the reply is put together and delivered.
+- **The menu.** A menu that's accepted has just the file's ingredients, sauces and dishes, with their
+  choices in the chef's order. No dish has a label that its usual recipe breaks. Decoding the JSON, and
+  accepting every good file, are only tested.
+- **The dishes.** A dish is offered exactly when everything that it requires has an available choice, at
+  every depth of sauce. It has exactly those of its labels that nothing on its plate breaks, and that
+  were noted for each counted sauce on it. Its substitutes, its missing garnishes and its number left are
+  exact too. The order that they're listed in is only tested.
+- **Counted sauces.** A `COUNT` notes just the labels described above, and nothing gives a sauce a lost
+  label back while it stays counted. The labels that a start notes for older counts are only tested.
+- **The screens.** A new subscriber is due one notice for each of its dishes, and after that, one for just
+  those that it should now show differently. Each notice has the text in the table above, and a label's
+  screen is offered a dish only while it has that label. That every change reaches the screens promptly,
+  and that they're never told about an earlier state of the kitchen, is reasoned and tested.
+- **The cooks.** Only a connection that has signed in as a cook can publish, and only one that has signed
+  in as a till can order or cancel. An `OUT`, a `BACK` or a `COUNT` succeeds only once it's saved, and
+  leaves other names alone. Nothing is ever both out and counted, and the broker doesn't listen unless
+  everything that's out or counted is on the menu. Reading `COOKS` and `TILLS` is only tested.
+- **Orders.** The broker decides to take a new order exactly when its dish can be made, has every label
+  that the guest needs, and has enough portions left. The order takes just its own portions, and its
+  `TAKEN` line says how the dish was made. A refusal or a retry takes nothing. That just the latest
+  10,000 are remembered, and telling a retry's labels from different ones, are only tested.
+- **Cancels.** A till can cancel only its own orders. A cancel gives back only portions that its order
+  took, does so once at most, and never overrules a cook's later word. One that comes straight after its
+  order gives all of them back. That a later one gives back all that it should is only tested.
 
-**The menu** (src/menu_file.stet)
-- A menu that's accepted has just the file's ingredients, sauces and dishes, with every need, garnish
-  and label, and each part's choices in the chef's order. An ingredient breaks each label that it
-  doesn't list.
-- No two dishes share a name, and nor do two ingredients or sauces. A dish's labels are all among the
-  menu's, and its usual recipe breaks none of them.
+The proofs cover what the broker decides, and not the whole way from a request to its reply. These are
+only tested:
+- The tests check that each request is read correctly, that a good one isn't turned away, that a refusal
+  gets the right `ERR`, and that replies and notices arrive. They also compare the whole broker with a
+  slow, plain version of it, on random menus and requests.
+- They race orders, retries and cancels against each other and against cooks, to check that nothing is
+  oversold or given back twice.
+- They check on a simulated disk that whatever got `OK` survives a crash, a power cut or a full disk. They
+  open data from earlier versions, and follow the steps above for dropping and renaming.
+- They check which tokens are accepted, and that no token is logged or saved.
+- Scripts run the built broker on the largest menu, with hundreds of screens or tills, with clients that
+  stop reading, and with its memory or its connections used up. Nothing about memory or speed is proved.
 
-The proof starts once the JSON has been decoded. Decoding it, and accepting every good file, are only
-tested.
-
-**The dishes** (src/kitchen.stet)
-- A dish is offered exactly when each required part has an available choice, at every depth of sauce.
-- It has exactly those of its labels that nothing on its plate breaks, and that are in the note of each
-  counted sauce on it.
-- It lists every substitute that's in use and every garnish that's left off, and nothing else. The
-  substitute is the first available choice, so it hasn't run out.
-- It has no changes exactly when nothing that usually goes into it has run out.
-- Its number left is the smallest count of anything on its plate. It has none if nothing there is counted.
-
-A plate here is the dish as it would be made from scratch now. That the changes come once each, in the
-recipe's order, is only tested.
-
-**The counted sauces** (src/sauces.stet, src/cooks.stet and src/state.stet)
-- A `COUNT` notes exactly the labels that the sauce suits as it would be made then, or that all of its
-  choices suit if it can't be made. If portions were left, it leaves out those that their note lacked.
-- No change gives a sauce a label that its note lacked while it stays counted.
-- Orders and cancels leave every note alone. `OUT`, `BACK` and a count of 0 end just their own names' notes.
-
-That a start notes the sauces in older data is only tested.
-
-**The notices** (src/board.stet, src/screen.stet and src/protocol.stet)
-- A notice gives those labels, changes and number left, and a label's screen is offered a dish only
-  while it has that label.
-- A new subscriber is due one notice for each of its dishes. When it catches up, it's due one for just
-  those of its dishes that it should now show differently, in every one of its topics.
-- A notice's line is the one in the table above, so a dish that has a change or has lost a label is never
-  written as `AVAILABLE`.
-
-The proof stops at which notices are due, and each one's text. That `SUB` and `UNSUB` reach the screen,
-that a change wakes it to catch up, that it catches up before each reply, and that the lines are
-delivered are only tested.
-
-**Staying up to date** (src/state.stet and src/latest.stet)
-- The data has a revision number, which never goes down, and rises with every change to the shortages,
-  the counts or the notes.
-- The screens share one list of what's on offer. Each list is worked out from the saved shortages,
-  counts and notes, and is marked with their revision.
-- A connection makes no list until it has asked to subscribe.
-- A screen that catches up uses a list with the revision that's saved at that moment.
-
-So a screen never catches up to a stale list. That last step is reasoned and not proved. It needs the
-menu to stay the same while the broker runs, and `Board.new` to be the only way to make a list.
-
-**The shortages and the menu** (src/main.stet, src/state.stet and src/cooks.stet)
-- The broker only listens after a check of the saved shortages and counts, which passes exactly when each
-  one is an ingredient or a sauce on the menu. An `OUT` or a `COUNT` only adds such names, an order
-  only marks out what was counted, and a cancel only counts what was out or counted.
-- The check finds every name that's missing, and no others.
-
-That every connection is then given that same menu, that the error prints those names, its exit code,
-and that a refused start keeps the shortages, their times and the counts are only tested.
-
-**The cooks** (src/cooks.stet, src/talk.stet and src/main.stet)
-- Apart from the notes that a start adds, the data is only changed by an `OUT`, a `BACK` or a `COUNT` on a
-  connection where a cook has signed in, or by an `ORDER` or a `CANCEL` on one where a till has. Signing
-  in succeeds exactly when the library finds the token among the cooks', or among the tills'.
-- An `OUT` or a `BACK` succeeds only once the store has confirmed one change, which leaves all of its
-  names out or back, ends their counts, and leaves the others as they were.
-- A `COUNT` also succeeds only after one confirmed change. That leaves its name with that count, or out
-  if it's 0, and the others as they were.
-- No change leaves a name both out and counted.
-
-Reading the tokens from `COOKS` and `TILLS`, and checking a topic or a `BACK`'s names against the menu,
-are only tested.
-
-**The orders** (src/orders.stet, src/tills.stet and src/state.stet)
-- The broker decides to take a new order exactly when its dish is on the menu and can be made, has every
-  label that the guest needs, and has enough of each counted name on its plate.
-- Taking it uses one portion of each of those for each plate, and whatever reaches 0 is out. It leaves
-  every other count and shortage alone. Its `TAKEN` line says how the dish was made just before.
-- The decision, the portions and the reply are saved together. A refused order takes nothing, and nor
-  does one whose id is remembered for its till. A repeat gets the saved reply unless the order was
-  cancelled, and any other order with that id is refused.
-- An order is kept until a fixed number of later ones have been taken. Until then it can only change by
-  being cancelled, and that's never undone.
-
-That the number is 10,000, that older orders are forgotten, and that a till's name is its token's are
-only tested. So is telling two lists of labels apart.
-
-**The cancels** (src/orders.stet, src/tills.stet and src/state.stet)
-- The broker decides to accept a cancel exactly when it remembers that id under this till's name.
-  Cancelling changes no other order, and a repeat or a refusal gives nothing back.
-- A cancel that comes straight after its order gives back just the portions that the order took.
-- However late it comes, it only gives back names that the order took. Each one that it gives back gains
-  one portion for each plate, and is no longer out. It leaves the other counts and shortages alone.
-- It never gives back a name that a cook has sent `OUT`, `BACK` or `COUNT` for since the order.
-- The portions and the cancel are saved together.
-
-These need the saved data to have come from this broker, or from one without `CANCEL`. That a late cancel
-gives back every name that no cook has reported since is only tested. So are the `LEFT` lines and their
-order, and that a count never ends up above what the cook counted.
-
-For both orders and cancels, it's only tested that nothing else is changed in the same save. Given that,
-races can't oversell or give portions back twice, since the store makes one change at a time. That step
-is reasoned and tested, and not proved.
-
-## What's checked as it runs
-- That no sauce goes into itself, and the limits on names and sizes, when the menu is read.
-- That each token has at least 16 bytes and is read back unchanged from a `COOK` or a `TILL` line,
-  and that none is both a cook's and a till's, at each start.
-- The rules about the revision, being out and counted, notes, and keeping orders, on every save, besides
-  being proved.
-- That no count rises above 9999, on every cancel.
-
-## What else is tested
-- The whole broker, from the menu file to the lines on the wire, against a plain version on random
-  menus and requests (src/plain_broker.tests).
-- That no screen is wrong at any of the steps above for dropping or renaming an ingredient.
-- A refused start with all of the largest menu's 6,000 ingredients and sauces out, or counted
-  (test/refused.py).
-- Slow screens, and ones that subscribe while cooks publish.
-- That fast and slow screens get all of the largest menu, and stay up to date, while tills order without
-  a pause, even if each order sells out 250 dishes (test/joining.py).
-- Orders and cancels that race each other, their own retries and a cook, and retries after a crash or
-  a disk fault.
-- Data that was saved by the last builds without `CANCEL` and without notes (test/before_cancels and
-  test/before_notes).
-- That 200 tills take just the counted portions of the largest menu, while a cook publishes, and that
-  nobody is closed for waiting (test/rush.py). Their 600 orders took from 3 to 14 seconds. They then
-  race 600 cancels, in about four, and one cancels an order that took 250 counted names.
-- That 300 tills in a rush, and 60 other clients, are all served in 300 MB (test/crowd.py), and the rush
-  that the advised memory was measured on (slow/long_rush.py, which isn't run with the other tests).
-- That cooks and screens are served once orders have filled the memory, and after a restart
-  (test/memory_full_of_orders.py), even with the least memory that the broker starts in (test/least_memory.py). The
-  room that's kept for them comes from measured sizes, and nothing about it is proved.
-- That 200 clients that stop reading don't stop a cook, with a large menu and 300 MB (test/stalled.py).
-- That what got `OK` survives a crash or a power cut, and that a cook can still publish when other
-  files have filled the disk.
-- That the broker starts just when every token is allowed, that each one then signs its cook or till in,
-  and that a refusal shows no token or name, on drawn tokens in both forms of `COOKS` and `TILLS`.
-- What wrong tokens get, from local and public addresses, and that no token is logged or saved.
-- A broker that's full, and that three greedy devices can't shut out a cook on a fourth (test/connection_limit.py).
-- A menu with the most dishes and parts allowed, and 500 screens of ten dishes each (test/many_screens.py).
-  There, a shortage holds up the broker for about a tenth of a second. It takes longer the more dishes
-  the screens follow: 100 screens that each had all 32 labels took 1.5 seconds.
+The broker checks the limits on names, sizes and tokens at each start, and that no count rises above 9999
+on each cancel. To run the proofs and the tests, use `stet prove --thorough` and then
+`stet test --thorough --scripts`.
