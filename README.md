@@ -1,29 +1,29 @@
 # Sold Out Menu Notices
 
-A TCP broker for a restaurant. Cooks say what has run out or come back. The broker follows the
-recipes through sauces, garnishes and substitutes, and tells each menu screen which of its dishes
-are now available, altered or off. Cooks can also count the last portions, which ordering pages then
-take, and give back if they cancel. Shortages, counts, orders and cancels are saved, so a restart doesn't
-bring a dish back.
+When a restaurant's kitchen runs out of basil, somebody has to remember every dish that uses it. This
+program does that. It's a small TCP server, called the broker, with three kinds of client:
+
+- **Cooks** say what has run out, what has come back, and how many portions are left.
+- **Screens** show a section of the menu, or the dishes with a dietary label such as vegan. The broker
+  follows the recipes through sauces, garnishes and substitutes, and tells each screen which of its
+  dishes are now available, altered or off.
+- **Tills**, such as ordering pages, place orders that take the counted portions, and can cancel them.
+
+The broker saves everything that it confirms, so a restart doesn't bring a dish back.
 
 ## Try it
-Build it with `stet build`, and start it with the sample menu:
+In this folder, build the broker and start it with the sample menu:
 
+    stet build
     COOKS=ann:5d1f0c8e7a3b49e6 TILLS=web:9c2e41b7d0a85f36 \
       tmp/main --listen 127.0.0.1:7000 --menu menu.json --data data
 
-`COOKS` has a `name:token` for each cook, with commas between them. It can also be a JSON object,
-as in `{"token":"name"}`, and `{}` means no cooks. For real use, make each token from 16 random bytes,
-written in hex. A token must have 16 to 4,091 bytes of UTF-8, with no spaces or ASCII control characters,
-so that it's hard to guess and fits in a `COOK` line. Otherwise the broker exits with 2, and its error
-shows no token and no name.
+Each client below needs a terminal of its own. Connect it with `nc 127.0.0.1 7000`, or if you have no
+`nc`, with this:
 
-`TILLS` does the same for ordering pages, with the same forms and rules. Without it, there are no tills.
-A token can't be in both.
+    bash -c 'exec 3<>/dev/tcp/127.0.0.1/7000; cat <&3 & cat >&3; kill $!'
 
-After the first start, set `DATA_THERE=1`, or a wrong `--data` starts the broker with nothing out.
-
-Connect a screen, as with `nc 127.0.0.1 7000`, and type the line after `>`:
+Type the lines that follow a `>`, and the broker sends the others. First, be a screen for vegan dishes:
 
     > SUB label:vegan
     AVAILABLE label:vegan tomato-soup labels=vegan,vegetarian,gluten-free,nut-free
@@ -32,21 +32,24 @@ Connect a screen, as with `nc 127.0.0.1 7000`, and type the line after `>`:
     AVAILABLE label:vegan sorbet labels=vegan,vegetarian,gluten-free,nut-free
     OK
 
-On a second connection, be the cook:
+On a second connection, be a cook who has run out of two things, and has lemon for three more plates:
 
     > COOK 5d1f0c8e7a3b49e6
     OK
     > OUT basil oat-cream
     OK
+    > COUNT lemon 3
+    OK
 
-The screen hears this. The pasta now has dairy cream, so it stays on a vegetarian screen but not here.
+The screen hears the lines below. The pasta now has dairy cream, so it's off here, though it would stay on
+a vegetarian screen.
 
     ALTERED label:vegan tomato-soup labels=vegan,vegetarian,gluten-free,nut-free swapped= without=basil
     OFF label:vegan green-pasta
     ALTERED label:vegan risotto labels=vegan,vegetarian,gluten-free swapped=basil:rocket without=
+    AVAILABLE label:vegan sorbet labels=vegan,vegetarian,gluten-free,nut-free left=3
 
-Have the cook send `COUNT lemon 3`, and the screen's line for the sorbet ends with `left=3`. On a third
-connection, be a till:
+On a third connection, be a till. The screen's number of sorbets falls to 1, and then goes back to 3.
 
     > TILL 9c2e41b7d0a85f36
     OK
@@ -59,6 +62,37 @@ connection, be a till:
     LEFT lemon 3
     OK
 
+Stop the broker with Ctrl-C. To try this again from the start, remove the folder `data`.
+
+## Running it
+| Setting | What it's for |
+|-|-|
+| `--listen HOST:PORT` | This is where all clients connect. |
+| `--menu FILE` | This has the recipes (see The menu file). |
+| `--data DIR` | The broker saves its data in this folder, which is `data` by default. |
+| `COOKS` | This has a `name:token` for each cook, with commas between them. It can also be a JSON object, as in `{"token":"name"}`, and `{}` means no cooks. |
+| `TILLS` | This does the same for tills. Without it, there are none. |
+| `DATA_THERE=1` | Set this after the first start. Otherwise a wrong `--data` starts the broker with nothing out. |
+| `STET_MEMORY` | This limits the broker's memory (see Memory). |
+
+For real use, make each token from 16 random bytes, written in hex. A token must have 16 to 4,091 bytes of
+UTF-8, with no spaces or ASCII control characters, and can't be both a cook's and a till's. Otherwise the
+broker doesn't start, and its error shows no token and no name.
+
+Anyone who can connect may subscribe, and nothing is encrypted, so keep the broker on a network that you
+trust. **On a restaurant's own network, nothing limits how many tokens a client may try,** since one stuck
+tablet could then lock out the kitchen. A public address that has tried 30 wrong tokens gets one more try
+every 2 seconds, but even there, a token of 16 bytes or more is always checked. So it's a long, random
+token that keeps strangers out, and the broker can't tell whether yours is random.
+
+| Exit code | What it means |
+|-|-|
+| 0 | The broker was stopped with SIGTERM or Ctrl-C. |
+| 1 | Something failed that isn't listed below, as when the port is in use. |
+| 2 | A setting or the menu has a mistake, the menu lacks something that's out or counted, or there's too little memory. |
+| 3 | Another broker is using the data folder. |
+| 4 | The saved data is damaged. |
+
 ## The protocol
 A request is one line of up to 4,096 bytes. Its reply is `OK` or `ERR reason`, after any other lines.
 A topic is `section:NAME` or `label:NAME`, and a connection can subscribe to several.
@@ -67,7 +101,7 @@ A topic is `section:NAME` or `label:NAME`, and a connection can subscribe to sev
 |-|-|
 | `SUB topic` | Sends a notice for each of the topic's dishes, and another whenever one changes |
 | `UNSUB topic` | Stops those notices |
-| `PING` | Nothing. Like any other, its `OK` comes after the notices for all that was confirmed before |
+| `PING` | Does nothing. Like every reply, its `OK` follows the notices for all changes that were confirmed before it |
 | `SHORTAGES` | Sends `SHORT name since` for each shortage, with the time in UTC |
 | `COUNTS` | Sends `LEFT name n` for each count, in name order |
 | `COOK token` | Signs in as a cook |
@@ -78,12 +112,13 @@ A topic is `section:NAME` or `label:NAME`, and a connection can subscribe to sev
 | `ORDER id dish plates label…` | For tills: takes 1 to 99 plates, if the dish has these labels now (see Orders) |
 | `CANCEL id` | For tills: cancels one of its orders, and sends `LEFT name n` for each count that rose (see Cancels) |
 
-Each notice replaces the last one for its topic and dish. Its lists have commas, and may be empty.
+A notice is a line that tells a screen about one dish. It replaces the last one for that topic and dish.
+Its `labels`, `swapped` and `without` have commas between their entries, and may be empty.
 
 | Notice | What it means |
 |-|-|
 | `AVAILABLE topic dish labels=…` | It's made as usual |
-| `ALTERED topic dish labels=… swapped=usual:substitute,… without=…` | It's made with these changes, and has only these labels. Both lists can be empty if it has lost a label to a counted sauce |
+| `ALTERED topic dish labels=… swapped=usual:substitute,… without=…` | It's made with these changes, and has only these labels. `swapped` and `without` can both be empty if it has lost a label to a counted sauce |
 | `OFF topic dish` | Don't offer it here. It can't be made, or it has lost this topic's label |
 
 If anything on a dish's plate is counted, its `AVAILABLE` or `ALTERED` notice ends with ` left=N`. That's
@@ -97,15 +132,7 @@ trusting what it shows, and subscribe again. An ordering page should sell only w
 | `bad`, `missing NAME`, `cooks-only`, `tills-only` | The arguments are malformed, the menu has no such name or the till no such order, or you haven't signed in as one of those. Nothing changed |
 | `reused`, `cancelled`, `off`, `not LABEL`, `only N` | An order was refused (see Orders). Nothing changed |
 | `down` | The disk failed or memory ran out, so the change may not be saved. It's safe to send it again, except that a `COUNT` must leave out whatever has been sold since |
-| `unknown`, `too-long`, `denied`, `try-later`, `full` | It isn't a command, the line is too long, the token is wrong, a public address has tried too many (see below), or there's no room for another connection from your address. The connection closes |
-
-Anyone who can connect may subscribe, and nothing is encrypted, so keep it on a network that you trust.
-
-**On a restaurant's own network, nothing limits how many tokens a client may try.** A wrong one gets
-`ERR denied` and closes the connection, but the client can connect again at once. Only a public address
-ever gets `try-later`: after 30 wrong tokens, it has one more try every 2 seconds. Even there, a token of
-16 bytes or more is always checked. So it's a long, random token that keeps strangers out. The broker
-checks a token's length at startup, but can't tell whether it's random.
+| `unknown`, `too-long`, `denied`, `try-later`, `full` | It isn't a command, the line is too long, the token is wrong, a public address has tried too many (see Running it), or there's no room for another connection from your address. The connection closes |
 
 ### Counted sauces
 A sauce's portions stay as they were made. So when a cook counts one, the broker notes the labels that it
@@ -127,9 +154,6 @@ has dairy, since nothing is sold in between. A count after the sauce has sold ou
 ingredients changed.** It takes those to be made from what's in stock. So count a sauce as soon as it's
 made, before any `BACK` for its ingredients.
 
-A sauce that was counted before the broker kept notes goes by all of its choices. Such a broker refuses
-the data once this one has saved a note.
-
 ### Orders
 All of an order's plates are made the way that the dish is offered at that moment. The reply gives that
 way, as `TAKEN id labels=… swapped=… without=…` and then `OK`. Each plate takes one portion of each
@@ -148,8 +172,8 @@ A refused order gets the first of these that applies:
 
 A till that loses its reply, or gets `ERR down`, should send the same order again. If it was confirmed,
 it takes nothing more, and unless it has been cancelled it gets the first reply, whatever has changed
-since. Ids belong to the till's name. The broker remembers the latest 10,000 confirmed orders, and
-takes an older id for a new order.
+since. Ids belong to the till's name, so two tokens with the same name are one till. The broker
+remembers the latest 10,000 confirmed orders across all tills, and takes an older id for a new order.
 
 ### Cancels
 `CANCEL id` cancels the whole of one of this till's confirmed orders. The portions that it took go back
@@ -157,7 +181,8 @@ on sale, so counts rise and what had sold out returns. After any notices, the re
 for each count that rose, in name order, and then `OK`.
 
 **A cook's later word stands.** If a cook has sent `OUT`, `BACK` or `COUNT` for a name since the order,
-the cancel leaves that name as it is, and gives back the others. To sell those portions, count again.
+even one that repeats what the broker already had, the cancel leaves that name as it is, and gives back
+the others. To sell those portions, count again.
 
 A repeat changes nothing and gets just `OK`, so a till that loses its reply, or gets `ERR down`, should
 send it again. A cancelled order keeps its id, and its place among the latest 10,000.
@@ -166,9 +191,6 @@ A refused cancel gets the first of these that applies:
 1. `ERR bad`: it's malformed.
 2. `ERR tills-only`: no till has signed in on this connection.
 3. `ERR missing ID`: the broker remembers no such order from this till.
-
-An order that was saved before the broker had `CANCEL` can be cancelled, but gives nothing back. Such a
-broker refuses the data once this one has saved a cancel, or an order for something that's counted.
 
 ## Memory
 `STET_MEMORY`, as in `STET_MEMORY=600M`, limits the broker's memory. Without it, the limit is the
@@ -228,6 +250,13 @@ To rename `oat-cream` to `oat-milk` while it's out:
 `oat-milk` to be in stock. If the real thing comes back or runs out again along the way, cooks should
 name both in their `BACK` or `OUT`. The steps are the same for a sauce, with `sauces` in place of
 `ingredients`, and its copy goes right below it.
+
+## Data from earlier versions
+An order that was saved before the broker had `CANCEL` can be cancelled, but gives nothing back. A sauce
+that was counted before the broker noted labels keeps only those that all of its choices suit.
+
+You can't always go back. A version without `CANCEL` refuses the data once this one has saved a cancel, or
+an order for something that's counted. A version that didn't note labels refuses it once any are noted.
 
 ## What is proved, and what is only tested
 Stet's compiler proves the rules in this list for every menu and every state of the kitchen. The proofs
