@@ -251,6 +251,19 @@ To rename `oat-cream` to `oat-milk` while it's out:
 name both in their `BACK` or `OUT`. The steps are the same for a sauce, with `sauces` in place of
 `ingredients`, and its copy goes right below it.
 
+## Known limits
+- A cancel that arrives before its order isn't remembered. So a till that has lost an order's reply must
+  send the order again, and cancel once that's answered.
+- One till can push another's orders out of the latest 10,000. A cancel for one of those gets
+  `ERR missing`, and a retry is taken as a new order.
+- While a cook's `OUT` gets `ERR down`, screens may go on offering the dish.
+- A name and a token that are swapped in `COOKS` or `TILLS` are accepted if the name has 16 bytes or more,
+  and the log then shows the token.
+- After a kill, data that a bad copy has cut short opens without its last changes.
+- On the largest menu, a shortage holds up the broker for about a tenth of a second, and for longer the
+  more dishes the screens follow. 500 screens that each follow every section hold up a cook for three or
+  four seconds.
+
 ## Data from earlier versions
 An order that was saved before the broker had `CANCEL` can be cancelled, but gives nothing back. A sauce
 that was counted before the broker noted labels keeps only those that all of its choices suit.
