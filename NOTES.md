@@ -38,7 +38,7 @@ None.
 
 **Counted sauces and changes to the menu**
 - A sauce that's counted while it would be made from another counted sauce gets only the labels that were
-  noted for that one. If it can't be made, that goes for every counted sauce among its choices.
+  noted for that one. If it can't be made, that goes for each of its choices that has a note.
 - A shortage or a note goes by its name, and outlasts changes to the menu, even if a sauce becomes an
   ingredient. A label that's added later wasn't noted, so that sauce's dishes lack it until a fresh batch.
 - A sauce with no note that's counted, or that a cancel could bring back, is noted at the next start by

@@ -294,11 +294,13 @@ rely on Stet's libraries, such as the one that saves the data, doing what they s
   everything that's out or counted is on the menu. Reading `COOKS` and `TILLS` is only tested.
 - **Orders.** The broker decides to take a new order exactly when its dish can be made, has every label
   that the guest needs, and has enough portions left. The order takes just its own portions, and its
-  `TAKEN` line says how the dish was made. A refusal or a retry takes nothing. That just the latest
-  10,000 are remembered, and telling a retry's labels from different ones, are only tested.
+  `TAKEN` line says how the dish was made. A refusal takes nothing, and nor does a retry of an order
+  that's remembered. That just the latest 10,000 are, and telling a retry's labels from different ones,
+  are only tested.
 - **Cancels.** A till can cancel only its own orders. A cancel gives back only portions that its order
   took, does so once at most, and never overrules a cook's later word. One that comes straight after its
-  order gives all of them back. That a later one gives back all that it should is only tested.
+  order gives all of them back. That a later one gives back all that it should is only tested. These
+  proofs take the saved data to have come from this broker, or an earlier version of it.
 
 The proofs cover what the broker decides, and not the whole way from a request to its reply. These are
 only tested:
@@ -306,10 +308,11 @@ only tested:
   gets the right `ERR`, and that replies and notices arrive. They also compare the whole broker with a
   slow, plain version of it, on random menus and requests.
 - They race orders, retries and cancels against each other and against cooks, to check that nothing is
-  oversold or given back twice.
+  oversold or given back twice, and that nothing else changes when one is saved.
 - They check on a simulated disk that whatever got `OK` survives a crash, a power cut or a full disk. They
   open data from earlier versions, and follow the steps above for dropping and renaming.
-- They check which tokens are accepted, and that no token is logged or saved.
+- They check which tokens are accepted, that each signs in under its own name, and that none is logged or
+  saved.
 - Scripts run the built broker on the largest menu, with hundreds of screens or tills, with clients that
   stop reading, and with its memory or its connections used up. Nothing about memory or speed is proved.
 
